@@ -1,0 +1,35 @@
+// A bracket as it was filled in, apart from how it was drawn.
+
+// A place in a file. Both numbers count from 1, as in an editor.
+pub data Position { row: Int, column: Int }
+
+// What's written on a line. The text is empty if the line is blank.
+pub data Label { text: Text, position: Position }
+
+// An entrant's line, or the line for the winner of the match between two earlier slots.
+pub data Slot { label: Label, feeders: Feeders? = none }
+pub data Feeders { first: Size, second: Size }
+
+// An entrant is known by the index of its slot. The last slot is the champion's.
+pub type Bracket { pub readonly slots: List<Slot> = [] }
+  claim every at, slot in @slots {
+    if slot.feeders is some(feeders) { feeders.first < at and feeders.second < at }
+  }
+
+pub fn Bracket.new() -> Bracket { Bracket {} }
+
+// Returns the new slot's index.
+pub fn Bracket.add_entrant(edit self, take name: Label) -> Size {
+  @slots.push(Slot { label: name })
+  @slots.size - 1
+}
+
+// Returns the new slot's index.
+pub fn Bracket.add_match(edit self, feeders: Feeders, take winner: Label) -> Size {
+  require feeders.first < @slots.size and feeders.second < @slots.size
+
+  @slots.push(Slot { label: winner, feeders })
+  @slots.size - 1
+}
+
+pub fn Bracket.name(self, entrant: Size) -> Str { @slots[entrant].label.text }

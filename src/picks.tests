@@ -1,0 +1,34 @@
+import ./samples { postfix }
+
+fn last_pick(text: Str) -> Pick {
+  resolve(postfix(text)).last() else panic("there are no slots")
+}
+
+test "a name is resolved against the two entrants who reached the line" {
+  expect last_pick("Miami, Duke, >M") == :clear(0)
+  expect last_pick("Miami, Duke, >D, Maine, Iowa, >M, >M") == :clear(3)
+  expect last_pick("Miami, Duke, >") == :blank
+}
+
+test "an entrant who was picked to lose can't be picked again" {
+  expect last_pick("Miami, Duke, >Duke, Iowa, >Miami") == :unknown
+}
+
+test "an abbreviation that fits both picks neither, but a full name picks its owner" {
+  expect last_pick("Michigan, Michigan State, >Mich") == :ambiguous([0, 1])
+  expect last_pick("Michigan, Michigan State, >michigan") == :clear(0)
+  expect last_pick("Michigan State, (3) Michigan, >Michigan") == :clear(1)
+  expect last_pick("Michigan, Michigan State, >Mich St") == :clear(1)
+  expect last_pick("Qualifier, Qualifier, >Qualifier") == :ambiguous([0, 1])
+}
+
+test "an ambiguous line may hold either entrant" {
+  expect last_pick("Miami, Maine, >M, Duke, >Maine") == :clear(1)
+  expect last_pick("Miami, Maine, >M, Michigan, >Mic") == :clear(3)
+  expect last_pick("Miami, Maine, >M, Michigan, >Mi") == :ambiguous([0, 3])
+}
+
+test "nobody goes on from a line that's blank or unknown" {
+  expect last_pick("Miami, Maine, >{each("", "Ohio")}, Duke, >Maine") == :unknown
+  expect last_pick("Miami, Maine, >{each("", "Ohio")}, Duke, >Duke") == :clear(3)
+}

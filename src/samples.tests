@@ -1,0 +1,20 @@
+// Builds brackets for tests without drawing them.
+import ./bracket { Bracket, Feeders, Label, Position }
+
+pub fn label(text: Str) -> Label { Label { text, position: Position { row: 1, column: 1 } } }
+
+// Reads a bracket in postfix. "Ann, Bo, >A" has two entrants, and "A" on their match's line.
+pub fn postfix(text: Str) -> Bracket {
+  var bracket = Bracket.new(), waiting = List<Size>()
+  for item in text.split(',') {
+    if item.trim().strip_prefix(">") is some(winner) {
+      second = waiting.pop() else panic("a match needs two lines")
+      first = waiting.pop() else panic("a match needs two lines")
+      waiting.push(bracket.add_match(Feeders { first, second }, label(winner)))
+    } else {
+      waiting.push(bracket.add_entrant(label(item.trim())))
+    }
+  }
+
+  bracket
+}
