@@ -33,3 +33,21 @@ pub fn Bracket.add_match(edit self, feeders: Feeders, take winner: Label) -> Siz
 }
 
 pub fn Bracket.name(self, entrant: Size) -> Str { @slots[entrant].label.text }
+
+// Returns each slot's round, which is 0 for an entrant. Rounds are counted back from the final, so
+// both of the matches that feed it are semifinals, whatever byes led to them.
+pub fn Bracket.rounds(self) -> List<Int> {
+  var depths = List.filled(@slots.size, 0)
+  for at, slot in reverse @slots {
+    feeders = slot.feeders else continue
+    depths[feeders.first] = depths[at] + 1
+    depths[feeders.second] = depths[at] + 1
+  }
+
+  deepest = depths.max() else return []
+  List.filled_by(@slots.size, at => if @slots[at].feeders is none {
+    0
+  } else {
+    deepest - depths[at]
+  })
+}

@@ -1,0 +1,19 @@
+import ./samples { postfix }
+
+test "points double in each round, unless they're given" {
+  bracket = postfix("A, B, >, C, D, >, >")
+  expect for_slots(bracket, none) == [0, 0, 1, 0, 0, 1, 2]
+  expect for_slots(bracket, [10, 15]) == [0, 0, 10, 0, 0, 10, 15]
+  expect for_slots(bracket, [10]) fails :wrong_count(2)
+  expect for_slots(bracket, [1, 2, 3]) fails :wrong_count(2)
+}
+
+test "both semifinals are worth the same, even if byes led to one" {
+  expect for_slots(postfix("A, B, >, C, >, D, E, >, >"), none) == [0, 0, 1, 0, 2, 0, 0, 2, 4]
+}
+
+test "a ladder that's too long to double is refused" {
+  ladder = postfix("A" + ", B, >".repeat(70))
+  expect for_slots(ladder, none) fails :too_large
+  expect for_slots(ladder, List.filled(70, 1)).sum() == 70
+}
