@@ -1,0 +1,97 @@
+// A drawing as it looks on screen: rows and columns of cells, each of which is a stroke or not.
+import unicode
+
+const tab_stop = 8
+
+pub table Mark  | joins_up: Bool = false | joins_down: Bool = false {
+  blank
+  text
+  dash
+  underscore
+  bar           | true                   | true
+  junction      | true                   | true
+  top_corner    | false                  | true
+  bottom_corner | true                   | false
+}
+
+pub fn Mark.is_level(self) -> Bool { self is :dash | :underscore }
+pub fn Mark.is_upright(self) -> Bool { @joins_up or @joins_down }
+
+// What a character is, before its neighbors are looked at.
+table mark_of(c: Char) -> Mark {
+  '-' or '=' or '–' or '—' or '─' or '━' or '═' => :dash
+  '_'                      => :underscore
+  '|' or '│' or '┃' or '║' => :bar
+  '+' or '├' or '┤' or '┼' or '┣' or '┫' or '╋' or '╠' or '╣' or '╬' => :junction
+  '┌' or '┐' or '┬' or '╭' or '╮' or '┏' or '┓' or '┳' or '╔' or '╗' or '╦' => :top_corner
+  '└' or '┘' or '┴' or '╰' or '╯' or '┗' or '┛' or '┻' or '╚' or '╝' or '╩' => :bottom_corner
+  else                     => :text
+}
+
+// `offset` is where the cell's character starts in the row's text. A wide character has two cells.
+data Cell { mark: Mark, offset: Size }
+data Row { text: Text, cells: List<Cell> }
+
+// Rows and columns count from 0. Everything outside the drawing is blank.
+pub type Grid { rows: List<Row> }
+
+pub fn Grid.new(drawing: Str) -> Grid {
+  var grid = Grid { rows: drawing.lines().map(line => lay_out(line)) }
+  for (row, column) in grid.punctuation() { grid.rows[row].cells[column].mark = :text }
+  grid
+}
+
+fn lay_out(line: Str) -> Row {
+  var cells = List<Cell>(), offset = 0
+  for grapheme in unicode.graphemes(line) {
+    (c, _) = grapheme.decode_char(0) else panic("a grapheme isn't empty")
+    width = if c == '\t' {
+      tab_stop - cells.size % tab_stop
+    } else {
+      unicode.display_width(grapheme)
+    }
+
+    cells.grow_by(width, Cell { mark: if c.is_space() { :blank } else { mark_of(c) }, offset })
+    offset += grapheme.size
+  }
+
+  Row { text: line, cells }
+}
+
+// Finds the characters that look like strokes but are part of a name, as in Winston-Salem or C++.
+fn Grid.punctuation(self) -> List<(Int, Int)> {
+  var found = List<(Int, Int)>()
+  for row, line in @rows {
+    for column, cell in line.cells {
+      is_in_name = if cell.mark.is_level() {
+        @mark(row, column - 1) == :text and @mark(row, column + 1) == :text
+      } else {
+        line.text[cell.offset] == '+'
+          and not @is_beside_level(row, column)
+          and not @mark(row - 1, column).joins_down
+          and not @mark(row + 1, column).joins_up
+      }
+
+      if is_in_name { found.push((row, column)) }
+    }
+  }
+
+  found
+}
+
+fn Grid.is_beside_level(self, row: Int, column: Int) -> Bool {
+  @mark(row, column - 1).is_level() or @mark(row, column + 1).is_level()
+}
+
+pub fn Grid.height(self) -> Int { @rows.size }
+pub fn Grid.width(self, row: Int) -> Int { @rows[row].cells.size }
+
+pub fn Grid.mark(self, row: Int, column: Int) -> Mark {
+  @rows.get(row)?.cells.get(column)?.mark else :blank
+}
+
+// Returns the characters in the columns from `first` to `last`, inclusive.
+pub fn Grid.text(self, row: Int, first: Int, last: Int) -> Str {
+  line = @rows[row]
+  line.text[line.cells[first].offset..(line.cells.get(last + 1)?.offset else line.text.size)]
+}

@@ -1,0 +1,36 @@
+table symbol(mark: Mark) -> Str {
+  :blank         => " "
+  :text          => "a"
+  :dash          => "-"
+  :underscore    => "_"
+  :bar           => "|"
+  :junction      => "+"
+  :top_corner    => "v"
+  :bottom_corner => "^"
+}
+
+fn marks(drawing: Str) -> Text {
+  grid = Grid(drawing)
+  rows = List.filled_by(grid.height(), row => {
+    List.filled_by(grid.width(row), column => symbol(grid.mark(row, column))).join("")
+  })
+
+  rows.join("\n")
+}
+
+test "box-drawing characters are strokes" {
+  expect marks("A ─┐\n   ├═\nB ━╯") == "a -v\n   +-\na -^"
+}
+
+test "a hyphen or a plus in a name isn't a stroke" {
+  expect marks("A-B--+") == "aaa--+"
+  expect marks("C++ _+") == "aaa _+"
+  expect marks("Ann+\n   |") == "aaa+\n   |"
+}
+
+test "columns are counted as they look" {
+  expect marks("ab\t|") == "aa      |"
+  expect marks("東京|") == "aaaa|"
+  expect marks("\u{feff}e\u{301}\u{a0}|\r\n|") == "a |\n|"
+  expect Grid("-東京-").text(0, 1, 4) == "東京"
+}
