@@ -18,3 +18,10 @@ pub fn postfix(text: Str) -> Bracket {
 
   bracket
 }
+
+// The reverse of `postfix`.
+pub fn to_postfix(bracket: Bracket) -> Text {
+  bracket.slots
+    .map(slot => "{if slot.feeders is none { "" } else { ">" }}{slot.label.text}")
+    .join(", ")
+}

@@ -1,0 +1,129 @@
+// Recovers the matches from a drawing's uprights and lines.
+import ./bracket { Bracket, Feeders, Label, Position }
+import ./grid { Grid }
+import ./strokes { Arm, Figure, Side, Upright }
+
+pub table Problem | message: Str {
+  no_matches      | "no match was found, where two lines join and a third leads on"
+  broken_upright  | "this upright doesn't join two lines to one. Is a row out of line?"
+  two_champions   | "this line leads nowhere, and so does another. Only the champion's may"
+  no_champion     | "this match doesn't lead on to a champion's line"
+  wrong_way       | "this line feeds a match, but isn't an entrant's or a winner's"
+  unnamed_entrant | "this entrant has no name"
+}
+
+pub data Unreadable { problem: Problem, position: Position? }
+
+// One match at an upright. The feeders are on one side, and the winner's line is on the other.
+data Fork { upright: Size, first: Arm, second: Arm, winner: Arm }
+
+// `forks` is keyed by the winner's line, and the side of the fork that it's on.
+data Layout { figure: Figure, forks: Map<(Size, Side), Fork> }
+
+pub fn parse(drawing: Str) -> Bracket {
+  layout = Layout(strokes.trace(Grid(drawing)))
+  layout.check_uprights()
+  final = layout.find_final()
+  var bracket = Bracket(), unused = copy layout.forks
+  _ = layout.add_match(final, edit bracket, edit unused)
+  for _, fork in unused { fail layout.problem_on(fork.winner, :no_champion) }
+  bracket
+}
+
+fn Layout.new(take figure: Figure) -> Layout {
+  var forks = Map<(Size, Side), Fork>()
+  for at, upright in figure.uprights {
+    for fork in forks_at(at, upright) { forks[(fork.winner.line, fork.winner.side)] = fork }
+  }
+
+  Layout { figure, forks }
+}
+
+// Returns no forks unless they account for every arm. There are several where matches are stacked
+// with no row between them, so that their uprights run together.
+fn forks_at(at: Size, upright: Upright) -> List<Fork> {
+  left = upright.arms.filter(arm => arm.side == :left)
+  right = upright.arms.filter(arm => arm.side == :right)
+  (feeders, winners) = if left.size > right.size { (left, right) } else { (right, left) }
+  if feeders.size != 2 * winners.size { return [] }
+
+  forks = List.filled_by(winners.size, i => {
+    Fork { upright: at, first: feeders[2 * i], second: feeders[2 * i + 1], winner: winners[i] }
+  })
+
+  if forks.all(fork => fork.first.row <= fork.winner.row <= fork.second.row) { forks } else { [] }
+}
+
+// Anything may be drawn above or below the bracket, such as a title in a box. But beside it, an
+// upright with lines and no match is damage, and ignoring it could lose an entrant.
+fn Layout.check_uprights(self) {
+  forks = @forks.values()
+  top = forks.map(fork => fork.first.row).min()
+    else fail Unreadable { problem: :no_matches, position: none }
+  bottom = forks.map(fork => fork.second.row).max() else panic("there's a fork")
+  in_use = Set.of(forks.map(fork => fork.upright))
+  for at, upright in @figure.uprights {
+    is_beside = upright.bottom >= top - 1 and upright.top <= bottom + 1
+    if is_beside and not upright.arms.is_empty() and not in_use.has(at) {
+      position = Position { row: upright.top + 1, column: upright.column + 1 }
+      fail Unreadable { problem: :broken_upright, position }
+    }
+  }
+}
+
+// The final is the one match whose winner goes no further.
+fn Layout.find_final(self) -> Fork {
+  forks = @forks.values()
+  match forks.filter(fork => @ends_free(fork.winner)) {
+    [final] => final
+    [] => fail @problem_on(forks[0].winner, :no_champion)
+    [first, ..] => fail @problem_on(first.winner, :two_champions)
+  }
+}
+
+// Adds a match and all that lead to it, and returns its slot. No fork can be reached twice, since
+// the only way to one is along its winner's line.
+fn Layout.add_match(
+  self,
+  fork: Fork,
+  edit bracket: Bracket,
+  edit unused: Map<(Size, Side), Fork>,
+) -> Size {
+  _ = unused.swap_remove((fork.winner.line, fork.winner.side))
+  first = @add_feeder(fork.first, edit bracket, edit unused)
+  second = @add_feeder(fork.second, edit bracket, edit unused)
+  bracket.add_match(
+    Feeders { first, second },
+    @label(fork.winner.line, fork.winner.side.opposite()),
+  )
+}
+
+fn Layout.add_feeder(
+  self,
+  arm: Arm,
+  edit bracket: Bracket,
+  edit unused: Map<(Size, Side), Fork>,
+) -> Size {
+  if @fork_behind(arm) is some(fork) { return @add_match(fork, edit bracket, edit unused) }
+  if not @ends_free(arm) { fail @problem_on(arm, :wrong_way) }
+
+  name = @label(arm.line, arm.side)
+  if name.text.is_empty() { fail @problem_on(arm, :unnamed_entrant) }
+  bracket.add_entrant(name)
+}
+
+// Returns the match whose winner comes along this arm.
+fn Layout.fork_behind(self, arm: Arm) -> Fork? { @forks.get((arm.line, arm.side.opposite())) }
+
+fn Layout.ends_free(self, arm: Arm) -> Bool { @figure.lines[arm.line].end(arm.side) is none }
+
+// Returns a line's first name, going from the end where its entrant comes in.
+fn Layout.label(self, line: Size, from: Side) -> Label {
+  labels = @figure.lines[line].labels
+  ordered = if from == :left { labels } else { labels.reversed() }
+  ordered.first_where(label => not label.text.is_empty()) else ordered[0]
+}
+
+fn Layout.problem_on(self, arm: Arm, problem: Problem) -> Unreadable {
+  Unreadable { problem, position: @label(arm.line, arm.side.opposite()).position }
+}

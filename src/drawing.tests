@@ -1,0 +1,80 @@
+import ./samples { to_postfix }
+
+fn read(drawing: Str) -> Text { to_postfix(parse(drawing)) }
+
+fn refusal(problem: Problem, row: Int, column: Int) -> Unreadable {
+  Unreadable { problem, position: Position { row, column } }
+}
+
+fn problem_in(drawing: Str) -> Unreadable? {
+  _ = parse(drawing) catch e { return e }
+  none
+}
+
+const four = """
+  Ann --+
+        +-- A --+
+  Bo ---+       |
+                +-------
+  Cy ---+       |
+        +-- D --+
+  Di ---+
+  """
+
+test "the strokes give the matches" { expect read(four) == "Ann, Bo, >A, Cy, Di, >D, >" }
+
+test "a bracket can run from right to left, in box-drawing characters" {
+  drawing = """
+          ┌── Ann
+    ── B ─┤
+          └── Bo
+    """
+
+  expect read(drawing) == "Ann, Bo, >B"
+}
+
+test "matches can be stacked with no row between them" {
+  drawing = """
+    Ann --+-- A --+-- C
+    Bo ---+       |
+    Cy ---+-- C --+
+    Di ---+
+    """
+
+  expect read(drawing) == "Ann, Bo, >A, Cy, Di, >C, >C"
+}
+
+test "titles and notes are ignored" {
+  title = "+-----+\n| Cup |\n+-----+\n\nName: ___Pat___\n\n"
+  noted = four.replace("Cy ---+       |", "Cy ---+  7pm  |")
+  expect read(title + noted + "\n\n-- \nPat | Sales") == read(four)
+}
+
+test "a broken drawing is refused, with the place" {
+  expect problem_in("") == Unreadable { problem: :no_matches, position: none }
+  expect problem_in(four.replace("- A -", "- Ann -")) == refusal(:broken_upright, 2, 17)
+  expect problem_in(four.replace("Di ---+", "Di -  +")) == refusal(:broken_upright, 5, 7)
+  expect problem_in(four.replace("Bo ", "---")) == refusal(:unnamed_entrant, 3, 1)
+  expect problem_in(four + "\n\n" + four) == refusal(:two_champions, 4, 16)
+}
+
+test "lines have to lead to a champion" {
+  head_on = """
+    Ann --+     +-- Cy
+          +-----+
+    Bo ---+     +-- Di
+    """
+
+  expect problem_in(head_on) == refusal(:no_champion, 2, 8)
+  expect problem_in(four + "\n\n" + head_on) == refusal(:no_champion, 10, 8)
+}
+
+test "a line can't feed two matches" {
+  drawing = """
+        +-- Ann --+
+    ----+         +-----+-- Cy
+        +-- Bo ---+     +-- Di
+    """
+
+  expect problem_in(drawing) == refusal(:wrong_way, 1, 9)
+}
