@@ -65,9 +65,17 @@ fn Layout.check_uprights(self) {
   for at, upright in @figure.uprights {
     is_beside = upright.bottom >= top - 1 and upright.top <= bottom + 1
     if is_beside and not upright.arms.is_empty() and not in_use.has(at) {
-      position = Position { row: upright.top + 1, column: upright.column + 1 }
-      fail Unreadable { problem: :broken_upright, position }
+      fail Unreadable { problem: :broken_upright, position: loose_end(upright) }
     }
+  }
+}
+
+// The damage is likely to be next to an end that has no line.
+fn loose_end(upright: Upright) -> Position {
+  is_top_joined = upright.arms.any(arm => arm.row <= upright.top)
+  Position {
+    row: 1 + if is_top_joined { upright.bottom } else { upright.top },
+    column: upright.column + 1,
   }
 }
 

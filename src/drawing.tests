@@ -53,7 +53,7 @@ test "titles and notes are ignored" {
 test "a broken drawing is refused, with the place" {
   expect problem_in("") == Unreadable { problem: :no_matches, position: none }
   expect problem_in(four.replace("- A -", "- Ann -")) == refusal(:broken_upright, 2, 17)
-  expect problem_in(four.replace("Di ---+", "Di -  +")) == refusal(:broken_upright, 5, 7)
+  expect problem_in(four.replace("Di ---+", "Di -  +")) == refusal(:broken_upright, 7, 7)
   expect problem_in(four.replace("Bo ", "---")) == refusal(:unnamed_entrant, 3, 1)
   expect problem_in(four + "\n\n" + four) == refusal(:two_champions, 4, 16)
 }

@@ -1,0 +1,35 @@
+// Puts people in order.
+import unicode
+import ./scoring { Score }
+
+pub data Entry { person: Text, score: Score }
+pub data Standing { rank: Int, entry: Entry }
+
+// People with equal points share a rank. Among them, whoever can still win more is listed first.
+pub fn rank(entries: [Entry]) -> List<Standing> {
+  claim is_permutation(result.map(standing => standing.entry), entries)
+  claim every standing in result {
+    standing.rank == 1 + entries.count(other => other.score.points > standing.entry.score.points)
+  }
+
+  // Nobody is listed below someone with fewer points.
+  claim every at in 1..result.size {
+    result[at - 1].entry.score.points >= result[at].entry.score.points
+  }
+
+  by_name = entries.sorted_by(entry => unicode.name_key(entry.person))
+  ordered = by_name.sorted_by(entry => (-entry.score.points, -entry.score.remaining))
+  ordered.map(entry => {
+    Standing { rank: 1 + entries.count(other => other.score.points > entry.score.points), entry }
+  })
+}
+
+test "equal points share a rank" {
+  scores = [("di", 2, 0), ("Cy", 5, 1), ("bo", 5, 1), ("Ed", 5, 4), ("Al", 1, 9)]
+  entries = scores.map(((person, points, remaining)) => {
+    Entry { person, score: Score { points, remaining } }
+  })
+
+  expect rank(entries).map(standing => "{standing.rank} {standing.entry.person}")
+    == ["1 Ed", "1 bo", "1 Cy", "4 di", "5 Al"]
+}
