@@ -3,22 +3,35 @@ import cli
 import io
 import printf
 import ./bracket { Bracket }
+import ./contest { Contest }
 import ./drawing
 import ./report
+import ./results { Results }
+import ./scoring { Score }
+import ./standings { Entry }
 
 // Scores knockout brackets that were filled in as text drawings.
 type Command =
+  | score(results: cli.File, entries: Entries, ScoreOptions)  // print the standings
   | show(file: cli.File)  // list the matches and picks in one drawing
 
-Command is cli.Cli
+type Entries = List<cli.File> where it.size > 0
 
-table Exit    | code: u8 {
-  done        | 0
-  bad_input   | 2
-  output_lost | 3
+data ScoreOptions {
+  points: Text?,  // what a match is worth in each round, as in 1,2,3,5 (default: 1, then doubling)
 }
 
-// Why a file can't be used. Each message names the file.
+Command is cli.Cli
+ScoreOptions is cli.Cli { points as "--points LIST" }
+
+table Exit       | code: u8 {
+  done           | 0
+  entry_left_out | 1
+  bad_input      | 2
+  output_lost    | 3
+}
+
+// Why a file or an option can't be used.
 data Refusal { messages: List<Text> }
 
 fn load(file: cli.File) -> Bracket {
@@ -31,8 +44,67 @@ fn load(file: cli.File) -> Bracket {
   }
 }
 
+fn parse_points(list: Str) -> List<Size> {
+  list.split(',').map(item => {
+    whole_number(item.trim()) else fail Refusal {
+      messages: ["--points needs a whole number for each round, as in 1,2,3,5"],
+    }
+  })
+}
+
+fn whole_number(text: Str) -> Size? { Size.of(try text.parse_digits(10)) }
+
+fn load_contest(file: cli.File, options: ScoreOptions) -> Contest {
+  points: List<Size>? = if options.points is some(list) { parse_points(list) } else { none }
+  bracket = load(file)
+  results = Results(bracket) catch doubtful {
+    fail Refusal { messages: report.doubtful_results(file.text(), bracket, doubtful) }
+  }
+
+  Contest(results, points) catch e { fail Refusal { messages: [report.bad_stakes(e)] } }
+}
+
+// Returns the score, and the queries for its owner.
+fn mark(contest: Contest, file: cli.File) -> (Score, List<Text>) {
+  bracket = load(file)
+  marked = contest.mark(bracket) catch e {
+    fail Refusal { messages: [report.wrong_draw(file.text(), e)] }
+  }
+
+  queries = report.queries(file.text(), bracket, marked.picks)
+  (marked.score, queries + report.blanks(file.text(), bracket, marked.picks))
+}
+
+// A pattern such as *.txt takes in the results too, which would top the standings.
+fn is_results(file: cli.File, results: cli.File) -> Bool {
+  // If the entry can't be looked at, loading it will say why.
+  io.is_same_file(file.path(), results.path()) catch _ { false }
+}
+
+// One person's bad file doesn't hold up everyone else's standings.
+fn score(results: cli.File, files: [cli.File], options: ScoreOptions) -> Exit {
+  contest = load_contest(results, options)
+  people = standings.people(files.map(file => file.text()))
+  var entries = List<Entry>(), queries = List<Text>(), left_out = List<Text>()
+  for at, file in files {
+    if is_results(file, results) { continue }
+
+    (total, own_queries) = mark(contest, file) catch refusal {
+      left_out += refusal.messages
+      continue
+    }
+
+    entries.push(Entry { person: people[at], score: total })
+    queries += own_queries
+  }
+
+  output = report.leaderboard(contest.results, standings.rank(entries), queries, left_out)
+  print(output, if left_out.is_empty() { :done } else { :entry_left_out })
+}
+
 fn run(command: Command) -> Exit {
   match command {
+    :score(results, entries, options) => score(results, entries, options)
     :show(file) => print(report.matches(file.text(), load(file)), :done)
   }
 }

@@ -20,6 +20,82 @@ fn refused(message: Str) -> CommandResult {
   CommandResult { exit_code: 2, stderr: "bracket: {message}\n" }
 }
 
+fn with_contest(scene: fn()) {
+  with_tool(() => {
+    write_file("results.txt", drawn("Miami", "", ""))
+    write_file("ann.txt", drawn("Mia", "D", "M"))
+    write_file("bo.txt", drawn("Main", "I", "M"))
+    write_file("cy.txt", drawn("M", "", "Miami"))
+    scene()
+  })
+}
+
+test "score prints the standings and the queries" with scenarios {
+  stdout = """
+    1 of 3 matches played
+
+    Rank  Name  Points  Remaining  Best
+       1  ann        1          3     4
+       2  cy         0          2     2
+       2  bo         0          1     1
+
+    Queries
+      cy.txt:2:11: "M" could be Miami or Maine
+      cy.txt:6:10: no pick here
+
+    """
+
+  with_contest(() => {
+    expect run_command("score results.txt bo.txt cy.txt ann.txt") == CommandResult { stdout }
+    expect run_command("score results.txt ann.txt bo.txt cy.txt ./results.txt").stdout == stdout
+  })
+}
+
+test "--points sets what each round is worth" with scenarios {
+  with_contest(() => {
+    expect run_command("score results.txt ann.txt --points 10,15").stdout
+      .ends_with("ann       10         25    35\n")
+    expect run_command("score results.txt ann.txt --points 1")
+      == refused("--points needs 2 numbers, one for each round")
+    expect run_command(
+      "score results.txt ann.txt --points={each("1,x", "1,-2", "1,", "1,99999999999999999999")}"
+    ) == refused("--points needs a whole number for each round, as in 1,2,3,5")
+  })
+}
+
+test "a bad entry is named, and the others are still scored" with scenarios {
+  stdout = """
+    1 of 3 matches played
+
+    Rank  Name  Points  Remaining  Best
+       1  ann        1          3     4
+
+    Not scored
+      bo.txt:7:1: the results have "Iowa" here, not "Ohio"
+      cy.txt:2:9: the results have other matches here
+      di.txt: no such file or folder
+
+    """
+
+  with_contest(() => {
+    write_file("bo.txt", drawn("", "", "").replace("Iowa", "Ohio"))
+    write_file("cy.txt", "Miami -+\n       +--\nMaine -+")
+    expect run_command("score results.txt ann.txt bo.txt cy.txt di.txt")
+      == CommandResult { exit_code: 1, stdout }
+  })
+}
+
+test "nothing is scored against doubtful results" with scenarios {
+  with_contest(() => {
+    write_file("results.txt", drawn("M", "", ""))
+    expect run_command("score results.txt ann.txt")
+      == refused("results.txt:2:11: \"M\" could be Miami or Maine")
+    write_file("results.txt", drawn("Miami", "", "Miami"))
+    expect run_command("score results.txt ann.txt")
+      == refused("results.txt:4:21: \"Miami\" wins before the opponent is known")
+  })
+}
+
 test "show lists the matches and the queries" with scenarios {
   with_tool(() => {
     write_file("pat.txt", drawn("M", "du", "Iowa"))

@@ -2,12 +2,47 @@
 import printf
 import unicode
 import ./bracket { Bracket, Position }
+import ./contest { WrongDraw }
 import ./picks { Pick }
+import ./results { Doubtful, Results }
+import ./scoring { Score }
+import ./stakes { StakesError }
+import ./standings { Standing }
 
 // Returns a message in the form that editors can jump to, with the file's text made safe to print.
 pub fn located(file: Str, position: Position?, message: Str) -> Text {
   place = if position is some(at) { "{file}:{at.row}:{at.column}" } else { "{file}" }
   printf.replace_control_chars("{place}: {message}")
+}
+
+pub fn leaderboard(
+  results: Results,
+  ranked: [Standing],
+  queried: [Text],
+  left_out: [Text],
+) -> Text {
+  var rows: List<List<Text>> = [["Rank", "Name", "Points", "Remaining", "Best"]]
+  for standing in ranked {
+    Score { points, remaining } = standing.entry.score
+    rows.push([
+      "{standing.rank}",
+      standing.entry.person,
+      "{points}",
+      "{remaining}",
+      "{points + remaining}",
+    ])
+  }
+
+  standings_table = unicode.format_table(rows, [:right, :left, :right, :right, :right])
+  "{progress(results)}\n\n{standings_table}"
+    + section("Queries", queried)
+    + section("Not scored", left_out)
+}
+
+fn progress(results: Results) -> Text {
+  match_count = results.bracket.slots.count(slot => slot.feeders is not none)
+  to_come = results.winners.count(winner => winner is none)
+  "{match_count - to_come} of {match_count.with_noun("match", "matches")} played"
 }
 
 // Lists the matches round by round, so that someone can see how their drawing was read.
@@ -64,4 +99,37 @@ fn query(bracket: Bracket, readings: [Pick], at: Size) -> Text? {
 
 fn either(bracket: Bracket, entrants: [Size]) -> Text {
   entrants.map(entrant => bracket.name(entrant)).join(" or ")
+}
+
+// Points out an entry's blank lines, since a pick that was typed off its line looks like one.
+pub fn blanks(file: Str, bracket: Bracket, readings: [Pick]) -> List<Text> {
+  first = readings.find(:blank) else return []
+  others = readings.count(pick => pick == :blank) - 1
+  more = if others == 0 { "" } else { ", or on {others.with_noun("other line", "other lines")}" }
+  [located(file, bracket.slots[first].label.position, "no pick here{more}")]
+}
+
+pub fn doubtful_results(file: Str, bracket: Bracket, doubtful: Doubtful) -> List<Text> {
+  readings = picks.resolve(bracket)
+  doubtful.slots.map(at => {
+    label = bracket.slots[at].label
+    message = query(bracket, readings, at) else "\"{label.text}\" wins before the opponent is known"
+    located(file, label.position, message)
+  })
+}
+
+pub fn wrong_draw(file: Str, difference: WrongDraw) -> Text {
+  match difference {
+    :other_entrant(found, expected) =>
+      located(file, found.position, "the results have \"{expected}\" here, not \"{found.text}\"")
+    :other_matches(found) => located(file, found.position, "the results have other matches here")
+  }
+}
+
+pub fn bad_stakes(problem: StakesError) -> Text {
+  match problem {
+    :wrong_count(rounds) =>
+      "--points needs {rounds.with_noun("number", "numbers")}, one for each round"
+    :too_large => "the points are too large to add up. Choose smaller ones with --points"
+  }
 }

@@ -24,6 +24,23 @@ pub fn rank(entries: [Entry]) -> List<Standing> {
   })
 }
 
+// Names each person after their file, without its folder or extension. Where two files would give
+// the same name, their whole paths are used.
+pub fn people(paths: [Str]) -> List<Text> {
+  var uses = Map<Text, Int>()
+  for path in paths { uses.increment(stem(path)) }
+  paths.map(path => if uses.get(stem(path)) == 1 { "{stem(path)}" } else { "{path}" })
+}
+
+fn stem(path: Str) -> Str {
+  file_name = path.cut_last('/').1 else path
+  (before, _) = file_name.cut_last('.')
+  if before.is_empty() { file_name } else { before }
+}
+
+expect people(["a.b/Ann", "J. Bo.txt", ".cy", "x/di.txt", "y/di.txt"])
+  == ["Ann", "J. Bo", ".cy", "x/di.txt", "y/di.txt"]
+
 test "equal points share a rank" {
   scores = [("di", 2, 0), ("Cy", 5, 1), ("bo", 5, 1), ("Ed", 5, 4), ("Al", 1, 9)]
   entries = scores.map(((person, points, remaining)) => {
