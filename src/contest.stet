@@ -35,7 +35,7 @@ fn check_same_draw(entry: Bracket, official: Bracket) {
   for at, slot in entry.slots {
     expected = official.slots.get(at) else fail WrongDraw.other_matches(slot.label)
     if slot.feeders != expected.feeders { fail WrongDraw.other_matches(slot.label) }
-    if slot.feeders is none and not is_same_name(slot.label.text, expected.label.text) {
+    if slot.feeders is none and not names.is_same(slot.label.text, expected.label.text) {
       fail WrongDraw.other_entrant(slot.label, expected.label.text)
     }
   }
@@ -44,5 +44,3 @@ fn check_same_draw(entry: Bracket, official: Bracket) {
     fail WrongDraw.other_matches(entry.slots[entry.slots.size - 1].label)
   }
 }
-
-fn is_same_name(a: Str, b: Str) -> Bool { names.fit(a, b) is :in_full | :verbatim }

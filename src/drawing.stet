@@ -1,6 +1,8 @@
 // Recovers the matches from a drawing's uprights and lines.
 import ./bracket { Bracket, Feeders, Label, Position }
 import ./grid { Grid }
+import ./names
+import ./steps
 import ./strokes { Arm, Figure, Side, Upright }
 
 pub table Problem | message: Str {
@@ -9,7 +11,8 @@ pub table Problem | message: Str {
   two_champions   | "this line leads nowhere, and so does another. Only the champion's may"
   no_champion     | "this match doesn't lead on to a champion's line"
   wrong_way       | "this line feeds a match, but isn't an entrant's or a winner's"
-  unnamed_entrant | "this entrant has no name"
+  only_byes       | "every match is a bye"
+  unnamed_entrant | "this entrant has no name. For a bye, write BYE"
 }
 
 pub data Unreadable { problem: Problem, position: Position? }
@@ -21,13 +24,16 @@ data Fork { upright: Size, first: Arm, second: Arm, winner: Arm }
 data Layout { figure: Figure, forks: Map<(Size, Side), Fork> }
 
 pub fn parse(drawing: Str) -> Bracket {
-  layout = Layout(strokes.trace(Grid(drawing)))
+  layout = Layout(steps.straighten(strokes.trace(Grid(drawing))))
   layout.check_uprights()
-  final = layout.find_final()
-  var bracket = Bracket(), unused = copy layout.forks
-  _ = layout.add_match(final, edit bracket, edit unused)
-  for _, fork in unused { fail layout.problem_on(fork.winner, :no_champion) }
-  bracket
+  var walk = Walk { bracket: Bracket(), visited: Set() }
+  _ = layout.add_fork(layout.find_final(), edit walk)
+  for _, fork in layout.forks {
+    if not walk.visited.has(fork) { fail layout.problem_on(fork.winner, :no_champion) }
+  }
+
+  if walk.bracket.slots.size < 2 { fail Unreadable { problem: :only_byes, position: none } }
+  walk.bracket
 }
 
 fn Layout.new(take figure: Figure) -> Layout {
@@ -89,35 +95,32 @@ fn Layout.find_final(self) -> Fork {
   }
 }
 
-// Adds a match and all that lead to it, and returns its slot. No fork can be reached twice, since
-// the only way to one is along its winner's line.
-fn Layout.add_match(
-  self,
-  fork: Fork,
-  edit bracket: Bracket,
-  edit unused: Map<(Size, Side), Fork>,
-) -> Size {
-  _ = unused.swap_remove((fork.winner.line, fork.winner.side))
-  first = @add_feeder(fork.first, edit bracket, edit unused)
-  second = @add_feeder(fork.second, edit bracket, edit unused)
-  bracket.add_match(
-    Feeders { first, second },
-    @label(fork.winner.line, fork.winner.side.opposite()),
-  )
+// The bracket so far, and the forks that are in it.
+data Walk { bracket: Bracket, visited: Set<Fork> }
+
+// Adds a match and all that lead to it, and returns the slot of whoever goes on. A match against a
+// bye isn't played, so it has no slot of its own. No fork can be reached twice, since the only way
+// to one is along its winner's line.
+fn Layout.add_match(self, first: Arm, second: Arm, winner: Label, edit walk: Walk) -> Size? {
+  match (@add_feeder(first, edit walk), @add_feeder(second, edit walk)) {
+    (some(a), some(b)) => walk.bracket.add_match(Feeders { first: a, second: b }, winner)
+    (unopposed, none) | (none, unopposed) => unopposed
+  }
 }
 
-fn Layout.add_feeder(
-  self,
-  arm: Arm,
-  edit bracket: Bracket,
-  edit unused: Map<(Size, Side), Fork>,
-) -> Size {
-  if @fork_behind(arm) is some(fork) { return @add_match(fork, edit bracket, edit unused) }
+fn Layout.add_fork(self, fork: Fork, edit walk: Walk) -> Size? {
+  walk.visited.add(fork)
+  @add_match(fork.first, fork.second, @winner_label(fork.winner), edit walk)
+}
+
+// Returns none for a bye.
+fn Layout.add_feeder(self, arm: Arm, edit walk: Walk) -> Size? {
+  if @fork_behind(arm) is some(fork) { return @add_fork(fork, edit walk) }
   if not @ends_free(arm) { fail @problem_on(arm, :wrong_way) }
 
   name = @label(arm.line, arm.side)
   if name.text.is_empty() { fail @problem_on(arm, :unnamed_entrant) }
-  bracket.add_entrant(name)
+  if names.is_same("bye", name.text) { none } else { walk.bracket.add_entrant(name) }
 }
 
 // Returns the match whose winner comes along this arm.
@@ -132,6 +135,8 @@ fn Layout.label(self, line: Size, from: Side) -> Label {
   ordered.first_where(label => not label.text.is_empty()) else ordered[0]
 }
 
+fn Layout.winner_label(self, arm: Arm) -> Label { @label(arm.line, arm.side.opposite()) }
+
 fn Layout.problem_on(self, arm: Arm, problem: Problem) -> Unreadable {
-  Unreadable { problem, position: @label(arm.line, arm.side.opposite()).position }
+  Unreadable { problem, position: @winner_label(arm).position }
 }

@@ -78,3 +78,37 @@ test "a line can't feed two matches" {
 
   expect problem_in(drawing) == refusal(:wrong_way, 1, 9)
 }
+
+test "a bye can be a line that skips a round, or a match against BYE" {
+  long_line = """
+    Ann ----------+
+                  +-- A
+    Cy ---+       |
+          +-- D --+
+    Di ---+
+    """
+
+  expect read(long_line) == "Ann, Cy, Di, >D, >A"
+  expect read(four.replace("Bo ---", each("BYE --", "(bye)-", "16 Bye"))) == "Ann, Cy, Di, >D, >"
+  expect read(four.replace("Ann", "bye").replace("Bo -", "bye ")) == "Cy, Di, >D"
+  expect problem_in("Ann -+\n     +--\nBYE -+")?.problem == :only_byes
+}
+
+test "a line can step up or down, and the name that it starts with counts" {
+  stepped = """
+    Ann --+
+          +-- A --+
+                  +--+
+    Cy ---+       |  +-- A
+          +---+-D-+
+    Di ---+
+    """
+
+  expect read(stepped) == "Ann, Cy, Di, >D, >A"
+  expect read("      +-- Ann\n  +-A-+\n--+\n  +--- Bo") == "Ann, Bo, >"
+}
+
+test "a match that has lost a line isn't taken for a bye" {
+  expect problem_in(four.replace("Bo ---+", "      +")) == refusal(:broken_upright, 3, 7)
+  expect problem_in(four.replace("Di ---+", " Di ---+")) == refusal(:broken_upright, 7, 8)
+}

@@ -20,6 +20,8 @@ pub fn fit(written: Str, name: Str) -> Fit {
   if abbreviates(written_words, name_words) { :abbreviated } else { :no_fit }
 }
 
+pub fn is_same(written: Str, name: Str) -> Bool { fit(written, name) is :in_full | :verbatim }
+
 // A placeholder such as "?" or "..." counts as blank.
 pub fn is_blank(text: Str) -> Bool { words(text).is_empty() }
 

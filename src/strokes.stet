@@ -4,7 +4,10 @@ import ./bracket { Label, Position }
 import ./grid { Grid }
 import ./names
 
-pub type Side = left | right
+pub table Side | step: Int {
+  left         | -1
+  right        | 1
+}
 
 pub fn Side.opposite(self) -> Side {
   if self == :left { :right } else { :left }
@@ -27,6 +30,10 @@ pub data Figure { uprights: List<Upright>, lines: List<Line> }
 
 // A run of text and level strokes in one row, from column `first` to `last`, inclusive.
 data Piece { row: Int, first: Int, last: Int, has_strokes: Bool, label: Label }
+
+fn Piece.end(self, side: Side) -> Int {
+  if side == :left { @first } else { @last }
+}
 
 // The upright that passes through each (row, column).
 type UprightCells = Map<(Int, Int), Size>
@@ -76,7 +83,11 @@ fn find_lines(grid: Grid) -> List<List<Piece>> {
   var lines = List<List<Piece>>()
   for row in 0..grid.height() {
     for span in spans(grid, row) {
-      if stroked_line(span) is some(parts) { lines.push(parts) }
+      if stroked_line(span) is some(parts) {
+        lines.push(parts)
+      } else {
+        lines += span.filter(piece => is_overwritten_line(grid, piece)).map(piece => [piece])
+      }
     }
   }
 
@@ -155,9 +166,26 @@ fn stroked_line(span: [Piece]) -> List<Piece>? {
   copy span[from..to + 1]
 }
 
-// Returns the upright that a line's outermost piece touches, with at most one blank between them.
+// A name may cover every stroke of its line. Unlike a note, it's then right against an upright, or
+// next to a joint or an end of one.
+fn is_overwritten_line(grid: Grid, piece: Piece) -> Bool {
+  Side.all.any(side => {
+    column = column_beside(grid, piece, side)
+    mark = grid.mark(piece.row, column)
+    passes_by = mark == :bar
+      and grid.mark(piece.row - 1, column).joins_down
+      and grid.mark(piece.row + 1, column).joins_up
+    mark.is_upright() and (column == piece.end(side) + side.step or not passes_by)
+  })
+}
+
+// A line may be one blank away from its upright.
+fn column_beside(grid: Grid, piece: Piece, side: Side) -> Int {
+  next = piece.end(side) + side.step
+  if grid.mark(piece.row, next) == :blank { next + side.step } else { next }
+}
+
+// Returns the upright that a line's outermost piece meets.
 fn upright_at_end(grid: Grid, cells: UprightCells, piece: Piece, side: Side) -> Size? {
-  (end, step) = if side == :left { (piece.first, -1) } else { (piece.last, 1) }
-  beside = if grid.mark(piece.row, end + step) == :blank { end + 2 * step } else { end + step }
-  cells.get((piece.row, beside))
+  cells.get((piece.row, column_beside(grid, piece, side)))
 }

@@ -30,6 +30,11 @@ test "a name can be anywhere on its line" {
   expect lines_of("|---     Duke") == ["|,Duke"]
 }
 
+test "a name can cover all of its line" {
+  expect lines_of("|\n|Villanova\n|") == ["|Villanova"]
+  expect lines_of("Ann ┐\n    ├ A\n Bo ┘") == ["Ann|", "|A", "Bo|"]
+}
+
 test "a line that stops short doesn't meet the upright" {
   expect lines_of("|-- Duke --  |") == ["|Duke"]
 }
@@ -37,6 +42,7 @@ test "a line that stops short doesn't meet the upright" {
 test "notes, headings and placeholders aren't names" {
   expect lines_of("EAST     Duke ---|") == ["Duke|"]
   expect lines_of("|   Game 1   |") == []
+  expect lines_of("|\n| Game 1\n|") == []
   expect lines_of("|-- Champion: --- Duke --") == ["|Duke"]
   expect lines_of("|__Champion:____") == ["|"]
   expect lines_of("Alien: Covenant --|") == ["Alien: Covenant|"]

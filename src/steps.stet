@@ -1,0 +1,43 @@
+// A step is an upright with one line in and one line out, as where a bye is drawn with no opponent.
+// Nothing is decided there, so the two lines are really one.
+import ./strokes { Figure, Line, Upright }
+
+// Joins the lines on each side of every step, and leaves the steps with no arms.
+pub fn straighten(figure: Figure) -> Figure {
+  var lines = List<Line>(), joined_into = Map<Size, Size>()
+  for at, start in figure.lines {
+    if line_after(figure, start.left) is not none { continue }
+
+    var line = copy start
+    joined_into[at] = lines.size
+    while line_after(figure, line.right) is some(next) {
+      joined_into[next] = lines.size
+      line.labels.extend(figure.lines[next].labels)
+      line.right = figure.lines[next].right
+    }
+
+    lines.push(line)
+  }
+
+  var uprights = copy figure.uprights
+  for edit upright in uprights {
+    if is_step(upright) { upright.arms.clear() }
+    for edit arm in upright.arms {
+      arm.line = joined_into.get(arm.line) else panic("a line that ends has been followed")
+    }
+  }
+
+  Figure { uprights, lines }
+}
+
+// Returns the line to the right of an upright, if that's a step.
+fn line_after(figure: Figure, at: Size?) -> Size? {
+  upright = figure.uprights[try at]
+  if is_step(upright) { upright.arms.first_where(arm => arm.side == :right)?.line } else { none }
+}
+
+// An upright that sticks out past its two lines isn't a step. It has probably lost a third.
+fn is_step(upright: Upright) -> Bool {
+  [upper, lower] = upright.arms else return false
+  upper.side != lower.side and upper.row <= upright.top and upright.bottom <= lower.row
+}
