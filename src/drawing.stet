@@ -2,8 +2,9 @@
 import ./bracket { Bracket, Feeders, Label, Position }
 import ./grid { Grid }
 import ./names
+import ./pieces { Side }
 import ./steps
-import ./strokes { Arm, Figure, Side, Upright }
+import ./strokes { Arm, Figure, Upright }
 
 pub table Problem | message: Str {
   no_matches      | "no match was found, where two lines join and a third leads on"

@@ -1,17 +1,7 @@
 // Follows a drawing's strokes to find its uprights, and the lines that run between them.
-import unicode
-import ./bracket { Label, Position }
+import ./bracket { Label }
 import ./grid { Grid }
-import ./names
-
-pub table Side | step: Int {
-  left         | -1
-  right        | 1
-}
-
-pub fn Side.opposite(self) -> Side {
-  if self == :left { :right } else { :left }
-}
+import ./pieces { Piece, Side }
 
 // An unbroken vertical stroke. Its arms are in order from the top.
 pub data Upright { column: Int, top: Int, bottom: Int, arms: List<Arm> = [] }
@@ -28,20 +18,13 @@ pub fn Line.end(self, side: Side) -> Size? {
 
 pub data Figure { uprights: List<Upright>, lines: List<Line> }
 
-// A run of text and level strokes in one row, from column `first` to `last`, inclusive.
-data Piece { row: Int, first: Int, last: Int, has_strokes: Bool, label: Label }
-
-fn Piece.end(self, side: Side) -> Int {
-  if side == :left { @first } else { @last }
-}
-
 // The upright that passes through each (row, column).
 type UprightCells = Map<(Int, Int), Size>
 
 pub fn trace(grid: Grid) -> Figure {
   var (uprights, cells) = find_uprights(grid)
   var lines = List<Line>()
-  for parts in find_lines(grid) {
+  for parts in pieces.find_lines(grid) {
     row = parts[0].row
     left = upright_at_end(grid, cells, parts[0], :left)
     right = upright_at_end(grid, cells, parts[parts.size - 1], :right)
@@ -78,114 +61,7 @@ fn find_uprights(grid: Grid) -> (List<Upright>, UprightCells) {
   (uprights, cells)
 }
 
-// Returns the parts of each line, from the top of the drawing down.
-fn find_lines(grid: Grid) -> List<List<Piece>> {
-  var lines = List<List<Piece>>()
-  for row in 0..grid.height() {
-    for span in spans(grid, row) {
-      if stroked_line(span) is some(parts) {
-        lines.push(parts)
-      } else {
-        lines += span.filter(piece => is_overwritten_line(grid, piece)).map(piece => [piece])
-      }
-    }
-  }
-
-  lines
-}
-
-// Returns a row's pieces, in groups that have no upright between them.
-fn spans(grid: Grid, row: Int) -> List<List<Piece>> {
-  var found = List<List<Piece>>(), span = List<Piece>(), column = 0
-  while column < grid.width(row) {
-    mark = grid.mark(row, column)
-    if mark.is_upright() {
-      if not span.is_empty() { found.push(replace(edit span, [])) }
-    } else if mark != :blank {
-      piece = piece_from(grid, row, column)
-      column = piece.last
-      span.push(piece)
-    }
-
-    column += 1
-  }
-
-  if not span.is_empty() { found.push(span) }
-  found
-}
-
-// A piece goes on past one blank, or past two if they're in the middle of a name.
-fn piece_from(grid: Grid, row: Int, first: Int) -> Piece {
-  var last = first, has_strokes = grid.mark(row, first).is_level()
-  for column in first + 1..grid.width(row) {
-    mark = grid.mark(row, column)
-    widest_gap = if mark == :text and grid.mark(row, last) == :text { 2 } else { 1 }
-    if mark == :blank { continue }
-    if mark.is_upright() or column - last - 1 > widest_gap { break }
-    last = column
-    if mark.is_level() { has_strokes = true }
-  }
-
-  Piece { row, first, last, has_strokes, label: label_in(grid, row, first, last) }
-}
-
-fn label_in(grid: Grid, row: Int, first: Int, last: Int) -> Label {
-  var from = first, to = last
-  for column in first..=last {
-    if ends_heading(grid, row, column, last) { from = column + 1 }
-  }
-
-  while from <= to and grid.mark(row, from) != :text { from += 1 }
-  while from <= to and grid.mark(row, to) != :text { to -= 1 }
-  if from > to or names.is_blank(grid.text(row, from, to)) {
-    return Label { text: "", position: Position { row: row + 1, column: first + 1 } }
-  }
-
-  // Underscores show between the words of a name that was typed over them.
-  spaced = grid.text(row, from, to).replace("_", " ")
-  text = unicode.words(spaced).list().join(" ")
-  Label { text, position: Position { row: row + 1, column: from + 1 } }
-}
-
-// A colon ends a heading, as in "Champion: ____", unless text follows, as in "Alien: Covenant".
-fn ends_heading(grid: Grid, row: Int, column: Int, last: Int) -> Bool {
-  if grid.text(row, column, column) != ":" { return false }
-  next = if grid.mark(row, column + 1) == :blank { column + 2 } else { column + 1 }
-  column == last or grid.mark(row, next).is_level()
-}
-
-// A span has at most one line, which runs from its first stroke to its last. Text further out is
-// only a note, unless the line has no other name, as in "Duke     ---+".
-fn stroked_line(span: [Piece]) -> List<Piece>? {
-  var from = try span.find_where(piece => piece.has_strokes)
-  var to = try span.find_last_where(piece => piece.has_strokes)
-  if span[from..to + 1].all(piece => piece.label.text.is_empty()) {
-    if from > 0 { from -= 1 } else if to + 1 < span.size { to += 1 }
-  }
-
-  copy span[from..to + 1]
-}
-
-// A name may cover every stroke of its line. Unlike a note, it's then right against an upright, or
-// next to a joint or an end of one.
-fn is_overwritten_line(grid: Grid, piece: Piece) -> Bool {
-  Side.all.any(side => {
-    column = column_beside(grid, piece, side)
-    mark = grid.mark(piece.row, column)
-    passes_by = mark == :bar
-      and grid.mark(piece.row - 1, column).joins_down
-      and grid.mark(piece.row + 1, column).joins_up
-    mark.is_upright() and (column == piece.end(side) + side.step or not passes_by)
-  })
-}
-
-// A line may be one blank away from its upright.
-fn column_beside(grid: Grid, piece: Piece, side: Side) -> Int {
-  next = piece.end(side) + side.step
-  if grid.mark(piece.row, next) == :blank { next + side.step } else { next }
-}
-
 // Returns the upright that a line's outermost piece meets.
 fn upright_at_end(grid: Grid, cells: UprightCells, piece: Piece, side: Side) -> Size? {
-  cells.get((piece.row, column_beside(grid, piece, side)))
+  cells.get((piece.row, pieces.column_beside(grid, piece, side)))
 }

@@ -15,7 +15,8 @@ test "an upright gathers the lines that touch it" {
   ]
 
   expect figure.uprights == [Upright { column: 6, top: 0, bottom: 2, arms }]
-  expect figure.lines[1].labels == [Label { text: "A", position: Position { row: 2, column: 11 } }]
+  expect figure.lines[1].labels
+    == [Label { text: "A", position: bracket.Position { row: 2, column: 11 } }]
 }
 
 test "stacked corners are separate uprights" {
