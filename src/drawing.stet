@@ -9,6 +9,7 @@ import ./strokes { Arm, Figure, Upright }
 pub table Problem | message: Str {
   no_matches      | "no match was found, where two lines join and a third leads on"
   broken_upright  | "this upright doesn't join two lines to one. Is a row out of line?"
+  loose_line      | "this line doesn't reach an upright"
   two_champions   | "this line leads nowhere, and so does another. Only the champion's may"
   no_champion     | "this match doesn't lead on to a champion's line"
   wrong_way       | "this line feeds a match, but isn't an entrant's or a winner's"
@@ -26,7 +27,7 @@ data Layout { figure: Figure, forks: Map<(Size, Side), Fork> }
 
 pub fn parse(drawing: Str) -> Bracket {
   layout = Layout(steps.straighten(strokes.trace(Grid(drawing))))
-  layout.check_uprights()
+  layout.check_for_damage()
   var walk = Walk { bracket: Bracket(), visited: Set() }
   _ = layout.add_fork(layout.find_final(), edit walk)
   for _, fork in layout.forks {
@@ -61,18 +62,31 @@ fn forks_at(at: Size, upright: Upright) -> List<Fork> {
   if forks.all(fork => fork.first.row <= fork.winner.row <= fork.second.row) { forks } else { [] }
 }
 
-// Anything may be drawn above or below the bracket, such as a title in a box. But beside it, an
-// upright with lines and no match is damage, and ignoring it could lose an entrant.
-fn Layout.check_uprights(self) {
+// Anything may be drawn above or below the bracket, such as a title in a box. But strokes that are
+// left over in its own rows are damage, and ignoring them could lose an entrant.
+fn Layout.check_for_damage(self) {
   forks = @forks.values()
-  top = forks.map(fork => fork.first.row).min()
+  top = forks.map(fork => fork.first.row - 1).min()
     else fail Unreadable { problem: :no_matches, position: none }
-  bottom = forks.map(fork => fork.second.row).max() else panic("there's a fork")
+  bottom = forks.map(fork => fork.second.row + 1).max() else panic("there's a fork")
   in_use = Set.of(forks.map(fork => fork.upright))
+  var columns = Set<Int>()
   for at, upright in @figure.uprights {
-    is_beside = upright.bottom >= top - 1 and upright.top <= bottom + 1
-    if is_beside and not upright.arms.is_empty() and not in_use.has(at) {
+    if upright.bottom < top or upright.top > bottom { continue }
+
+    columns.add(upright.column)
+    if not upright.arms.is_empty() and not in_use.has(at) {
       fail Unreadable { problem: :broken_upright, position: loose_end(upright) }
+    }
+  }
+
+  // An entrant whose corner is missing leaves the rest of its match looking like a step.
+  for piece in @figure.loose {
+    is_named_line = piece.has_strokes and not piece.label.text.is_empty()
+    ends_near_upright =
+      Side.all.any(side => [-1, 0, 1, 2].any(gap => columns.has(piece.end(side) + gap * side.step)))
+    if is_named_line and ends_near_upright and top <= piece.row <= bottom {
+      fail Unreadable { problem: :loose_line, position: piece.label.position }
     }
   }
 }

@@ -110,5 +110,42 @@ test "a line can step up or down, and the name that it starts with counts" {
 
 test "a match that has lost a line isn't taken for a bye" {
   expect problem_in(four.replace("Bo ---+", "      +")) == refusal(:broken_upright, 3, 7)
+  expect problem_in(four.replace("Di ---+", "Di ---")) == refusal(:loose_line, 7, 1)
+  expect problem_in(four.replace("Ann --+", "Ann --")) == refusal(:loose_line, 1, 1)
   expect problem_in(four.replace("Di ---+", " Di ---+")) == refusal(:broken_upright, 7, 8)
+}
+
+test "lines can be underscores, with bars or slashes" {
+  drawing = """
+    Ann___
+          |_A____
+    Bo____|      |
+                 |__C__
+    Cy_____      |
+          \\Cyndi_|
+    Di____/
+    """
+
+  expect read(drawing) == "Ann, Bo, >A, Cy, Di, >Cyndi, >C"
+  expect read("Ann_\nBo__|_B_\nCy__    |__\nDi__|___|") == "Ann, Bo, >B, Cy, Di, >, >"
+}
+
+test "corners can be dots and quotes, or be left out" {
+  expect read("Ann --.\n      |-- A\nBo ---'") == "Ann, Bo, >A"
+  expect read("Ann --\n      |-- A\nBo ---") == "Ann, Bo, >A"
+}
+
+test "names can be above their lines" {
+  drawing = """
+     Ann
+    ------+ A
+     Bo   +-----+
+    ------+     | Champion:
+                +-----
+     Cy         |
+    ------------+
+    """
+
+  expect read(drawing) == "Ann, Bo, >A, Cy, >"
+  expect read(drawing.replace("Champion:", "Cy")) == "Ann, Bo, >A, Cy, >Cy"
 }

@@ -20,12 +20,14 @@ pub fn Mark.is_upright(self) -> Bool { @joins_up or @joins_down }
 // What a character is, before its neighbors are looked at.
 table mark_of(c: Char) -> Mark {
   '-' or '=' or '–' or '—' or '─' or '━' or '═' => :dash
-  '_'                      => :underscore
-  '|' or '│' or '┃' or '║' => :bar
+  '_'                                     => :underscore
+  '|' or '/' or '\\' or '│' or '┃' or '║' => :bar
   '+' or '├' or '┤' or '┼' or '┣' or '┫' or '╋' or '╠' or '╣' or '╬' => :junction
   '┌' or '┐' or '┬' or '╭' or '╮' or '┏' or '┓' or '┳' or '╔' or '╗' or '╦' => :top_corner
   '└' or '┘' or '┴' or '╰' or '╯' or '┗' or '┛' or '┻' or '╚' or '╝' or '╩' => :bottom_corner
-  else                     => :text
+  '.' or ','                              => :top_corner
+  '\'' or '`'                             => :bottom_corner
+  else                                    => :text
 }
 
 // `offset` is where the cell's character starts in the row's text. A wide character has two cells.
@@ -58,33 +60,45 @@ fn lay_out(line: Str) -> Row {
   Row { text: line, cells }
 }
 
-// Finds the characters that look like strokes but are part of a name, as in Winston-Salem or C++.
 fn Grid.punctuation(self) -> List<(Int, Int)> {
   var found = List<(Int, Int)>()
   for row, line in @rows {
     for column, cell in line.cells {
-      is_in_name = if cell.mark.is_level() {
-        @mark(row, column - 1) == :text and @mark(row, column + 1) == :text
-      } else {
-        line.text[cell.offset] == '+'
-          and not @is_beside_level(row, column)
-          and not @mark(row - 1, column).joins_down
-          and not @mark(row + 1, column).joins_up
-      }
-
-      if is_in_name { found.push((row, column)) }
+      if @is_punctuation(row, column, line.text[cell.offset]) { found.push((row, column)) }
     }
   }
 
   found
 }
 
-fn Grid.is_beside_level(self, row: Int, column: Int) -> Bool {
-  @mark(row, column - 1).is_level() or @mark(row, column + 1).is_level()
+// Some characters look like strokes but are part of a name, as in Winston-Salem, C++ or St. John's.
+fn Grid.is_punctuation(self, row: Int, column: Int, first_byte: u8) -> Bool {
+  mark = @mark(row, column)
+  (left, right) = (@mark(row, column - 1), @mark(row, column + 1))
+  if mark.is_level() { return left == :text and right == :text }
+
+  meets_level = left.is_level() or right.is_level()
+  meets_upright = (mark.joins_up and @mark(row - 1, column).joins_down)
+    or (mark.joins_down and @mark(row + 1, column).joins_up)
+  match first_byte {
+    '+' => not (meets_level or meets_upright)
+    '/' | '\\' => not (meets_upright and (meets_level or @is_in_chevron(row, column)))
+    '.' | ',' | '\'' | '`' => not (meets_upright and meets_level)
+    else => false
+  }
+}
+
+// Two slashes that lean opposite ways, one above the other, are strokes even with names up against
+// them.
+fn Grid.is_in_chevron(self, row: Int, column: Int) -> Bool {
+  other = if @text(row, column, column) == "/" { "\\" } else { "/" }
+  [row - 1, row + 1].any(
+    next => @mark(next, column) == :bar and @text(next, column, column) == other
+  )
 }
 
 pub fn Grid.height(self) -> Int { @rows.size }
-pub fn Grid.width(self, row: Int) -> Int { @rows[row].cells.size }
+pub fn Grid.width(self, row: Int) -> Int { @rows.get(row)?.cells.size else 0 }
 
 pub fn Grid.mark(self, row: Int, column: Int) -> Mark {
   @rows.get(row)?.cells.get(column)?.mark else :blank

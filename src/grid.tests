@@ -28,6 +28,11 @@ test "a hyphen or a plus in a name isn't a stroke" {
   expect marks("Ann+\n   |") == "aaa+\n   |"
 }
 
+test "slashes, dots and quotes are strokes only at a corner" {
+  expect marks("-. _\\\n-' _/") == "-v _|\n-^ _|"
+  expect marks("A/B St.--\nC/D O'Neil") == "aaa aaa--\naaa aaaaaa"
+}
+
 test "columns are counted as they look" {
   expect marks("ab\t|") == "aa      |"
   expect marks("東京|") == "aaaa|"

@@ -22,18 +22,34 @@ pub fn Piece.end(self, side: Side) -> Int {
 
 // Returns the parts of each line, from the top of the drawing down.
 pub fn find_lines(grid: Grid) -> List<List<Piece>> {
-  var lines = List<List<Piece>>()
-  for row in 0..grid.height() {
+  var lines = List<List<Piece>>(), text_above = List<Piece>()
+
+  // Bare text waits a row, to see if a line is under it. So this goes one past the last row.
+  for row in 0..=grid.height() {
+    var stroked = List<List<Piece>>(), text = List<Piece>()
     for span in spans(grid, row) {
-      if stroked_line(span) is some(parts) {
-        lines.push(parts)
-      } else {
-        lines += span.filter(piece => is_overwritten_line(grid, piece)).map(piece => [piece])
-      }
+      if stroked_line(span) is some(parts) { stroked.push(parts) } else { text += span }
     }
+
+    for edit parts in stroked { take_captions(edit parts, edit text_above) }
+    lines += text_above.filter(piece => is_overwritten_line(grid, piece)).map(piece => [piece])
+    lines += stroked
+    text_above = text
   }
 
   lines
+}
+
+// A name may sit just above a blank line, in place of on it.
+fn take_captions(edit parts: List<Piece>, edit text_above: List<Piece>) {
+  if parts.any(part => not part.has_strokes) { return }
+
+  for edit part in parts {
+    if not part.label.text.is_empty() { continue }
+    at = text_above.find_where(text => text.first <= part.last and part.first <= text.last)
+      else continue
+    part.label = text_above.remove(at).label
+  }
 }
 
 // Returns a row's pieces, in groups that have no upright between them.

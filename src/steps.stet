@@ -27,7 +27,7 @@ pub fn straighten(figure: Figure) -> Figure {
     }
   }
 
-  Figure { uprights, lines }
+  Figure { uprights, lines, loose: figure.loose }
 }
 
 // Returns the line to the right of an upright, if that's a step.

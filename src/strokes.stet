@@ -16,18 +16,24 @@ pub fn Line.end(self, side: Side) -> Size? {
   if side == :left { @left } else { @right }
 }
 
-pub data Figure { uprights: List<Upright>, lines: List<Line> }
+// `loose` has the pieces that aren't joined to any upright.
+pub data Figure { uprights: List<Upright>, lines: List<Line>, loose: List<Piece> }
 
 // The upright that passes through each (row, column).
 type UprightCells = Map<(Int, Int), Size>
 
 pub fn trace(grid: Grid) -> Figure {
   var (uprights, cells) = find_uprights(grid)
-  var lines = List<Line>()
+  var lines = List<Line>(), loose = List<Piece>()
   for parts in pieces.find_lines(grid) {
     row = parts[0].row
     left = upright_at_end(grid, cells, parts[0], :left)
     right = upright_at_end(grid, cells, parts[parts.size - 1], :right)
+    if left is none and right is none {
+      loose += parts
+      continue
+    }
+
     if left is some(at) {
       uprights[at].arms.push(Arm { line: lines.size, side: :right, row })
     }
@@ -39,7 +45,7 @@ pub fn trace(grid: Grid) -> Figure {
     lines.push(Line { labels: parts.map(part => part.label), left, right })
   }
 
-  Figure { uprights, lines }
+  Figure { uprights, lines, loose }
 }
 
 fn find_uprights(grid: Grid) -> (List<Upright>, UprightCells) {
@@ -61,7 +67,20 @@ fn find_uprights(grid: Grid) -> (List<Upright>, UprightCells) {
   (uprights, cells)
 }
 
-// Returns the upright that a line's outermost piece meets.
+// Returns the upright that a line's outermost piece meets. A bar has no corner to draw, so it also
+// meets a line that ends just above its top or below its foot. An underscore is too low in its row
+// to meet the bar above.
 fn upright_at_end(grid: Grid, cells: UprightCells, piece: Piece, side: Side) -> Size? {
-  cells.get((piece.row, pieces.column_beside(grid, piece, side)))
+  row = piece.row
+  if cells.get((row, pieces.column_beside(grid, piece, side))) is some(at) { return at }
+
+  end = piece.end(side)
+  rows: List<Int> = if grid.mark(row, end) == :dash { [row + 1, row - 1] } else { [row + 1] }
+  for bar_row in rows {
+    for column in [end + side.step, end] {
+      if grid.mark(bar_row, column) == :bar { return cells.get((bar_row, column)) }
+    }
+  }
+
+  none
 }
