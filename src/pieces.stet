@@ -20,9 +20,11 @@ pub fn Piece.end(self, side: Side) -> Int {
   if side == :left { @first } else { @last }
 }
 
-// Returns the parts of each line, from the top of the drawing down.
-pub fn find_lines(grid: Grid) -> List<List<Piece>> {
-  var lines = List<List<Piece>>(), text_above = List<Piece>()
+// Each line is a list of its parts, and they're in order from the top. Notes are the other text.
+pub data Writing { lines: List<List<Piece>>, notes: List<Piece> }
+
+pub fn find_lines(grid: Grid) -> Writing {
+  var lines = List<List<Piece>>(), notes = List<Piece>(), text_above = List<Piece>()
 
   // Bare text waits a row, to see if a line is under it. So this goes one past the last row.
   for row in 0..=grid.height() {
@@ -32,12 +34,15 @@ pub fn find_lines(grid: Grid) -> List<List<Piece>> {
     }
 
     for edit parts in stroked { take_captions(edit parts, edit text_above) }
-    lines += text_above.filter(piece => is_overwritten_line(grid, piece)).map(piece => [piece])
+    for piece in text_above {
+      if is_overwritten_line(grid, piece) { lines.push([piece]) } else { notes.push(piece) }
+    }
+
     lines += stroked
     text_above = text
   }
 
-  lines
+  Writing { lines, notes }
 }
 
 // A name may sit just above a blank line, in place of on it.

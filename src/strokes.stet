@@ -24,8 +24,9 @@ type UprightCells = Map<(Int, Int), Size>
 
 pub fn trace(grid: Grid) -> Figure {
   var (uprights, cells) = find_uprights(grid)
-  var lines = List<Line>(), loose = List<Piece>()
-  for parts in pieces.find_lines(grid) {
+  writing = pieces.find_lines(grid)
+  var lines = List<Line>(), loose = writing.notes
+  for parts in writing.lines {
     row = parts[0].row
     left = upright_at_end(grid, cells, parts[0], :left)
     right = upright_at_end(grid, cells, parts[parts.size - 1], :right)
