@@ -2,6 +2,7 @@
 import ./bracket { Bracket, Feeders, Label, Position }
 import ./grid { Grid }
 import ./layout { Fork, Layout }
+import ./meeting { Meeting }
 import ./names
 import ./pieces { Side }
 import ./steps
@@ -22,11 +23,22 @@ pub data Unreadable { problem: Problem, position: Position? }
 
 pub fn parse(drawing: Str) -> Bracket {
   layout = Layout(steps.straighten(strokes.trace(Grid(drawing))))
-  check_for_damage(layout)
+  middle = meeting.find(layout)
+  check_for_damage(layout, middle)
   var walk = Walk { bracket: Bracket(), visited: Set() }
-  _ = add_fork(layout, find_final(layout), edit walk)
+  if middle is some(Meeting { left, right, champion, .. }) {
+    first = add_fork(layout, left.fork, left.finalist, edit walk)
+    second = add_fork(layout, right.fork, right.finalist, edit walk)
+    _ = walk.add_match(first, second, champion)
+  } else {
+    final = find_final(layout)
+    _ = add_fork(layout, final, layout.winner_label(final.winner), edit walk)
+  }
+
   for _, fork in layout.forks {
-    if not walk.visited.has(fork) { fail problem_on(layout, fork.winner, :no_champion) }
+    if not walk.visited.has(fork) and fork.upright != middle?.stem {
+      fail problem_on(layout, fork.winner, :no_champion)
+    }
   }
 
   if walk.bracket.slots.size < 2 { fail Unreadable { problem: :only_byes, position: none } }
@@ -35,7 +47,7 @@ pub fn parse(drawing: Str) -> Bracket {
 
 // Anything may be drawn above or below the bracket, such as a title in a box. But strokes that are
 // left over in its own rows are damage, and ignoring them could lose an entrant.
-fn check_for_damage(layout: Layout) {
+fn check_for_damage(layout: Layout, middle: Meeting?) {
   forks = layout.forks.values()
   top = forks.map(fork => fork.first.row - 1).min()
     else fail Unreadable { problem: :no_matches, position: none }
@@ -46,14 +58,14 @@ fn check_for_damage(layout: Layout) {
     if upright.bottom < top or upright.top > bottom { continue }
 
     columns.add(upright.column)
-    if not upright.arms.is_empty() and not in_use.has(at) {
+    if not upright.arms.is_empty() and not in_use.has(at) and at != middle?.stem {
       fail Unreadable { problem: :broken_upright, position: loose_end(upright) }
     }
   }
 
   // An entrant whose corner is missing leaves the rest of its match looking like a step.
   for piece in layout.figure.loose {
-    is_named_line = piece.has_strokes and not piece.label.text.is_empty()
+    is_named_line = piece.has_strokes and not piece.label.text.is_empty() and piece != middle?.cap
     ends_near_upright =
       Side.all.any(side => [-1, 0, 1, 2].any(gap => columns.has(piece.end(side) + gap * side.step)))
     if is_named_line and ends_near_upright and top <= piece.row <= bottom {
@@ -71,7 +83,7 @@ fn loose_end(upright: Upright) -> Position {
   }
 }
 
-// The final is the one match whose winner goes no further.
+// In a one-sided bracket, the final is the one match whose winner goes no further.
 fn find_final(layout: Layout) -> Fork {
   forks = layout.forks.values()
   match forks.filter(fork => layout.ends_free(fork.winner)) {
@@ -84,24 +96,29 @@ fn find_final(layout: Layout) -> Fork {
 // The bracket so far, and the forks that are in it.
 data Walk { bracket: Bracket, visited: Set<Fork> }
 
-// Adds a match and all that lead to it, and returns the slot of whoever goes on. A match against a
-// bye isn't played, so it has no slot of its own. No fork can be reached twice, since the only way
-// to one is along its winner's line.
-fn add_match(layout: Layout, first: Arm, second: Arm, winner: Label, edit walk: Walk) -> Size? {
-  match (add_feeder(layout, first, edit walk), add_feeder(layout, second, edit walk)) {
-    (some(a), some(b)) => walk.bracket.add_match(Feeders { first: a, second: b }, winner)
+// Returns the slot of whoever goes on. None stands for a bye. A match against one isn't played, so
+// it has no slot of its own.
+fn Walk.add_match(edit self, first: Size?, second: Size?, winner: Label) -> Size? {
+  match (first, second) {
+    (some(a), some(b)) => @bracket.add_match(Feeders { first: a, second: b }, winner)
     (unopposed, none) | (none, unopposed) => unopposed
   }
 }
 
-fn add_fork(layout: Layout, fork: Fork, edit walk: Walk) -> Size? {
+// Adds a match and all that lead to it. No fork can be reached twice, since the only way to one is
+// along its winner's line.
+fn add_fork(layout: Layout, fork: Fork, winner: Label, edit walk: Walk) -> Size? {
   walk.visited.add(fork)
-  add_match(layout, fork.first, fork.second, layout.winner_label(fork.winner), edit walk)
+  first = add_feeder(layout, fork.first, edit walk)
+  second = add_feeder(layout, fork.second, edit walk)
+  walk.add_match(first, second, winner)
 }
 
-// Returns none for a bye.
 fn add_feeder(layout: Layout, arm: Arm, edit walk: Walk) -> Size? {
-  if layout.fork_behind(arm) is some(fork) { return add_fork(layout, fork, edit walk) }
+  if layout.fork_behind(arm) is some(fork) {
+    return add_fork(layout, fork, layout.winner_label(fork.winner), edit walk)
+  }
+
   if not layout.ends_free(arm) { fail problem_on(layout, arm, :wrong_way) }
 
   name = layout.label(arm.line, arm.side)

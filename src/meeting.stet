@@ -1,0 +1,92 @@
+// Finds the final of a bracket that converges from both sides.
+import ./bracket { Label, Position }
+import ./layout { Fork, Layout }
+import ./pieces { Piece, Side }
+import ./strokes { Arm, Upright }
+
+// The last match of one side, and what's written on its winner's line.
+pub data Half { fork: Fork, finalist: Label }
+
+pub data Meeting {
+  left: Half,
+  right: Half,
+  champion: Label,
+  stem: Size? = none,  // The upright where the two sides meet.
+  cap: Piece? = none,  // The champion's name, if it's just past the end of the stem.
+}
+
+pub fn find(layout: Layout) -> Meeting? {
+  var stems = List<Meeting>()
+  for at in 0..layout.figure.uprights.size {
+    if at_stem(layout, at) is some(meeting) { stems.push(meeting) }
+  }
+
+  // A semifinal with a lone entrant can pass for a stem, but it's an ordinary match if it has an
+  // ordinary shape.
+  if stems.size > 1 {
+    stems.retain(meeting => not is_centered_fork(layout, meeting.stem))
+  }
+
+  if stems is [meeting] { meeting } else { in_line(layout) }
+}
+
+fn is_centered_fork(layout: Layout, upright: Size?) -> Bool {
+  layout.forks.any((_, fork) => {
+    fork.upright == upright and fork.first.row < fork.winner.row < fork.second.row
+  })
+}
+
+// A finalist comes to the upright from each side, and whatever else is on it leads nowhere.
+fn at_stem(layout: Layout, at: Size) -> Meeting? {
+  stem = layout.figure.uprights[at]
+  [a, b] = stem.arms.filter(arm => not layout.ends_free(arm)) else return none
+  if a.side == b.side { return none }
+
+  // The champion's line may be on one side of the stem, or cross it.
+  spurs = stem.arms.filter(arm => layout.ends_free(arm))
+  labels = spurs.map(arm => layout.winner_label(arm))
+  named = labels.filter(label => not label.text.is_empty())
+  if named.size > 1 or spurs.any(arm => arm.row != spurs[0].row) { return none }
+
+  cap = if named.is_empty() { find_cap(layout, stem, a.row, b.row) } else { none }
+  blank = Label { text: "", position: Position { row: stem.top + 1, column: stem.column + 1 } }
+  (left, right) = if a.side == :left { (a, b) } else { (b, a) }
+  Meeting {
+    left: try half_behind(layout, left),
+    right: try half_behind(layout, right),
+    champion: named.first() else cap?.label else blank,
+    stem: at,
+    cap,
+  }
+}
+
+fn half_behind(layout: Layout, arm: Arm) -> Half? {
+  fork = try layout.fork_behind(arm)
+  Half { fork, finalist: layout.winner_label(fork.winner) }
+}
+
+// Looks for a name past each end of the stem that sticks out beyond the finalists' rows.
+fn find_cap(layout: Layout, stem: Upright, upper_row: Int, lower_row: Int) -> Piece? {
+  layout.figure.loose.first_where(piece => {
+    is_above = stem.top < upper_row and piece.row == stem.top - 1
+    is_below = stem.bottom > lower_row and piece.row == stem.bottom + 1
+    is_in_line = piece.first - 1 <= stem.column <= piece.last + 1
+    (is_above or is_below) and is_in_line and not piece.label.text.is_empty()
+  })
+}
+
+// With no stem, the two sides share a line in three parts, and the middle one is the champion's.
+fn in_line(layout: Layout) -> Meeting? {
+  for at, line in layout.figure.lines {
+    left = layout.forks.get((at, Side.right)) else continue
+    right = layout.forks.get((at, Side.left)) else continue
+    [left_name, champion, right_name] = line.labels else continue
+    return Meeting {
+      left: Half { fork: left, finalist: left_name },
+      right: Half { fork: right, finalist: right_name },
+      champion,
+    }
+  }
+
+  none
+}

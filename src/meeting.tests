@@ -1,0 +1,80 @@
+import ./drawing
+import ./samples { to_postfix }
+
+fn read(text: Str) -> Text { to_postfix(drawing.parse(text)) }
+
+const two_sided = "Ann, Bo, >A, Cy, Di, >D, >Di"
+
+test "the champion can be at the end of a stem" {
+  above = """
+                  __Di__
+    Ann --+         |         +-- Cy
+          +--- A ---+--- D ---+
+    Bo ---+                   +-- Di
+    """
+
+  expect read(above) == two_sided
+  expect read(above.replace("__Di__", each("  Di", "Di+--", "  +-- Di"))) == two_sided
+  expect read(above.replace("__Di__", each("", "______"))) == "Ann, Bo, >A, Cy, Di, >D, >"
+
+  below = """
+    Ann ──┐               ┌── Cy
+          ├── A ──┬── D ──┤
+    Bo ───┘       │       └── Di
+                 -Di-
+    """
+
+  expect read(below) == two_sided
+}
+
+test "the finalists can come in at different heights" {
+  text = """
+    Ann --+
+          +--- A ---+
+    Bo ---+         +-- Di    +-- Cy
+                    +--- D ---+
+                              +-- Di
+    """
+
+  expect read(text) == two_sided
+}
+
+test "the champion can be between the finalists" {
+  middle = each("--A--   -Di-   --D--", "--A---|--Di--|---D--", "--A--    Di    --D--")
+  text = "Ann --+                    +-- Cy\n      +{middle}+\nBo ---+                    +-- Di"
+  expect read(text) == two_sided
+  expect read(text.replace("-A-", "---")) == "Ann, Bo, >, Cy, Di, >D, >Di"
+}
+
+test "a semifinal with a bye isn't taken for the final" {
+  text = """
+    Ann --+             +-- E
+          +-- A --+     |       +-- Cy
+    Bo ---+       +--E--+-- D --+
+    Eve ----------+             +-- Di
+    """
+
+  expect read(text) == "Ann, Bo, >A, Eve, >E, Cy, Di, >D, >E"
+}
+
+test "two sides that don't meet are refused" {
+  text = """
+    Ann --+             +-- Cy
+          +-- A --+     |
+    Bo ---+       | D --+
+                        +-- Di
+    """
+
+  expect drawing.parse(text) fails drawing.Unreadable { .. }
+}
+
+test "a stem with two champions is refused" {
+  text = """
+               Di --+-- Ann
+    Ann --+         |         +-- Cy
+          +--- A ---+--- D ---+
+    Bo ---+                   +-- Di
+    """
+
+  expect drawing.parse(text) fails drawing.Unreadable { problem: :broken_upright, .. }
+}
