@@ -4,7 +4,7 @@ import ./grid { Grid }
 import ./layout { Fork, Layout }
 import ./meeting { Meeting }
 import ./names
-import ./pieces { Side }
+import ./pieces { Piece, Side }
 import ./steps
 import ./strokes { Arm, Upright }
 
@@ -22,9 +22,10 @@ pub table Problem | message: Str {
 pub data Unreadable { problem: Problem, position: Position? }
 
 pub fn parse(drawing: Str) -> Bracket {
-  layout = Layout(steps.straighten(strokes.trace(Grid(drawing))))
+  grid = Grid(drawing)
+  layout = Layout(steps.straighten(grid, strokes.trace(grid)))
   middle = meeting.find(layout)
-  check_for_damage(layout, middle)
+  check_for_damage(grid, layout, middle)
   var walk = Walk { bracket: Bracket(), visited: Set() }
   if middle is some(Meeting { left, right, champion, .. }) {
     first = add_fork(layout, left.fork, left.finalist, edit walk)
@@ -45,33 +46,49 @@ pub fn parse(drawing: Str) -> Bracket {
   walk.bracket
 }
 
-// Anything may be drawn above or below the bracket, such as a title in a box. But strokes that are
-// left over in its own rows are damage, and ignoring them could lose an entrant.
-fn check_for_damage(layout: Layout, middle: Meeting?) {
-  forks = layout.forks.values()
-  top = forks.map(fork => fork.first.row - 1).min()
-    else fail Unreadable { problem: :no_matches, position: none }
-  bottom = forks.map(fork => fork.second.row + 1).max() else panic("there's a fork")
-  in_use = Set.of(forks.map(fork => fork.upright))
-  var columns = Set<Int>()
+// Strokes that are left over are damage, and ignoring them could lose an entrant. They're taken for
+// decoration only if a blank row sets them apart, and they're closed, like a box around a title.
+fn check_for_damage(grid: Grid, layout: Layout, middle: Meeting?) {
+  (top, bottom) = rows_of_bracket(grid, layout)
+  in_use = Set.of(layout.forks.map((_, fork) => fork.upright))
+  var step_columns = Set<Int>()
   for at, upright in layout.figure.uprights {
-    if upright.bottom < top or upright.top > bottom { continue }
+    is_inside = top <= upright.top <= bottom
+    if is_inside and upright.is_step { step_columns.add(upright.column) }
+    if in_use.has(at) or at == middle?.stem { continue }
 
-    columns.add(upright.column)
-    if not upright.arms.is_empty() and not in_use.has(at) and at != middle?.stem {
+    if upright.arms.any(arm => is_inside or layout.ends_free(arm)) {
       fail Unreadable { problem: :broken_upright, position: loose_end(upright) }
     }
   }
 
-  // An entrant whose corner is missing leaves the rest of its match looking like a step.
+  // When an entrant's line comes away, the rest of its match can look like a step.
+  if step_columns.is_empty() { return }
+
   for piece in layout.figure.loose {
-    is_named_line = piece.has_strokes and not piece.label.text.is_empty() and piece != middle?.cap
-    ends_near_upright =
-      Side.all.any(side => [-1, 0, 1, 2].any(gap => columns.has(piece.end(side) + gap * side.step)))
-    if is_named_line and ends_near_upright and top <= piece.row <= bottom {
+    is_near_step = Side.all.any(side => step_columns.has(piece.end(side) + side.step))
+    if is_named_line(grid, piece)
+        and piece != middle?.cap
+        and (top <= piece.row <= bottom or is_near_step) {
       fail Unreadable { problem: :loose_line, position: piece.label.position }
     }
   }
+}
+
+// A line with a heading, as in "Name: __Pat__", isn't an entrant's.
+fn is_named_line(grid: Grid, piece: Piece) -> Bool {
+  has_heading = grid.text(piece.row, piece.first, piece.last).has(':')
+  piece.has_strokes and not piece.label.text.is_empty() and not has_heading
+}
+
+// Returns the first and last rows that no blank row divides from the matches.
+fn rows_of_bracket(grid: Grid, layout: Layout) -> (Int, Int) {
+  rows = layout.forks.map((_, fork) => fork.winner.row)
+  var top = rows.min() else fail Unreadable { problem: :no_matches, position: none }
+  var bottom = rows.max() else panic("there's a fork")
+  while not grid.is_blank(top - 1) { top -= 1 }
+  while not grid.is_blank(bottom + 1) { bottom += 1 }
+  (top, bottom)
 }
 
 // The damage is likely to be next to an end that has no line.

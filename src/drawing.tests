@@ -149,3 +149,22 @@ test "names can be above their lines" {
   expect read(drawing) == "Ann, Bo, >A, Cy, >"
   expect read(drawing.replace("Champion:", "Cy")) == "Ann, Bo, >A, Cy, >Cy"
 }
+
+test "what's left of a damaged bracket isn't taken for the whole of it" {
+  shifted = """
+    Ann ----------+
+                  +---+
+    Bo ---+       |   |
+         +-------+   |
+    Cy ---+           +---
+                      |
+    Di ---+           |
+          +-----------+
+    Ed ---+
+    """
+
+  expect problem_in(shifted)?.problem == :broken_upright
+
+  split = "Ann -------+\n\n           +--\nBo --+     |\n     +-----+\nCy --+"
+  expect problem_in(split) == refusal(:broken_upright, 1, 12)
+}

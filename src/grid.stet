@@ -100,6 +100,11 @@ fn Grid.is_in_chevron(self, row: Int, column: Int) -> Bool {
 pub fn Grid.height(self) -> Int { @rows.size }
 pub fn Grid.width(self, row: Int) -> Int { @rows.get(row)?.cells.size else 0 }
 
+pub fn Grid.is_blank(self, row: Int) -> Bool {
+  line = @rows.get(row) else return true
+  line.cells.all(cell => cell.mark == :blank)
+}
+
 pub fn Grid.mark(self, row: Int, column: Int) -> Mark {
   @rows.get(row)?.cells.get(column)?.mark else :blank
 }

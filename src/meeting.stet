@@ -16,24 +16,17 @@ pub data Meeting {
 }
 
 pub fn find(layout: Layout) -> Meeting? {
+  // A semifinal with a lone entrant can pass for a stem, with that entrant as the champion. So an
+  // upright that has the shape of an ordinary match is never taken for one.
+  centered =
+    layout.forks.values().filter(fork => fork.first.row < fork.winner.row < fork.second.row)
+  ordinary = Set.of(centered.map(fork => fork.upright))
   var stems = List<Meeting>()
   for at in 0..layout.figure.uprights.size {
-    if at_stem(layout, at) is some(meeting) { stems.push(meeting) }
-  }
-
-  // A semifinal with a lone entrant can pass for a stem, but it's an ordinary match if it has an
-  // ordinary shape.
-  if stems.size > 1 {
-    stems.retain(meeting => not is_centered_fork(layout, meeting.stem))
+    if not ordinary.has(at) and at_stem(layout, at) is some(meeting) { stems.push(meeting) }
   }
 
   if stems is [meeting] { meeting } else { in_line(layout) }
-}
-
-fn is_centered_fork(layout: Layout, upright: Size?) -> Bool {
-  layout.forks.any((_, fork) => {
-    fork.upright == upright and fork.first.row < fork.winner.row < fork.second.row
-  })
 }
 
 // A finalist comes to the upright from each side, and whatever else is on it leads nowhere.
@@ -47,6 +40,9 @@ fn at_stem(layout: Layout, at: Size) -> Meeting? {
   labels = spurs.map(arm => layout.winner_label(arm))
   named = labels.filter(label => not label.text.is_empty())
   if named.size > 1 or spurs.any(arm => arm.row != spurs[0].row) { return none }
+
+  has_tip = stem.top < a.row or stem.bottom > b.row
+  if spurs.is_empty() and not has_tip { return none }
 
   cap = if named.is_empty() { find_cap(layout, stem, a.row, b.row) } else { none }
   blank = Label { text: "", position: Position { row: stem.top + 1, column: stem.column + 1 } }

@@ -55,6 +55,9 @@ test "a semifinal with a bye isn't taken for the final" {
     """
 
   expect read(text) == "Ann, Bo, >A, Eve, >E, Cy, Di, >D, >E"
+
+  no_stem = text.replace("+-- E\n", "\n").replace("|       +-- Cy", "        +-- Cy")
+  expect drawing.parse(no_stem) fails drawing.Unreadable { problem: :no_champion, .. }
 }
 
 test "two sides that don't meet are refused" {

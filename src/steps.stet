@@ -1,9 +1,12 @@
 // A step is an upright with one line in and one line out, as where a bye is drawn with no opponent.
 // Nothing is decided there, so the two lines are really one.
+import ./grid { Grid }
 import ./strokes { Figure, Line, Upright }
 
-// Joins the lines on each side of every step, and leaves the steps with no arms.
-pub fn straighten(figure: Figure) -> Figure {
+// Joins the lines on each side of every step, and marks the steps, which keep no arms.
+pub fn straighten(grid: Grid, take figure: Figure) -> Figure {
+  for edit upright in figure.uprights { upright.is_step = is_step(grid, upright) }
+
   var lines = List<Line>(), joined_into = Map<Size, Size>()
   for at, start in figure.lines {
     if line_after(figure, start.left) is not none { continue }
@@ -21,7 +24,7 @@ pub fn straighten(figure: Figure) -> Figure {
 
   var uprights = copy figure.uprights
   for edit upright in uprights {
-    if is_step(upright) { upright.arms.clear() }
+    if upright.is_step { upright.arms.clear() }
     for edit arm in upright.arms {
       arm.line = joined_into.get(arm.line) else panic("a line that ends has been followed")
     }
@@ -33,11 +36,17 @@ pub fn straighten(figure: Figure) -> Figure {
 // Returns the line to the right of an upright, if that's a step.
 fn line_after(figure: Figure, at: Size?) -> Size? {
   upright = figure.uprights[try at]
-  if is_step(upright) { upright.arms.first_where(arm => arm.side == :right)?.line } else { none }
+  if upright.is_step { upright.arms.first_where(arm => arm.side == :right)?.line } else { none }
 }
 
-// An upright that sticks out past its two lines isn't a step. It has probably lost a third.
-fn is_step(upright: Upright) -> Bool {
+// A step turns a corner at each end, unless it's just a tick across a straight line. An upright
+// that sticks out past its two lines, or ends in a bar, has probably lost a third.
+fn is_step(grid: Grid, upright: Upright) -> Bool {
   [upper, lower] = upright.arms else return false
-  upper.side != lower.side and upper.row <= upright.top and upright.bottom <= lower.row
+  if upper.side == lower.side or upper.row != upright.top or lower.row != upright.bottom {
+    return false
+  }
+
+  upper.row == lower.row
+    or [upper.row, lower.row].all(row => grid.mark(row, upright.column) != :bar)
 }

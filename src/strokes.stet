@@ -4,7 +4,7 @@ import ./grid { Grid }
 import ./pieces { Piece, Side }
 
 // An unbroken vertical stroke. Its arms are in order from the top.
-pub data Upright { column: Int, top: Int, bottom: Int, arms: List<Arm> = [] }
+pub data Upright { column: Int, top: Int, bottom: Int, arms: List<Arm> = [], is_step: Bool = false }
 
 // A line where it meets an upright, and which side of the upright it's on.
 pub data Arm { line: Size, side: Side, row: Int }
