@@ -104,10 +104,39 @@ fn label_in(grid: Grid, row: Int, first: Int, last: Int) -> Label {
     return Label { text: "", position: Position { row: row + 1, column: first + 1 } }
   }
 
-  // Underscores show between the words of a name that was typed over them.
-  spaced = grid.text(row, from, to).replace("_", " ")
-  text = unicode.words(spaced).list().join(" ")
+  // A name may be typed again further along its line, as on the long line of a bye.
+  stretches = stretches_of_text(grid, row, from, to)
+  repeated =
+    stretches.first_where(name => stretches.all(other => names.fit(other, name) != :no_fit))
+  text = repeated else tidy(grid.text(row, from, to))
   Label { text, position: Position { row: row + 1, column: from + 1 } }
+}
+
+// Divides the text in these columns wherever there are two level strokes together.
+fn stretches_of_text(grid: Grid, row: Int, from: Int, to: Int) -> List<Text> {
+  var stretches = List<Text>(), first = from, last = from, is_divided = false
+  for column in from + 1..=to {
+    mark = grid.mark(row, column)
+    if mark.is_level() and grid.mark(row, column - 1).is_level() { is_divided = true }
+    if mark != :text { continue }
+
+    if is_divided {
+      stretches.push(tidy(grid.text(row, first, last)))
+      first = column
+      is_divided = false
+    }
+
+    last = column
+  }
+
+  stretches.push(tidy(grid.text(row, first, last)))
+  stretches
+}
+
+// Underscores show between the words of a name that was typed over them.
+fn tidy(text: Str) -> Text {
+  spaced = text.replace("_", " ")
+  unicode.words(spaced).list().join(" ")
 }
 
 // A colon ends a heading, as in "Champion: ____", unless text follows, as in "Alien: Covenant".

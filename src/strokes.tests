@@ -31,6 +31,13 @@ test "a name can be anywhere on its line" {
   expect lines_of("|---     Duke") == ["|,Duke"]
 }
 
+test "a name can be repeated along its line" {
+  expect lines_of("North Carolina ---- NC ---|") == ["North Carolina|"]
+  expect lines_of("|__NC____North Carolina") == ["|North Carolina"]
+  expect lines_of("1___North__Carolina___|") == ["1 North Carolina|"]
+  expect lines_of("|-- Duke --- Iowa --|") == ["|Duke --- Iowa|"]
+}
+
 test "a name can cover all of its line" {
   expect lines_of("|\n|Villanova\n|") == ["|Villanova"]
   expect lines_of("Ann ┐\n    ├ A\n Bo ┘") == ["Ann|", "|A", "Bo|"]
