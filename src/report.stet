@@ -42,7 +42,7 @@ pub fn leaderboard(
 fn progress(results: Results) -> Text {
   match_count = results.bracket.slots.count(slot => slot.feeders is not none)
   to_come = results.winners.count(winner => winner is none)
-  "{match_count - to_come} of {match_count.with_noun("match", "matches")} played"
+  "{(match_count - to_come).with_commas()} of {match_count.with_noun("match", "matches")} played"
 }
 
 // Lists the matches round by round, so that someone can see how their drawing was read.

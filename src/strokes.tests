@@ -38,6 +38,10 @@ test "a name can be repeated along its line" {
   expect lines_of("|-- Duke --- Iowa --|") == ["|Duke --- Iowa|"]
 }
 
+test "a line with thousands of names doesn't take quadratic time" {
+  expect lines_of("|" + "a--".repeat(10_000) + "b")[0].size == 30_002
+}
+
 test "a name can cover all of its line" {
   expect lines_of("|\n|Villanova\n|") == ["|Villanova"]
   expect lines_of("Ann ┐\n    ├ A\n Bo ┘") == ["Ann|", "|A", "Bo|"]
