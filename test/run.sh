@@ -22,6 +22,15 @@ printf 'Ann --+\n      +-- A\nBo ---+\n' > pat.txt
 expect_exit 0 "$PROGRAM" show pat.txt
 expect_text out 'Ann v Bo  Ann'
 
+examples=$(dirname "$0")/../examples
+expect_exit 0 "$PROGRAM" score "$examples/results.txt" "$examples"/entries/*.txt
+expect_text out '1  ann        2          8    10'
+expect_text out '"Mich" could be Michigan or Michigan State'
+
+expect_exit 1 "$PROGRAM" score "$examples/results.txt" "$examples/blank.txt" pat.txt
+expect_text out 'no pick here, or on 4 other lines'
+expect_text out 'pat.txt:1:1: the results have "Michigan" here, not "Ann"'
+
 expect_exit 2 "$PROGRAM" show missing
 expect_text err 'no such file or folder'
 

@@ -1,0 +1,8 @@
+                                    ___________
+Michigan -------+                        |                        +---- Duke
+                +-----------+            |            +-----------+
+Michigan State -+           |            |            |           +-- Dayton
+                            +------------+------------+
+                            |                         |           +- Gonzaga
+North Carolina -------------+                         +-----------+
+                                                                  +----- BYE

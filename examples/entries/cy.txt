@@ -1,0 +1,8 @@
+                                    ____Duke___
+Michigan -------+                        |                        +---- Duke
+                +- Mich ----+            |            +----- Day -+
+Michigan State -+           |            |            |           +-- Dayton
+                            +- Carolina -+-------- G -+
+                            |                         |           +- Gonzaga
+North Carolina -------------+                         +------- G -+
+                                                                  +----- BYE

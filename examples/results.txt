@@ -1,0 +1,8 @@
+                                    ___________
+Michigan -------+                        |                        +---- Duke
+                +- Mich St -+            |            +---- Duke -+
+Michigan State -+           |            |            |           +-- Dayton
+                            +------------+------------+
+                            |                         |           +- Gonzaga
+North Carolina -------------+                         +-----------+
+                                                                  +----- BYE
