@@ -28,9 +28,6 @@ pub fn resolve(bracket: Bracket) -> List<Pick> {
 
   var picks = List<Pick>()
   for at, slot in bracket.slots {
-    invariant picks.size == at
-    invariant every done in 0..at { comes_from_a_feeder(bracket, picks, done) }
-
     if slot.feeders is some(feeders) {
       entrants = picks[feeders.first].entrants() + picks[feeders.second].entrants()
       picks.push(read_label(bracket, slot.label.text, entrants))

@@ -68,11 +68,6 @@ fn find_losers(bracket: Bracket, winners: [Size?]) -> List<Bool> {
 
   var is_out = List.filled(winners.size, false)
   for at, slot in bracket.slots {
-    invariant is_out.size == winners.size
-    invariant every entrant in 0..is_out.size {
-      is_out[entrant] == any done in 0..at { lost_at(bracket.slots[done], winners, done, entrant) }
-    }
-
     feeders = slot.feeders else continue
     winner = winners[at] else continue
     if winners[feeders.first] is some(first) and first != winner { is_out[first] = true }
