@@ -63,9 +63,11 @@ for Michigan State when the two meet.
 
 ## What's proved, and what's tested
 Proved, once a drawing has been read:
-- A predicted winner comes from one of the two lines that feed the match.
-- Given how well a name fits each entrant, an abbreviation that fits both picks neither, and a name
-  that fits just one of the two picks that one. Judging the fit is only tested.
+- A predicted winner comes from one of the two lines that feed the match. A line with an ambiguous
+  name counts as holding each entrant that it fits.
+- Given two entrants and how well a name fits each, an abbreviation that fits both picks neither, and
+  a name that fits just one picks that one. Judging the fit, and passing in both entrants, is only
+  tested.
 - A score is the sum of the points for the matches whose winner was clearly picked. So a queried or
   blank pick earns nothing.
 - The remaining score is the sum for the unplayed matches whose pick hasn't lost a match in the
@@ -78,6 +80,7 @@ clear.
 Only tested:
 - Following the strokes. Generated brackets are drawn in four styles and three directions and read
   back, and one bracket gets five kinds of typing slip at every position.
-- Which round a match is in, what it's worth, and the printed text.
+- Taking the winners from the results' lines, which round a match is in, what it's worth, and the
+  printed text.
 - That the whole remaining score can be won, by trying every ending of a small tournament.
 - A contest of 1,024 entrants, against a separate scorer.
