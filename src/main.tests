@@ -51,6 +51,57 @@ test "score prints the standings and the queries" with scenarios {
   })
 }
 
+test "a contest can be drawn from both sides in underscores" with scenarios {
+  results = """
+    _Duke_____                                                _____Utah_
+              |_Duke_____          ______          _____Utah_|
+    _Dayton___|          |           |            |          |_____Yale_
+                         |___________|____________|
+    _Iowa_____           |                        |           _____Ohio_
+              |_Iowa_____|                        |__________|
+    _Kansas___|                                              |______BYE_
+    """
+
+  pat = """
+    _Duke_____                                                _____Utah_
+              |_Du_______          _Ohio_          _____Yale_|
+    _Dayton___|          |           |            |          |_____Yale_
+                         |_Duke______|_______Ohio_|
+    _Iowa_____           |                        |           _____Ohio_
+              |_Kan______|                        |_____Ohio_|
+    _Kansas___|                                              |______BYE_
+    """
+
+  sam = """
+    _Duke_____                                                _____Utah_
+              |_D________          _Yale_          _____Yale_|
+    _Dayton___|          |           |            |          |_____Yale_
+                         |_Iowa______|_______Yale_|
+    _Iowa_____           |                        |           _____Ohio_
+              |_Iowa_____|                        |__________|
+    _Kansas___|                                              |______BYE_
+    """
+
+  stdout = """
+    3 of 6 matches played
+
+    Rank  Name  Points  Remaining  Best
+       1  pat        1          8     9
+       1  sam        1          2     3
+
+    Queries
+      sam.txt:2:13: "D" could be Duke or Dayton
+
+    """
+
+  with_tool(() => {
+    write_file("results.txt", results)
+    write_file("pat.txt", pat)
+    write_file("sam.txt", sam)
+    expect run_command("score results.txt pat.txt sam.txt") == CommandResult { stdout }
+  })
+}
+
 test "--points sets what each round is worth" with scenarios {
   with_contest(() => {
     expect run_command("score results.txt ann.txt --points 10,15").stdout

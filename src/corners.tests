@@ -1,0 +1,87 @@
+// A corner is bare where a line ends just above or below a bar, with nothing drawn to join them.
+import ./bracket { Position }
+import ./drawing { Unreadable }
+import ./samples { to_postfix }
+
+fn read(text: Str) -> Text { to_postfix(drawing.parse(text)) }
+
+fn problem_in(text: Str) -> Unreadable? {
+  _ = drawing.parse(text) catch e { return e }
+  none
+}
+
+fn refusal(problem: drawing.Problem, row: Int, column: Int) -> Unreadable {
+  Unreadable { problem, position: Position { row, column } }
+}
+
+const eight = """
+  _Ann____                                              ____Ed__
+          |_Ann____                            ____Ed__|
+  _Bo_____|        |                          |        |____Flo_
+                   |_Cy____|___Cy___|_____Ed__|
+  _Cy_____         |                          |         ____Gus_
+          |_Cy_____|                          |____Gus_|
+  _Di_____|                                            |____Hal_
+  """
+
+test "two sides can be drawn in underscores" {
+  expect read(eight) == "Ann, Bo, >Ann, Cy, Di, >Cy, >Cy, Ed, Flo, >Ed, Gus, Hal, >Gus, >Ed, >Cy"
+}
+
+test "a row that's out of line is refused" {
+  expect problem_in(eight.replace("_Bo_____|", "_Bo________|")) == refusal(:broken_upright, 2, 9)
+}
+
+test "the champion's line can share a row with both sides" {
+  text = """
+    _Ann____                    __Gus__                   ____Ed__
+            |_Bo_____              |             ____Flo_|
+    _Bo_____|        |             |            |        |____Flo_
+                     |_Bo__________|________Gus_|
+    _Cy_____         |                          |         ____Gus_
+            |_Di_____|                          |____Gus_|
+    _Di_____|                                            |____Hal_
+    """
+
+  expect read(text) == "Ann, Bo, >Bo, Cy, Di, >Di, >Bo, Ed, Flo, >Flo, Gus, Hal, >Gus, >Gus, >Gus"
+}
+
+test "two sides can have bare corners with dashes, slashes or names above the lines" {
+  dashes = """
+    Ann -----                              ----- Cy
+             |-- Ann --|-- Cy --|-- Cy ---|
+    Bo ------                              ----- Di
+    """
+
+  slashes = """
+    Ann ___                              ___ Cy
+           \\__ Ann __|__ Cy __|__ Cy ___/
+    Bo  ___/                            \\___ Di
+    """
+
+  captions = """
+     Ann                                   Cy
+    ________                             ________
+            | Bo         Di        Di   |
+            |______    ______    _______|
+     Bo     |                           |  Di
+    ________|                           |________
+    """
+
+  expect read(each(dashes, slashes)) == "Ann, Bo, >Ann, Cy, Di, >Cy, >Cy"
+  expect read(captions) == "Ann, Bo, >Bo, Cy, Di, >Di, >Di"
+}
+
+test "a line for the owner's name can share the top row" {
+  text = """
+    _Ann____            Name: ___Pat___
+            |_Ann____
+    _Bo_____|        |
+                     |_Cy____
+    _Cy_____         |
+            |_Cy_____|
+    _Di_____|
+    """
+
+  expect read(text) == "Ann, Bo, >Ann, Cy, Di, >Cy, >Cy"
+}
