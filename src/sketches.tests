@@ -1,16 +1,28 @@
 // Draws brackets of every shape in several styles, and checks that they're read back.
 import ./bracket { Bracket }
 import ./drawing
+import ./pieces { Side }
 import ./samples { to_postfix }
 
 type Shape = entrant | bye | game(Shape, Shape, is_filled: Bool)
-type Facing = rightward | leftward | inward
 
-table Style  | level: Char | bar: Char | joint: Char | pitch: Int = 2 {
-  plain      | '-'         | '|'       | '+'
-  boxed      | '─'         | '│'       | '┼'
-  underlined | '_'         | '|'       | '|'
-  captioned  | '-'         | '|'       | '+'         | 4
+// The first two have one side. The rest have two, which meet at a stem or on a line in three parts.
+type Plan = rightward | leftward | tall_stem | short_stem | stem_down | ticks | gaps
+
+// `top` and `foot` are an upright's corners, and a blank is a bare one. `pitch` is the number of
+// rows from one entrant to the next.
+table Style | level: Char | bar: Char | joint: Char | top: Char | foot: Char | pitch: Int = 2
+    | has_captions: Bool = false {
+  plain               | '-' | '|' | '+' | '+' | '+'
+  boxed               | '─' | '│' | '┼' | '┼' | '┼'
+  captioned           | '-' | '|' | '+' | '+' | '+' | 4 | true
+  dashed              | '-' | '|' | '|' | ' ' | ' '
+  dashed_captions     | '-' | '|' | '|' | ' ' | ' ' | 4 | true
+  underlined          | '_' | '|' | '|' | ' ' | '|'
+  underlined_captions | '_' | '|' | '|' | ' ' | '|' | 3 | true
+  cornered            | '_' | '|' | '|' | '+' | '|'
+  compact             | '_' | '|' | '|' | ' ' | '|' | 1
+  slashed             | '_' | '|' | '|' | ' ' | '/'
 }
 
 const round_width = 12
@@ -47,12 +59,24 @@ fn Canvas.draw_line(edit self, stub: Stub, end: Int) {
   }
 
   column = if @direction == 1 { stub.start + 1 } else { stub.start - stub.name.size }
-  @write(if @style == :captioned { stub.row - 1 } else { stub.row }, column, stub.name)
+  @write(if @style.has_captions { stub.row - 1 } else { stub.row }, column, stub.name)
 }
 
 fn Canvas.draw_upright(edit self, column: Int, top: Int, bottom: Int, joints: [Int]) {
   for row in top..=bottom {
     @cells[(row, column)] = if joints.has(row) { @style.joint } else { @style.bar }
+  }
+}
+
+// Draws the upright of a match whose feeders are in the rows `top` and `foot`.
+fn Canvas.draw_fork(edit self, column: Int, top: Int, winner: Int, foot: Int) {
+  @draw_upright(column, top, foot, [winner])
+  @cells[(top, column)] = @style.top
+  @cells[(foot, column)] = @style.foot
+  if @style == :slashed {
+    (upper, lower) = if @direction == 1 { ('\\', '/') } else { ('/', '\\') }
+    if winner == top + 1 { @cells[(winner, column)] = upper }
+    @cells[(foot, column)] = lower
   }
 }
 
@@ -80,11 +104,10 @@ fn Canvas.draw(edit self, shape: Shape, edge: Int) -> Stub {
   first = @draw(a, edge)
   second = @draw(b, edge)
   column = edge + @direction * round_width * height(shape)
-  row = (first.row + second.row) / 2
+  row = (first.row + second.row + 1) / 2
   @draw_line(first, column)
   @draw_line(second, column)
-  top = if @style == :underlined { first.row + 1 } else { first.row }
-  @draw_upright(column, top, second.row, [first.row, row, second.row])
+  @draw_fork(column, first.row, row, second.row)
   name = if is_filled { @new_name() } else { "" }
   Stub {
     row,
@@ -107,33 +130,68 @@ fn Canvas.text(self) -> Text {
 
 data Sketch { text: Text, expected: Text }
 
+// Returns the row of a shape's winner, if it's drawn from the top.
+fn winner_row(shape: Shape, style: Style) -> Int {
+  var canvas = Canvas { style }
+  canvas.draw(shape, 0).row
+}
+
 // Draws a final between two halves, each of which has at least one match.
-fn sketch(halves: [Shape; 4], style: Style, facing: Facing) -> Sketch {
+fn sketch(halves: [Shape; 4], style: Style, plan: Plan) -> Sketch {
   upper: Shape = :game(halves[0], halves[1], true)
   lower: Shape = :game(halves[2], halves[3], false)
   whole: Shape = :game(upper, lower, true)
   middle = round_width * height(whole)
   var canvas = Canvas { style, next_row: 2 }
-  if facing != :inward {
-    canvas.direction = if facing == :rightward { 1 } else { -1 }
-    champion = canvas.draw(whole, if facing == :rightward { 0 } else { middle + 2 * round_width })
+  if plan is :rightward | :leftward {
+    canvas.direction = if plan == :rightward { 1 } else { -1 }
+    champion = canvas.draw(whole, if plan == :rightward { 0 } else { middle + 2 * round_width })
     canvas.draw_line(champion, champion.start + canvas.direction * round_width)
     return Sketch { text: canvas.text(), expected: champion.expected }
   }
 
+  // The finalists are level with each other, except at a tall stem. That takes lowering one side.
+  drop = if plan == :tall_stem { 0 } else { winner_row(lower, style) - winner_row(upper, style) }
+  right_end = if plan is :ticks | :gaps { middle + round_width } else { middle }
+  canvas.next_row = 2 + max(drop, 0)
   left = canvas.draw(upper, 0)
   canvas.draw_line(left, middle)
   canvas.direction = -1
-  canvas.next_row = 2
-  right = canvas.draw(lower, 2 * middle)
-  canvas.draw_line(right, middle)
-  canvas.draw_upright(middle, 1, max(left.row, right.row), [left.row, right.row])
-  canvas.write(0, middle - 2, "Champ")
+  canvas.next_row = 2 + max(-drop, 0)
+  right = canvas.draw(lower, right_end + middle)
+  canvas.draw_line(right, right_end)
+  canvas.draw_final(plan, middle, left.row, right.row)
   Sketch { text: canvas.text(), expected: joined(left.expected, right.expected, "Champ") }
 }
 
-test "any bracket is read back as it was drawn" (halves: [Shape; 4], style: Style, facing: Facing) {
-  drawn = sketch(halves, style, facing)
+// `column` is where the left finalist's line ends.
+fn Canvas.draw_final(edit self, plan: Plan, column: Int, left_row: Int, right_row: Int) {
+  @direction = 1
+  champion = Stub { row: left_row, start: column - 4, name: "Champ", expected: "" }
+  match plan {
+    :tall_stem => {
+      @draw_upright(column, 1, max(left_row, right_row), [left_row, right_row])
+      @write(0, column - 2, "Champ")
+    }
+    :short_stem => {
+      @draw_upright(column, left_row - 1, left_row, [left_row])
+      @draw_line(Stub { ..champion, row: left_row - 2 }, column + 5)
+    }
+    :stem_down => {
+      @draw_upright(column, left_row, left_row + 1, [left_row])
+      @write(left_row + 2, column - 4, "__Champ__")
+    }
+    :ticks => {
+      @draw_line(Stub { ..champion, start: column + 1 }, column + round_width)
+      for tick in [column, column + round_width] { @cells[(left_row, tick)] = @style.bar }
+    }
+    :gaps => @draw_line(Stub { ..champion, start: column + 2 }, column + round_width - 1)
+    :rightward | :leftward => panic("one side has an ordinary final")
+  }
+}
+
+test "any bracket is read back as it was drawn" (halves: [Shape; 4], style: Style, plan: Plan) {
+  drawn = sketch(halves, style, plan)
   if drawn.expected.contains(">") {
     expect to_postfix(drawing.parse(drawn.text)) == drawn.expected
   } else {
@@ -143,13 +201,37 @@ test "any bracket is read back as it was drawn" (halves: [Shape; 4], style: Styl
 
 const five: [Shape; 4] = [:entrant, :game(:entrant, :entrant, true), :entrant, :entrant]
 
+const eight: [Shape; 4] = [:game(:entrant, :entrant, true); 4]
+
+// Writes a note in one row of the margin, well clear of everything in the drawing.
+fn with_note(text: Str, row: Int, side: Side, note: Str) -> Text {
+  rows = text.lines()
+  width = rows.map(line => line.char_count()).max() else panic("a drawing has rows")
+  List
+    .filled_by(rows.size, at => {
+      margin = (if at == row { note } else { "" }).pad_start(note.size + 4).pad_end(note.size + 8)
+      if side == :left { margin + rows[at] } else { rows[at].pad_end(width) + margin }
+    })
+    .join("\n")
+}
+
+test "a note in the margin changes nothing, whichever row it's in" {
+  plan = each(Plan.rightward, :leftward)
+  side: Side = if plan == :rightward { :right } else { :left }
+  drawn = sketch(eight, each(Style.all), plan)
+  note = each("Name: ___Pat___", "Name: _________", "Friday")
+  for row in 0..drawn.text.lines().size {
+    expect to_postfix(drawing.parse(with_note(drawn.text, row, side, note))) == drawn.expected
+  }
+}
+
 fn pairings(bracket: Bracket) -> Text {
   bracket.slots.map(slot => if slot.feeders is none { "e" } else { "m" }).join("")
 }
 
 // Damage may spoil a name, which then shows as a query or as a different draw.
 test "one slip of the keyboard never changes the matches unnoticed" {
-  original = sketch(five, each(Style.all), each(Facing.all)).text
+  original = sketch(five, each(Style.all), each(Plan.all)).text
   expected = pairings(drawing.parse(original))
   slip = each("delete", "insert", "enter", "blank", "letter")
   for at in 0..original.char_count() {
@@ -168,9 +250,9 @@ test "one slip of the keyboard never changes the matches unnoticed" {
   }
 }
 
-test "no scribble makes the reader panic" (marks: List<(u16, u8)>, style: Style, facing: Facing) {
+test "no scribble makes the reader panic" (marks: List<(u16, u8)>, style: Style, plan: Plan) {
   alphabet = "|+-_/\\.':x \t\n┐┘東".char_list()
-  var chars = sketch(five, style, facing).text.char_list()
+  var chars = sketch(five, style, plan).text.char_list()
   for (at, mark) in marks {
     chars[Int(at) % chars.size] = alphabet[Int(mark) % alphabet.size]
   }
