@@ -85,3 +85,14 @@ test "a line for the owner's name can share the top row" {
 
   expect read(text) == "Ann, Bo, >Ann, Cy, Di, >Cy, >Cy"
 }
+
+test "a gap in a line isn't a corner of a match that has all its lines" {
+  text = """
+    Eve --    ---+
+    Ann --|      |-- E
+          |-- A -+
+    Bo ---|
+    """
+
+  expect read(text) == "Eve, Ann, Bo, >A, >E"
+}

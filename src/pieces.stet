@@ -1,6 +1,7 @@
 // Divides a drawing's rows into level lines, and finds the name that's written on each.
 import unicode
 import ./bracket { Label, Position }
+import ./corners
 import ./grid { Grid }
 import ./names
 
@@ -57,23 +58,24 @@ fn take_captions(edit parts: List<Piece>, edit text_above: List<Piece>) {
   }
 }
 
-// Returns a row's pieces, in groups that have no upright between them.
+// Returns a row's pieces, in groups that have no upright or bare corner between them.
 fn spans(grid: Grid, row: Int) -> List<List<Piece>> {
-  var found = List<List<Piece>>(), span = List<Piece>(), column = 0
+  var found = List<List<Piece>>(), is_divided = true, column = 0
   while column < grid.width(row) {
     mark = grid.mark(row, column)
     if mark.is_upright() {
-      if not span.is_empty() { found.push(replace(edit span, [])) }
+      is_divided = true
     } else if mark != :blank {
       piece = piece_from(grid, row, column)
+      if is_divided or corners.stops(grid, piece, :left) { found.push([]) }
+      is_divided = corners.stops(grid, piece, :right)
       column = piece.last
-      span.push(piece)
+      found[found.size - 1].push(piece)
     }
 
     column += 1
   }
 
-  if not span.is_empty() { found.push(span) }
   found
 }
 

@@ -1,5 +1,6 @@
 // Follows a drawing's strokes to find its uprights, and the lines that run between them.
 import ./bracket { Label }
+import ./corners
 import ./grid { Grid }
 import ./pieces { Piece, Side }
 
@@ -68,20 +69,10 @@ fn find_uprights(grid: Grid) -> (List<Upright>, UprightCells) {
   (uprights, cells)
 }
 
-// Returns the upright that a line's outermost piece meets. A bar has no corner to draw, so it also
-// meets a line that ends just above its top or below its foot. An underscore is too low in its row
-// to meet the bar above.
+// Returns the upright that a line's outermost piece meets, in its own row or at a bare corner.
 fn upright_at_end(grid: Grid, cells: UprightCells, piece: Piece, side: Side) -> Size? {
-  row = piece.row
-  if cells.get((row, pieces.column_beside(grid, piece, side))) is some(at) { return at }
+  if cells.get((piece.row, pieces.column_beside(grid, piece, side))) is some(at) { return at }
 
-  end = piece.end(side)
-  rows: List<Int> = if grid.mark(row, end) == :dash { [row + 1, row - 1] } else { [row + 1] }
-  for bar_row in rows {
-    for column in [end + side.step, end] {
-      if grid.mark(bar_row, column) == :bar { return cells.get((bar_row, column)) }
-    }
-  }
-
-  none
+  bar = try corners.bar_past(grid, piece, side)
+  cells.get((bar.row, bar.column))
 }
