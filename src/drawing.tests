@@ -50,6 +50,13 @@ test "titles and notes are ignored" {
   expect read(title + noted + "\n\n-- \nPat | Sales") == read(four)
 }
 
+test "the owner's name isn't taken for an entrant's, and doesn't hide one" {
+  owner = each("Name: ___Pat___", "Name: _________")
+  beside = "     +-- Ann     {owner}\n--B--+\n     +-- Bo"
+  above = " Ann       {owner}\n-----+\n Bo  +--B--\n-----+"
+  expect read(each(beside, above)) == "Ann, Bo, >B"
+}
+
 test "a broken drawing is refused, with the place" {
   expect problem_in("") == Unreadable { problem: :no_matches, position: none }
   expect problem_in(four.replace("- A -", "- Ann -")) == refusal(:broken_upright, 2, 17)

@@ -216,12 +216,16 @@ fn with_note(text: Str, row: Int, side: Side, note: Str) -> Text {
 }
 
 test "a note in the margin changes nothing, whichever row it's in" {
-  plan = each(Plan.rightward, :leftward)
-  side: Side = if plan == :rightward { :right } else { :left }
+  (plan, side) = (each(Plan.all), each(Side.all))
   drawn = sketch(eight, each(Style.all), plan)
-  note = each("Name: ___Pat___", "Name: _________", "Friday")
-  for row in 0..drawn.text.lines().size {
-    expect to_postfix(drawing.parse(with_note(drawn.text, row, side, note))) == drawn.expected
+
+  // Plain text beside an entrant's blank line is a name, as in "Duke     ---+".
+  is_past_champion = (plan, side) is (:rightward, :right) | (:leftward, :left)
+  notes = ["Name: ___Pat___", "Name: _________", "Friday"]
+  for note in notes.filter(note => is_past_champion or note != "Friday") {
+    for row in 0..drawn.text.lines().size {
+      expect to_postfix(drawing.parse(with_note(drawn.text, row, side, note))) == drawn.expected
+    }
   }
 }
 
