@@ -38,11 +38,13 @@ pub fn Layout.fork_behind(self, arm: Arm) -> Fork? { @forks.get((arm.line, arm.s
 
 pub fn Layout.ends_free(self, arm: Arm) -> Bool { @figure.lines[arm.line].end(arm.side) is none }
 
-// Returns a line's first name, going from the end where its entrant comes in.
+// Returns a line's first name, going from the end where its entrant comes in. One with a heading,
+// as in "Name: __Pat__", counts only if there's no other.
 pub fn Layout.label(self, line: Size, from: Side) -> Label {
-  labels = @figure.lines[line].labels
-  ordered = if from == :left { labels } else { labels.reversed() }
-  ordered.first_where(label => not label.text.is_empty()) else ordered[0]
+  parts = @figure.lines[line].parts
+  ordered = if from == :left { parts } else { parts.reversed() }
+  named = ordered.filter(part => not part.label.text.is_empty())
+  (named.first_where(part => not part.has_heading) else named.first() else ordered[0]).label
 }
 
 pub fn Layout.winner_label(self, arm: Arm) -> Label { @label(arm.line, arm.side.opposite()) }

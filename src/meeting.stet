@@ -76,7 +76,7 @@ fn in_line(layout: Layout) -> Meeting? {
   for at, line in layout.figure.lines {
     left = layout.forks.get((at, Side.right)) else continue
     right = layout.forks.get((at, Side.left)) else continue
-    [left_name, champion, right_name] = line.labels else continue
+    [left_name, champion, right_name] = line.parts.map(part => part.label) else continue
     return Meeting {
       left: Half { fork: left, finalist: left_name },
       right: Half { fork: right, finalist: right_name },

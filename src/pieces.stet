@@ -15,7 +15,14 @@ pub fn Side.opposite(self) -> Side {
 }
 
 // A run of text and level strokes in one row, from column `first` to `last`, inclusive.
-pub data Piece { row: Int, first: Int, last: Int, has_strokes: Bool, label: Label }
+pub data Piece {
+  row: Int,
+  first: Int,
+  last: Int,
+  has_strokes: Bool,
+  has_heading: Bool,
+  label: Label,
+}
 
 pub fn Piece.end(self, side: Side) -> Int {
   if side == :left { @first } else { @last }
@@ -26,21 +33,33 @@ pub data Writing { lines: List<List<Piece>>, notes: List<Piece> }
 
 pub fn find_lines(grid: Grid) -> Writing {
   var lines = List<List<Piece>>(), notes = List<Piece>(), text_above = List<Piece>()
+  var asides_above = List<Piece>()  // Text that shares a span with a line isn't a second line.
 
   // Bare text waits a row, to see if a line is under it. So this goes one past the last row.
   for row in 0..=grid.height() {
-    var stroked = List<List<Piece>>(), text = List<Piece>()
+    var stroked = List<List<Piece>>(), text = List<Piece>(), asides = List<Piece>()
     for span in spans(grid, row) {
-      if stroked_line(span) is some(parts) { stroked.push(parts) } else { text += span }
+      if stroked_line(grid, span) is some((from, to)) {
+        stroked.push(span[from..to])
+        asides += span[..from] + span[to..]
+      } else {
+        text += span
+      }
     }
 
-    for edit parts in stroked { take_captions(edit parts, edit text_above) }
+    for edit parts in stroked {
+      take_captions(edit parts, edit text_above)
+      take_captions(edit parts, edit asides_above)
+    }
+
     for piece in text_above {
       if is_overwritten_line(grid, piece) { lines.push([piece]) } else { notes.push(piece) }
     }
 
+    notes += asides_above
     lines += stroked
     text_above = text
+    asides_above = asides
   }
 
   Writing { lines, notes }
@@ -91,20 +110,21 @@ fn piece_from(grid: Grid, row: Int, first: Int) -> Piece {
     if mark.is_level() { has_strokes = true }
   }
 
-  Piece { row, first, last, has_strokes, label: label_in(grid, row, first, last) }
+  var start = first
+  for column in first..=last {
+    if ends_heading(grid, row, column, last) { start = column + 1 }
+  }
+
+  label = label_in(grid, row, start, last)
+    else Label { text: "", position: Position { row: row + 1, column: first + 1 } }
+  Piece { row, first, last, has_strokes, has_heading: start > first, label }
 }
 
-fn label_in(grid: Grid, row: Int, first: Int, last: Int) -> Label {
+fn label_in(grid: Grid, row: Int, first: Int, last: Int) -> Label? {
   var from = first, to = last
-  for column in first..=last {
-    if ends_heading(grid, row, column, last) { from = column + 1 }
-  }
-
   while from <= to and grid.mark(row, from) != :text { from += 1 }
   while from <= to and grid.mark(row, to) != :text { to -= 1 }
-  if from > to or names.is_blank(grid.text(row, from, to)) {
-    return Label { text: "", position: Position { row: row + 1, column: first + 1 } }
-  }
+  if from > to or names.is_blank(grid.text(row, from, to)) { return none }
 
   // A name may be typed again further along its line, as on the long line of a bye.
   stretches = stretches_of_text(grid, row, from, to)
@@ -148,16 +168,27 @@ fn ends_heading(grid: Grid, row: Int, column: Int, last: Int) -> Bool {
   column == last or grid.mark(row, next).is_level()
 }
 
-// A span has at most one line, which runs from its first stroke to its last. Text further out is
-// only a note, unless the line has no other name, as in "Duke     ---+".
-fn stroked_line(span: [Piece]) -> List<Piece>? {
+// A span has at most one line, which runs from its first stroke to its last. Text further out isn't
+// part of it, unless the line has no other name, as in "Duke     ---+". Returns the range of
+// pieces.
+fn stroked_line(grid: Grid, span: [Piece]) -> (Int, Int)? {
   var from = try span.find_where(piece => piece.has_strokes)
-  var to = try span.find_last_where(piece => piece.has_strokes)
-  if span[from..to + 1].all(piece => piece.label.text.is_empty()) {
-    if from > 0 { from -= 1 } else if to + 1 < span.size { to += 1 }
+  var to = 1 + try span.find_last_where(piece => piece.has_strokes)
+  parts = span[from..to]
+  if parts.all(part => part.label.text.is_empty())
+      and not parts.all(part => is_form_field(grid, part)) {
+    if from > 0 { from -= 1 } else if to < span.size { to += 1 }
   }
 
-  copy span[from..to + 1]
+  (from, to)
+}
+
+// A line with a heading that keeps clear of the uprights, as in "Name: ______".
+fn is_form_field(grid: Grid, piece: Piece) -> Bool {
+  piece.has_heading and Side.all.all(side => {
+    not grid.mark(piece.row, column_beside(grid, piece, side)).is_upright()
+      and corners.bar_past(grid, piece, side) is none
+  })
 }
 
 // A name may cover every stroke of its line. Unlike a note, it's then right against an upright, or

@@ -145,7 +145,7 @@ fn sketch(halves: [Shape; 4], style: Style, plan: Plan) -> Sketch {
   var canvas = Canvas { style, next_row: 2 }
   if plan is :rightward | :leftward {
     canvas.direction = if plan == :rightward { 1 } else { -1 }
-    champion = canvas.draw(whole, if plan == :rightward { 0 } else { middle + 2 * round_width })
+    champion = canvas.draw(whole, if plan == :rightward { 0 } else { middle + round_width })
     canvas.draw_line(champion, champion.start + canvas.direction * round_width)
     return Sketch { text: canvas.text(), expected: champion.expected }
   }
@@ -216,15 +216,17 @@ fn with_note(text: Str, row: Int, side: Side, note: Str) -> Text {
 }
 
 test "a note in the margin changes nothing, whichever row it's in" {
-  (plan, side) = (each(Plan.all), each(Side.all))
-  drawn = sketch(eight, each(Style.all), plan)
+  (style, side) = (each(Style.all), each(Side.all))
+  drawn = sketch(eight, style, each(Plan.all))
+  for row in 0..drawn.text.lines().size {
+    for note in ["Name: ___Pat___", "Name: _________", "Friday"] {
+      text = with_note(drawn.text, row, side, note)
 
-  // Plain text beside an entrant's blank line is a name, as in "Duke     ---+".
-  is_past_champion = (plan, side) is (:rightward, :right) | (:leftward, :left)
-  notes = ["Name: ___Pat___", "Name: _________", "Friday"]
-  for note in notes.filter(note => is_past_champion or note != "Friday") {
-    for row in 0..drawn.text.lines().size {
-      expect to_postfix(drawing.parse(with_note(drawn.text, row, side, note))) == drawn.expected
+      // Plain text is the name of a line beside it that has none on it, as in "Duke     ---+".
+      is_name = text.contains("Friday    {style.level}") or text.contains("{style.level}    Friday")
+      if not (style.has_captions and is_name) {
+        expect to_postfix(drawing.parse(text)) == drawn.expected
+      }
     }
   }
 }

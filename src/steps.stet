@@ -15,7 +15,7 @@ pub fn straighten(grid: Grid, take figure: Figure) -> Figure {
     joined_into[at] = lines.size
     while line_after(figure, line.right) is some(next) {
       joined_into[next] = lines.size
-      line.labels.extend(figure.lines[next].labels)
+      line.parts.extend(figure.lines[next].parts)
       line.right = figure.lines[next].right
     }
 

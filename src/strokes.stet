@@ -1,5 +1,4 @@
 // Follows a drawing's strokes to find its uprights, and the lines that run between them.
-import ./bracket { Label }
 import ./corners
 import ./grid { Grid }
 import ./pieces { Piece, Side }
@@ -11,7 +10,7 @@ pub data Upright { column: Int, top: Int, bottom: Int, arms: List<Arm> = [], is_
 pub data Arm { line: Size, side: Side, row: Int }
 
 // A level stroke, and the uprights at its ends. Wide gaps divide it into parts, each with a label.
-pub data Line { labels: List<Label>, left: Size?, right: Size? }
+pub data Line { parts: List<Piece>, left: Size?, right: Size? }
 
 pub fn Line.end(self, side: Side) -> Size? {
   if side == :left { @left } else { @right }
@@ -44,7 +43,7 @@ pub fn trace(grid: Grid) -> Figure {
       uprights[at].arms.push(Arm { line: lines.size, side: :left, row })
     }
 
-    lines.push(Line { labels: parts.map(part => part.label), left, right })
+    lines.push(Line { parts, left, right })
   }
 
   Figure { uprights, lines, loose }

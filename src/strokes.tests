@@ -1,7 +1,9 @@
+import ./bracket
+
 // Shows each line's labels, with a bar at each end that meets an upright.
 fn lines_of(drawing: Str) -> List<Text> {
   trace(Grid(drawing)).lines.map(line => {
-    labels = line.labels.map(label => label.text).join(",")
+    labels = line.parts.map(part => part.label.text).join(",")
     "{if line.left is none { "" } else { "|" }}{labels}{if line.right is none { "" } else { "|" }}"
   })
 }
@@ -15,8 +17,8 @@ test "an upright gathers the lines that touch it" {
   ]
 
   expect figure.uprights == [Upright { column: 6, top: 0, bottom: 2, arms }]
-  expect figure.lines[1].labels
-    == [Label { text: "A", position: bracket.Position { row: 2, column: 11 } }]
+  expect figure.lines[1].parts.map(part => part.label)
+    == [bracket.Label { text: "A", position: bracket.Position { row: 2, column: 11 } }]
 }
 
 test "stacked corners are separate uprights" {
