@@ -1,8 +1,9 @@
 // Finds the final of a bracket that converges from both sides.
 import ./bracket { Label, Position }
 import ./layout { Fork, Layout }
+import ./names
 import ./pieces { Piece, Side }
-import ./strokes { Arm, Upright }
+import ./strokes { Arm, Line, Upright }
 
 // The last match of one side, and what's written on its winner's line.
 pub data Half { fork: Fork, finalist: Label }
@@ -26,14 +27,41 @@ pub fn find(layout: Layout) -> Meeting? {
     if not ordinary.has(at) and at_stem(layout, at) is some(meeting) { stems.push(meeting) }
   }
 
+  // Where entrants have no row between them, a match of any shape is ordinary.
+  if stems.size > 1 and is_compact(layout) {
+    stems.retain(meeting => not layout.forks.any((_, fork) => fork.upright == meeting.stem))
+  }
+
   if stems is [meeting] { meeting } else { in_line(layout) }
+}
+
+fn is_compact(layout: Layout) -> Bool {
+  layout.forks.any((_, fork) => {
+    fork.second.row == fork.first.row + 1
+      and layout.ends_free(fork.first)
+      and layout.ends_free(fork.second)
+  })
+}
+
+// Whether a line has the places for both finalists and the champion. One name with gaps around it,
+// or at both ends, is only one finalist's.
+fn holds_final(line: Line) -> Bool {
+  if line.parts.any(part => part.row != line.parts[0].row) { return false }
+  [left, middle, right] = line.parts.map(part => part.label.text) else return false
+  if left.is_empty() and right.is_empty() {
+    middle.is_empty()
+  } else {
+    not names.is_same(left, right)
+  }
 }
 
 // A finalist comes to the upright from each side, and whatever else is on it leads nowhere.
 fn at_stem(layout: Layout, at: Size) -> Meeting? {
   stem = layout.figure.uprights[at]
   [a, b] = stem.arms.filter(arm => not layout.ends_free(arm)) else return none
-  if a.side == b.side { return none }
+  if a.side == b.side or [a, b].any(arm => holds_final(layout.figure.lines[arm.line])) {
+    return none
+  }
 
   // The champion's line may be on one side of the stem, or cross it.
   spurs = stem.arms.filter(arm => layout.ends_free(arm))

@@ -60,6 +60,46 @@ test "a semifinal with a bye isn't taken for the final" {
   expect drawing.parse(no_stem) fails drawing.Unreadable { problem: :no_champion, .. }
 }
 
+test "a semifinal with a lone entrant isn't taken for a stem" {
+  compact = """
+    Ann_
+    Bo__|_A_                  ____Cy
+    Eve_____|_E__|_Di_|__D___|____Di
+    """
+
+  with_stem = """
+    Ann_           Di
+    Bo__|_A_       |          ____Cy
+    Eve_____|_E____|_____D___|____Di
+    """
+
+  in_parts = """
+    Ann ---------+                  +-- Cy
+                 +- A -|- D -|- D --+
+    Bo --+       |                  +-- Di
+         +-- E --+
+    Eve -+
+    """
+
+  expect read(in_parts) == "Ann, Bo, Eve, >E, >A, Cy, Di, >D, >D"
+  expect drawing.parse(
+    in_parts.replace("Ann ---------+", "Ann --------- +")
+  ) fails drawing.Unreadable { problem: :broken_upright, .. }
+
+  expect read(each(compact, with_stem)) == "Ann, Bo, >A, Eve, >E, Cy, Di, >D, >Di"
+}
+
+test "a finalist's line to a stem can have wide gaps" {
+  text = """
+                      Di
+    Ann --+           |         +-- Cy
+          +{each("--   A   --", "A-  ---  -A")}+--- D ---+
+    Bo ---+                     +-- Di
+    """
+
+  expect read(text) == two_sided
+}
+
 test "two sides that don't meet are refused" {
   text = """
     Ann --+             +-- Cy
