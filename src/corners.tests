@@ -96,3 +96,36 @@ test "a gap in a line isn't a corner of a match that has all its lines" {
 
   expect read(text) == "Eve, Ann, Bo, >A, >E"
 }
+
+test "a match whose bar is gone is refused" {
+  dashes = """
+    Ann -----                              ----- Cy
+             |-- Ann --   -- Cy --   -----|
+    Bo ------                              ----- Di
+    """
+
+  slip = each("----- ", "----Cy", "--Cynthia")
+  expect problem_in(dashes.replace("-----|", slip)) == refusal(:loose_line, 1, 46)
+
+  erased = eight.replace("____Ed__|\n", "____Ed__\n").replace("|____Flo_", " ____Flo_")
+  expect problem_in(erased) == refusal(:loose_line, 1, 59)
+
+  compact = "Ann_\nBo__{each(" ", "x")}_B_\nCy__    |__\nDi__|___|"
+  expect problem_in(compact) == refusal(:loose_line, 1, 1)
+}
+
+test "labels between strokes aren't taken for a match that has lost its bar" {
+  text = """
+    -- East --
+    Ann ---------
+      - 7pm -    |-- A --
+    Bo ----------        |
+      - 8pm -            |-- C
+    Cy ----------        |
+      - 9pm -    |-- C --
+    Di ----------
+    -- West --
+    """
+
+  expect read(text) == "Ann, Bo, >A, Cy, Di, >C, >C"
+}

@@ -239,7 +239,7 @@ fn pairings(bracket: Bracket) -> Text {
 test "one slip of the keyboard never changes the matches unnoticed" {
   original = sketch(five, each(Style.all), each(Plan.all)).text
   expected = pairings(drawing.parse(original))
-  slip = each("delete", "insert", "enter", "blank", "letter")
+  slip = each("delete", "insert", "enter", "blank", "letter", "shift", "word")
   for at in 0..original.char_count() {
     var chars = original.char_list()
     match slip {
@@ -247,7 +247,12 @@ test "one slip of the keyboard never changes the matches unnoticed" {
       "insert" => chars.insert(at, ' ')
       "enter" => chars.insert(at, '\n')
       "blank" => chars[at] = ' '
-      else => chars[at] = 'x'
+      "letter" => chars[at] = 'x'
+      "shift" => for _ in 0..3 { chars.insert(at, ' ') }
+      else => for over in at..min(at + 4, chars.size) {
+        if chars[over] == '\n' { break }
+        chars[over] = 'x'
+      }
     }
 
     damaged = chars.map(c => "{c}").join("")
