@@ -107,11 +107,19 @@ test "a match whose bar is gone is refused" {
   slip = each("----- ", "----Cy", "--Cynthia")
   expect problem_in(dashes.replace("-----|", slip)) == refusal(:loose_line, 1, 46)
 
-  erased = eight.replace("____Ed__|\n", "____Ed__\n").replace("|____Flo_", " ____Flo_")
+  erased = eight.replace(" ____Ed__|", " ____Ed__").replace("|____Flo_", " ____Flo_")
   expect problem_in(erased) == refusal(:loose_line, 1, 59)
 
   compact = "Ann_\nBo__{each(" ", "x")}_B_\nCy__    |__\nDi__|___|"
   expect problem_in(compact) == refusal(:loose_line, 1, 1)
+}
+
+test "a slash that's left over isn't taken for part of a name" {
+  text = "Ann___\n      \\_A__\nBo____/    |__\nCy_________|"
+  expect read(text.replace("Cy_________", "/r/AC/DC___")) == "Ann, Bo, >A, /r/AC/DC, >"
+  expect problem_in(text.replace("Bo____/", "______/").replace("_/    |", "/     |"))
+    == refusal(:loose_line, 1, 1)
+  expect problem_in("        Ann__\n   ____/\n__|\n  |______Cy") == refusal(:loose_line, 1, 9)
 }
 
 test "labels between strokes aren't taken for a match that has lost its bar" {
@@ -128,4 +136,5 @@ test "labels between strokes aren't taken for a match that has lost its bar" {
     """
 
   expect read(text) == "Ann, Bo, >A, Cy, Di, >C, >C"
+  expect read("Ann --+   == Champion ==\n      +--- A --\nBo ---+   Good luck!") == "Ann, Bo, >A"
 }

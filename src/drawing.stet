@@ -5,6 +5,7 @@ import ./layout { Fork, Layout }
 import ./meeting { Meeting }
 import ./names
 import ./pieces { Piece, Side }
+import ./remnants
 import ./steps
 import ./strokes { Arm, Upright }
 
@@ -62,11 +63,17 @@ fn check_for_damage(grid: Grid, layout: Layout, middle: Meeting?) {
     }
   }
 
+  inside = layout.figure.loose.filter(piece => top <= piece.row <= bottom and piece != middle?.cap)
+  if remnants.find(grid, layout, inside) is some(piece) {
+    fail Unreadable { problem: :loose_line, position: piece.label.position }
+  }
+
   // When an entrant's line comes away, the rest of its match can look like a step.
   if step_columns.is_empty() { return }
 
   for piece in layout.figure.loose {
-    is_near_step = Side.all.any(side => step_columns.has(piece.end(side) + side.step))
+    is_near_step =
+      Side.all.any(side => [0, 1, 2].any(n => step_columns.has(piece.end(side) + n * side.step)))
     if is_named_line(grid, piece)
         and piece != middle?.cap
         and (top <= piece.row <= bottom or is_near_step) {

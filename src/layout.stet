@@ -38,6 +38,13 @@ pub fn Layout.fork_behind(self, arm: Arm) -> Fork? { @forks.get((arm.line, arm.s
 
 pub fn Layout.ends_free(self, arm: Arm) -> Bool { @figure.lines[arm.line].end(arm.side) is none }
 
+// Whether some match has its two entrants in rows that are next to each other.
+pub fn Layout.is_compact(self) -> Bool {
+  @forks.any((_, fork) => {
+    fork.second.row == fork.first.row + 1 and @ends_free(fork.first) and @ends_free(fork.second)
+  })
+}
+
 // Returns a line's first name, going from the end where its entrant comes in. One with a heading,
 // as in "Name: __Pat__", counts only if there's no other.
 pub fn Layout.label(self, line: Size, from: Side) -> Label {

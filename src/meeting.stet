@@ -28,19 +28,11 @@ pub fn find(layout: Layout) -> Meeting? {
   }
 
   // Where entrants have no row between them, a match of any shape is ordinary.
-  if stems.size > 1 and is_compact(layout) {
+  if stems.size > 1 and layout.is_compact() {
     stems.retain(meeting => not layout.forks.any((_, fork) => fork.upright == meeting.stem))
   }
 
   if stems is [meeting] { meeting } else { in_line(layout) }
-}
-
-fn is_compact(layout: Layout) -> Bool {
-  layout.forks.any((_, fork) => {
-    fork.second.row == fork.first.row + 1
-      and layout.ends_free(fork.first)
-      and layout.ends_free(fork.second)
-  })
 }
 
 // Whether a line has the places for both finalists and the champion. One name with gaps around it,

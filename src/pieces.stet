@@ -2,7 +2,7 @@
 import unicode
 import ./bracket { Label, Position }
 import ./corners
-import ./grid { Grid }
+import ./grid { Grid, Mark }
 import ./names
 
 pub table Side | step: Int {
@@ -26,6 +26,14 @@ pub data Piece {
 
 pub fn Piece.end(self, side: Side) -> Int {
   if side == :left { @first } else { @last }
+}
+
+pub fn Piece.has_mark(self, grid: Grid, mark: Mark) -> Bool {
+  for column in @first..=@last {
+    if grid.mark(@row, column) == mark { return true }
+  }
+
+  false
 }
 
 // Each line is a list of its parts, and they're in order from the top. Notes are the other text.

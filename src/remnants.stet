@@ -1,0 +1,83 @@
+// A match whose bar was erased or typed over leaves no upright to complain of. Its entrants' lines
+// are loose, like notes, and its winner's line passes for an entrant's or the champion's.
+import arrays
+import ./grid { Grid }
+import ./layout { Layout }
+import ./pieces { Piece, Side }
+
+// The outermost piece of a line that ends free.
+data Tip { piece: Piece, is_champion: Bool }
+
+// Returns a line of such a match, if there is one. `loose` has the pieces that could be its own.
+pub fn find(grid: Grid, layout: Layout, loose: [Piece]) -> Piece? {
+  named = loose.filter(piece => not piece.label.text.is_empty())
+  named_rows = Set.of(named.map(piece => piece.row))
+  suspects = loose
+    .filter(piece => named_rows.has(piece.row) and not piece.has_heading)
+    .sorted_by(piece => piece.row)
+  is_compact = layout.is_compact()
+  for side in Side.all {
+    found = find_pair(suspects, find_tips(layout, side), side)
+      else suspects.first_where(piece => is_over_lost_bar(grid, piece, side, is_compact))
+    if found is not none { return found }
+  }
+
+  none
+}
+
+// Returns the tips on one side of their lines, in order from the top.
+fn find_tips(layout: Layout, side: Side) -> List<Tip> {
+  var tips = List<Tip>()
+  for at, line in layout.figure.lines {
+    if line.end(side) is not none { continue }
+    piece = line.parts[if side == :left { 0 } else { line.parts.size - 1 }]
+    tips.push(Tip { piece, is_champion: layout.forks.has((at, side)) })
+  }
+
+  tips.sorted_by(tip => tip.piece.row)
+}
+
+// Looks for two lines, one over the other, with a winner's line between them. `side` is the side of
+// the missing bar that they're on.
+fn find_pair(suspects: [Piece], tips: [Tip], side: Side) -> Piece? {
+  var latest_in_column = Map<Int, Size>()
+  for at, lower in suspects {
+    // What's loose in a winner's row isn't a feeder, and mustn't hide the one above it.
+    to = tips.partition_point(tip => tip.piece.row < lower.row)
+    if tips.get(to)?.piece.row == lower.row { continue }
+
+    var above = List<Size>()
+    for column in lower.first..=lower.last {
+      if latest_in_column.get(column) is some(earlier) { above.push(earlier) }
+      latest_in_column[column] = at
+    }
+
+    upper = suspects[above.max() else continue]
+    from = tips.partition_point(tip => tip.piece.row <= upper.row)
+    if tips[from..to] is [tip] and leads_on(tip, [upper, lower], side) { return upper }
+  }
+
+  none
+}
+
+// A winner's line starts further in than its feeders, even if a long name has run back over the
+// bar.
+fn leads_on(tip: Tip, pair: [Piece; 2], side: Side) -> Bool {
+  is_further_in = pair.all(piece => (piece.end(side) - tip.piece.end(side)) * side.step > 0)
+
+  // Titles and notes often stand beyond the champion's line, so more is asked there.
+  is_close = pair.all(piece => piece.has_strokes and (piece.row - tip.piece.row).abs() <= 2)
+  is_further_in and if tip.is_champion { is_close } else { pair.any(piece => piece.has_strokes) }
+}
+
+// A slash that has lost the rest of its upright is read as text. And with no row between entrants,
+// as in "Bo__|_B_", the lower one's line runs into the winner's. Then only the upper one is loose.
+fn is_over_lost_bar(grid: Grid, piece: Piece, side: Side, is_compact: Bool) -> Bool {
+  (row, end) = (piece.row + 1, piece.end(side))
+  if not piece.has_mark(grid, :underscore) { return false }
+
+  [before, bar, after] = arrays.map([0, 1, 2], n => grid.mark(row, end + n * side.step))
+  is_slash = bar == :text and grid.text(row, end + side.step, end + side.step) is "/" | "\\"
+  is_hole = before == :underscore and bar != :underscore and after == :underscore
+  is_slash or is_hole or (is_compact and (bar != :blank or after != :blank))
+}
