@@ -97,6 +97,44 @@ test "a gap in a line isn't a corner of a match that has all its lines" {
   expect read(text) == "Eve, Ann, Bo, >A, >E"
 }
 
+test "a name can run up to a bare corner, or cover its whole line" {
+  expect read("Ann ---\n       |-- A\n---- Bo") == "Ann, Bo, >A"
+  expect read("       Ann ---\nA ----|\n       Bo ----") == "Ann, Bo, >A"
+  expect read("Annette\n       |-- A\n{each("Bo ----", "Bo Peep")}").starts_with("Annette, Bo")
+  expect read("Annette\nBo_____|_A_") == "Annette, Bo, >A"
+  expect read(" Ann\n_____ A\n Bo  |___\n_____|") == "Ann, Bo, >A"
+}
+
+test "a note by the end of a bar isn't an entrant" {
+  under_match = "_Ann_\n     |_A__\n_Bo__|\n{each("Today", "      Today")}"
+  over_tick = "Round 1\nAnn ---|--+\n          +-- A\nBo -------+"
+  expect read(each(under_match, over_tick)) == "Ann, Bo, >A"
+
+  by_stem = """
+                Di
+    Ann --+       |       +-- Cy
+          +-- A --|-- D --+
+    Bo ---+  FINAL        +-- Di
+    """
+
+  expect read(by_stem) == "Ann, Bo, >A, Cy, Di, >D, >Di"
+}
+
+test "a blank champion's line doesn't take a name that's above another line" {
+  text = """
+     Ann                                 Cy
+    _____                               _____
+         |  Bo        _____        Di  |
+     Bo  |______        |        ______|  Di
+    _____|      |_______|_______|      |_____
+                |               |
+     Ed         |               |  Flo
+    ____________|               |____________
+    """
+
+  expect read(text) == "Ann, Bo, >Bo, Ed, >, Cy, Di, >Di, Flo, >, >"
+}
+
 test "a match whose bar is gone is refused" {
   dashes = """
     Ann -----                              ----- Cy

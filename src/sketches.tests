@@ -20,16 +20,22 @@ table Style | level: Char | bar: Char | joint: Char | top: Char | foot: Char | p
   dashed_captions     | '-' | '|' | '|' | ' ' | ' ' | 4 | true
   underlined          | '_' | '|' | '|' | ' ' | '|'
   underlined_captions | '_' | '|' | '|' | ' ' | '|' | 3 | true
+  tight_captions      | '_' | '|' | '|' | ' ' | '|' | 2 | true
   cornered            | '_' | '|' | '|' | '+' | '|'
   compact             | '_' | '|' | '|' | ' ' | '|' | 1
   slashed             | '_' | '|' | '|' | ' ' | '/'
 }
+
+// Where a name is typed along its line. `whole` covers every stroke of a line that's one round
+// long.
+type Typing = indented | at_left | at_right | whole
 
 const round_width = 12
 
 // `direction` is 1 while the matches run rightward, and -1 while they run leftward.
 data Canvas {
   style: Style,
+  typing: Typing = :indented,
   cells: Map<(Int, Int), Char> = Map(),
   direction: Int = 1,
   next_row: Int = 0,
@@ -44,9 +50,9 @@ fn height(shape: Shape) -> Int {
   if shape is :game(a, b, _) { 1 + max(height(a), height(b)) } else { 0 }
 }
 
-fn Canvas.new_name(edit self) -> Text {
+fn Canvas.new_name(edit self, line_length: Int) -> Text {
   @name_count += 1
-  "St. N-{@name_count}"
+  "St. N-{@name_count}".pad_end(if @typing == :whole { line_length } else { 0 }, 'x')
 }
 
 fn Canvas.write(edit self, row: Int, column: Int, name: Str) {
@@ -58,7 +64,13 @@ fn Canvas.draw_line(edit self, stub: Stub, end: Int) {
     @cells[(stub.row, stub.start + step * @direction)] = @style.level
   }
 
-  column = if @direction == 1 { stub.start + 1 } else { stub.start - stub.name.size }
+  (first, last) = if @direction == 1 { (stub.start, end - 1) } else { (end + 1, stub.start) }
+  column = match @typing {
+    :indented => if @direction == 1 { first + 1 } else { last - stub.name.size }
+    :at_left | :whole => first
+    :at_right => last + 1 - stub.name.size
+  }
+
   @write(if @style.has_captions { stub.row - 1 } else { stub.row }, column, stub.name)
 }
 
@@ -92,7 +104,7 @@ fn joined(first: Str, second: Str, winner: Str) -> Text {
 fn Canvas.draw(edit self, shape: Shape, edge: Int) -> Stub {
   :game(a, b, is_filled) = shape else {
     @next_row += @style.pitch
-    name = if shape == :bye { "BYE" } else { @new_name() }
+    name = if shape == :bye { "BYE" } else { @new_name(round_width) }
     return Stub {
       row: @next_row,
       start: edge,
@@ -108,7 +120,7 @@ fn Canvas.draw(edit self, shape: Shape, edge: Int) -> Stub {
   @draw_line(first, column)
   @draw_line(second, column)
   @draw_fork(column, first.row, row, second.row)
-  name = if is_filled { @new_name() } else { "" }
+  name = if is_filled { @new_name(round_width - 1) } else { "" }
   Stub {
     row,
     start: column + @direction,
@@ -137,17 +149,23 @@ fn winner_row(shape: Shape, style: Style) -> Int {
 }
 
 // Draws a final between two halves, each of which has at least one match.
-fn sketch(halves: [Shape; 4], style: Style, plan: Plan) -> Sketch {
+fn sketch(
+  halves: [Shape; 4],
+  style: Style,
+  plan: Plan,
+  typing: Typing = :indented,
+  champion: Str = "Champ",
+) -> Sketch {
   upper: Shape = :game(halves[0], halves[1], true)
   lower: Shape = :game(halves[2], halves[3], false)
   whole: Shape = :game(upper, lower, true)
   middle = round_width * height(whole)
-  var canvas = Canvas { style, next_row: 2 }
+  var canvas = Canvas { style, typing, next_row: 2 }
   if plan is :rightward | :leftward {
     canvas.direction = if plan == :rightward { 1 } else { -1 }
-    champion = canvas.draw(whole, if plan == :rightward { 0 } else { middle + round_width })
-    canvas.draw_line(champion, champion.start + canvas.direction * round_width)
-    return Sketch { text: canvas.text(), expected: champion.expected }
+    final = canvas.draw(whole, if plan == :rightward { 0 } else { middle + round_width })
+    canvas.draw_line(final, final.start + canvas.direction * round_width)
+    return Sketch { text: canvas.text(), expected: final.expected }
   }
 
   // The finalists are level with each other, except at a tall stem. That takes lowering one side.
@@ -160,18 +178,18 @@ fn sketch(halves: [Shape; 4], style: Style, plan: Plan) -> Sketch {
   canvas.next_row = 2 + max(-drop, 0)
   right = canvas.draw(lower, right_end + middle)
   canvas.draw_line(right, right_end)
-  canvas.draw_final(plan, middle, left.row, right.row)
-  Sketch { text: canvas.text(), expected: joined(left.expected, right.expected, "Champ") }
+  canvas.draw_final(plan, champion, middle, left.row, right.row)
+  Sketch { text: canvas.text(), expected: joined(left.expected, right.expected, champion) }
 }
 
 // `column` is where the left finalist's line ends.
-fn Canvas.draw_final(edit self, plan: Plan, column: Int, left_row: Int, right_row: Int) {
+fn Canvas.draw_final(edit self, plan: Plan, name: Str, column: Int, left_row: Int, right_row: Int) {
   @direction = 1
-  champion = Stub { row: left_row, start: column - 4, name: "Champ", expected: "" }
+  champion = Stub { row: left_row, start: column - 4, name, expected: "" }
   match plan {
     :tall_stem => {
       @draw_upright(column, 1, max(left_row, right_row), [left_row, right_row])
-      @write(0, column - 2, "Champ")
+      @write(0, column - 2, name)
     }
     :short_stem => {
       @draw_upright(column, left_row - 1, left_row, [left_row])
@@ -179,7 +197,7 @@ fn Canvas.draw_final(edit self, plan: Plan, column: Int, left_row: Int, right_ro
     }
     :stem_down => {
       @draw_upright(column, left_row, left_row + 1, [left_row])
-      @write(left_row + 2, column - 4, "__Champ__")
+      @write(left_row + 2, column - 4, "__{name}".pad_end(9, '_'))
     }
     :ticks => {
       @draw_line(Stub { ..champion, start: column + 1 }, column + round_width)
@@ -190,8 +208,14 @@ fn Canvas.draw_final(edit self, plan: Plan, column: Int, left_row: Int, right_ro
   }
 }
 
-test "any bracket is read back as it was drawn" (halves: [Shape; 4], style: Style, plan: Plan) {
-  drawn = sketch(halves, style, plan)
+test "any bracket is read back as it was drawn" (
+  halves: [Shape; 4],
+  style: Style,
+  plan: Plan,
+  typing: Typing,
+  has_champion: Bool,
+) {
+  drawn = sketch(halves, style, plan, typing, if has_champion { "Champ" } else { "" })
   if drawn.expected.contains(">") {
     expect to_postfix(drawing.parse(drawn.text)) == drawn.expected
   } else {
@@ -202,6 +226,22 @@ test "any bracket is read back as it was drawn" (halves: [Shape; 4], style: Styl
 const five: [Shape; 4] = [:entrant, :game(:entrant, :entrant, true), :entrant, :entrant]
 
 const eight: [Shape; 4] = [:game(:entrant, :entrant, true); 4]
+
+fn full_draw(rounds: Int) -> Shape {
+  if rounds == 0 { :entrant } else { :game(full_draw(rounds - 1), full_draw(rounds - 1), true) }
+}
+
+test "full draws of 4 to 64 are read back in every style" {
+  quarter = full_draw(each(0..=4))
+  drawn = sketch(
+    [quarter, quarter, quarter, quarter],
+    each(Style.all),
+    each(Plan.all),
+    each(Typing.all),
+    each("Champ", ""),
+  )
+  expect to_postfix(drawing.parse(drawn.text)) == drawn.expected
+}
 
 // Writes a note in one row of the margin, well clear of everything in the drawing.
 fn with_note(text: Str, row: Int, side: Side, note: Str) -> Text {
