@@ -82,7 +82,8 @@ fn Grid.is_punctuation(self, row: Int, column: Int, first_byte: u8) -> Bool {
     or (mark.joins_down and @mark(row + 1, column).joins_up)
   match first_byte {
     '+' => not (meets_level or meets_upright)
-    '/' | '\\' => not (meets_upright and (meets_level or @is_in_chevron(row, column)))
+    '/' | '\\' => not (meets_upright
+      and (meets_level or @is_in_chevron(row, column) or @is_end_of_bar(row, column)))
     '.' | ',' | '\'' | '`' => not (meets_upright and meets_level)
     else => false
   }
@@ -95,6 +96,18 @@ fn Grid.is_in_chevron(self, row: Int, column: Int) -> Bool {
   [row - 1, row + 1].any(
     next => @mark(next, column) == :bar and @text(next, column, column) == other
   )
+}
+
+// A slash at the top or foot of a bar is a stroke if a name comes to it from just one side, or a
+// line comes to it from the row above. In "Ann / Bo" over a stem, it's neither.
+fn Grid.is_end_of_bar(self, row: Int, column: Int) -> Bool {
+  lean = if @text(row, column, column) == "/" { 1 } else { -1 }
+  is_on_bar = [row - 1, row + 1].any(
+    next => @mark(next, column) == :bar and @text(next, column, column) == "|"
+  )
+  has_one_side = (@mark(row, column - 1) == :blank) != (@mark(row, column + 1) == :blank)
+  is_under_line = @mark(row - 1, column) == :blank and @mark(row - 1, column + lean) != :blank
+  is_on_bar and (has_one_side or is_under_line)
 }
 
 pub fn Grid.height(self) -> Int { @rows.size }

@@ -15,6 +15,7 @@ test "the champion can be at the end of a stem" {
 
   expect read(above) == two_sided
   expect read(above.replace("__Di__", each("  Di", "Di+--", "  +-- Di"))) == two_sided
+  expect read(above.replace(" __Di__", "Di / Flo")).ends_with(">Di / Flo")
   expect read(above.replace("__Di__", each("", "______"))) == "Ann, Bo, >A, Cy, Di, >D, >"
 
   below = """

@@ -41,33 +41,26 @@ pub data Writing { lines: List<List<Piece>>, notes: List<Piece> }
 
 pub fn find_lines(grid: Grid) -> Writing {
   var lines = List<List<Piece>>(), notes = List<Piece>(), text_above = List<Piece>()
-  var asides_above = List<Piece>()  // Text that shares a span with a line isn't a second line.
 
   // Bare text waits a row, to see if a line is under it. So this goes one past the last row.
   for row in 0..=grid.height() {
-    var stroked = List<List<Piece>>(), text = List<Piece>(), asides = List<Piece>()
+    var stroked = List<List<Piece>>(), text = List<Piece>()
     for span in spans(grid, row) {
       if stroked_line(grid, span) is some((from, to)) {
         stroked.push(span[from..to])
-        asides += span[..from] + span[to..]
+        text += span[..from] + span[to..]
       } else {
         text += span
       }
     }
 
-    for edit parts in stroked {
-      take_captions(edit parts, edit text_above)
-      take_captions(edit parts, edit asides_above)
-    }
-
+    for edit parts in stroked { take_captions(edit parts, edit text_above) }
     for piece in text_above {
       if is_overwritten_line(grid, piece) { lines.push([piece]) } else { notes.push(piece) }
     }
 
-    notes += asides_above
     lines += stroked
     text_above = text
-    asides_above = asides
   }
 
   Writing { lines, notes }
@@ -106,7 +99,8 @@ fn spans(grid: Grid, row: Int) -> List<List<Piece>> {
   found
 }
 
-// A piece goes on past one blank, or past two if they're in the middle of a name.
+// A piece goes on past one blank, or past two if they're in the middle of a name. It stops at a
+// corner.
 fn piece_from(grid: Grid, row: Int, first: Int) -> Piece {
   var last = first, has_strokes = grid.mark(row, first).is_level()
   for column in first + 1..grid.width(row) {
@@ -114,6 +108,7 @@ fn piece_from(grid: Grid, row: Int, first: Int) -> Piece {
     widest_gap = if mark == :text and grid.mark(row, last) == :text { 2 } else { 1 }
     if mark == :blank { continue }
     if mark.is_upright() or column - last - 1 > widest_gap { break }
+    if column == last + 2 and corners.is_corner(grid, row, last + 1) { break }
     last = column
     if mark.is_level() { has_strokes = true }
   }
@@ -176,27 +171,30 @@ fn ends_heading(grid: Grid, row: Int, column: Int, last: Int) -> Bool {
   column == last or grid.mark(row, next).is_level()
 }
 
-// A span has at most one line, which runs from its first stroke to its last. Text further out isn't
-// part of it, unless the line has no other name, as in "Duke     ---+". Returns the range of
-// pieces.
+// A span has at most one line, which runs from its first stroke to its last. Text further out is
+// part of it only if that leads on to an upright, or the line has no other name, as in
+// "Duke     ---+". Returns the range of the line's pieces.
 fn stroked_line(grid: Grid, span: [Piece]) -> (Int, Int)? {
   var from = try span.find_where(piece => piece.has_strokes)
   var to = 1 + try span.find_last_where(piece => piece.has_strokes)
-  parts = span[from..to]
-  if parts.all(part => part.label.text.is_empty())
-      and not parts.all(part => is_form_field(grid, part)) {
-    if from > 0 { from -= 1 } else if to < span.size { to += 1 }
+  has_before = from > 0 and not is_over_blank_line(grid, span[from - 1])
+  has_after = to < span.size and not is_over_blank_line(grid, span[to])
+  is_blank = span[from..to].all(piece => piece.label.text.is_empty())
+  if has_before and (is_blank or is_overwritten_line(grid, span[from - 1])) { from -= 1 }
+  if has_after and ((is_blank and not has_before) or is_overwritten_line(grid, span[to])) {
+    to += 1
   }
 
   (from, to)
 }
 
-// A line with a heading that keeps clear of the uprights, as in "Name: ______".
-fn is_form_field(grid: Grid, piece: Piece) -> Bool {
-  piece.has_heading and Side.all.all(side => {
-    not grid.mark(piece.row, column_beside(grid, piece, side)).is_upright()
-      and corners.bar_past(grid, piece, side) is none
-  })
+// Such text is the name of the line under it, and not of one beside it.
+fn is_over_blank_line(grid: Grid, piece: Piece) -> Bool {
+  for column in piece.first..=piece.last {
+    if not grid.mark(piece.row + 1, column).is_level() { return false }
+  }
+
+  true
 }
 
 // A name may cover every stroke of its line. Unlike a note, it's then right against an upright, or

@@ -87,7 +87,7 @@ fn Canvas.draw_fork(edit self, column: Int, top: Int, winner: Int, foot: Int) {
   @cells[(foot, column)] = @style.foot
   if @style == :slashed {
     (upper, lower) = if @direction == 1 { ('\\', '/') } else { ('/', '\\') }
-    if winner == top + 1 { @cells[(winner, column)] = upper }
+    @cells[(top + 1, column)] = upper
     @cells[(foot, column)] = lower
   }
 }
@@ -199,11 +199,15 @@ fn Canvas.draw_final(edit self, plan: Plan, name: Str, column: Int, left_row: In
       @draw_upright(column, left_row, left_row + 1, [left_row])
       @write(left_row + 2, column - 4, "__{name}".pad_end(9, '_'))
     }
-    :ticks => {
-      @draw_line(Stub { ..champion, start: column + 1 }, column + round_width)
-      for tick in [column, column + round_width] { @cells[(left_row, tick)] = @style.bar }
+    :ticks | :gaps => {
+      if plan == :ticks {
+        @draw_line(Stub { ..champion, start: column, name: "" }, column + round_width)
+        for tick in [column, column + round_width] { @cells[(left_row, tick)] = @style.bar }
+      }
+
+      // Names with under three blanks between them are one name.
+      @draw_line(Stub { ..champion, start: column + 3 }, column + round_width - 2)
     }
-    :gaps => @draw_line(Stub { ..champion, start: column + 2 }, column + round_width - 1)
     :rightward | :leftward => panic("one side has an ordinary final")
   }
 }

@@ -46,7 +46,52 @@ pub fn trace(grid: Grid) -> Figure {
     lines.push(Line { parts, left, right })
   }
 
-  Figure { uprights, lines, loose }
+  var figure = Figure { uprights, lines, loose }
+  add_covered_entrants(grid, cells, edit figure)
+  figure
+}
+
+// An entrant's name may cover every stroke of a line that ends at a bare corner. It looks just like
+// a note, so it's taken for a line only if the match is short of one.
+fn add_covered_entrants(grid: Grid, cells: UprightCells, edit figure: Figure) {
+  var candidates = Map<(Size, Side), List<Piece>>()
+  for piece in figure.loose.filter(piece => not piece.has_strokes) {
+    for side in Side.all {
+      bar = corners.bar_past(grid, piece, side.opposite()) else continue
+      if bar.column == piece.end(side.opposite()) { continue }
+      at = cells.get((bar.row, bar.column)) else panic("a bar is part of an upright")
+      candidates.get_or_insert((at, side), []).push(piece)
+    }
+  }
+
+  var added = Set<Piece>()
+  for (at, side), names in candidates {
+    if not is_short_of(grid, figure, at, side, names.size) { continue }
+    for name in names {
+      figure.uprights[at].arms.push(Arm { line: figure.lines.size, side, row: name.row })
+      (left, right): (Size?, Size?) = if side == :left { (none, at) } else { (at, none) }
+      figure.lines.push(Line { parts: [name], left, right })
+      added.add(name)
+    }
+
+    figure.uprights[at].arms.sort_by(arm => arm.row)
+  }
+
+  figure.loose.retain(piece => not added.has(piece))
+}
+
+// Whether an upright would be a match of two entrants, given this many more on one side.
+fn is_short_of(grid: Grid, figure: Figure, at: Size, side: Side, count: Int) -> Bool {
+  upright = figure.uprights[at]
+  feeders = upright.arms.filter(arm => arm.side == side)
+  [winner] = upright.arms.filter(arm => arm.side != side) else return false
+
+  // A tick across a line of dashes, or between words, is complete as it is.
+  is_tick = grid.mark(winner.row, upright.column + side.step) is :dash | :blank
+  feeders.size + count == 2
+    and feeders.all(
+      arm => figure.lines[arm.line].end(side) is none and not (arm.row == winner.row and is_tick)
+    )
 }
 
 fn find_uprights(grid: Grid) -> (List<Upright>, UprightCells) {
