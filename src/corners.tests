@@ -97,6 +97,41 @@ test "a gap in a line isn't a corner of a match that has all its lines" {
   expect read(text) == "Eve, Ann, Bo, >A, >E"
 }
 
+test "a stem can have a bare joint" {
+  down = """
+    _Ann_                  _Cy_
+         |____{each("Ann_____Di", "Ann_ ___Di", "_Ann Di___")}__|
+    _Bo__|        |       |_Di_
+                 _Di_
+    """
+
+  expect read(down) == "Ann, Bo, >Ann, Cy, Di, >Di, >Di"
+
+  up = """
+                   Di
+    Ann --         |         -- Cy
+          |-- A ---{each("-", " ")}--- D --|
+    Bo ---                   -- Di
+    """
+
+  expect read(up) == "Ann, Bo, >A, Cy, Di, >D, >Di"
+}
+
+test "a step can have bare corners" {
+  text = """
+    Ann ---
+           |
+            --- A ---
+                     |-- B
+    Bo --------------
+    """
+
+  expect read(text) == "Ann, Bo, >B"
+
+  // This is just what's left of a match whose last row was deleted.
+  expect problem_in(text.replace("|\n        --- A", "|--- A")) == refusal(:broken_upright, 2, 8)
+}
+
 test "a name can run up to a bare corner, or cover its whole line" {
   expect read("Ann ---\n       |-- A\n---- Bo") == "Ann, Bo, >A"
   expect read("       Ann ---\nA ----|\n       Bo ----") == "Ann, Bo, >A"

@@ -7,7 +7,7 @@ import ./samples { to_postfix }
 type Shape = entrant | bye | game(Shape, Shape, is_filled: Bool)
 
 // The first two have one side. The rest have two, which meet at a stem or on a line in three parts.
-type Plan = rightward | leftward | tall_stem | short_stem | stem_down | ticks | gaps
+type Plan = rightward | leftward | tall_stem | short_stem | stem_down | hanging_stem | ticks | gaps
 
 // `top` and `foot` are an upright's corners, and a blank is a bare one. `pitch` is the number of
 // rows from one entrant to the next.
@@ -195,8 +195,9 @@ fn Canvas.draw_final(edit self, plan: Plan, name: Str, column: Int, left_row: In
       @draw_upright(column, left_row - 1, left_row, [left_row])
       @draw_line(Stub { ..champion, row: left_row - 2 }, column + 5)
     }
-    :stem_down => {
+    :stem_down | :hanging_stem => {
       @draw_upright(column, left_row, left_row + 1, [left_row])
+      if plan == :hanging_stem { @cells[(left_row, column)] = @style.level }
       @write(left_row + 2, column - 4, "__{name}".pad_end(9, '_'))
     }
     :ticks | :gaps => {
