@@ -39,9 +39,30 @@ pub fn stops(grid: Grid, piece: Piece, side: Side) -> Bool {
 // Whether a blank cell is the bare corner of a line beside it, and not just a space in that line.
 pub fn is_corner(grid: Grid, row: Int, column: Int) -> Bool {
   beside = [grid.mark(row, column - 1), grid.mark(row, column + 1)]
+  beside.any(mark => mark.is_level()) and touches_open_bar(grid, row, column, beside.has(:dash))
+}
+
+// The two finalists may share one unbroken line, which the stem meets with no joint. Returns the
+// stem's column, if this piece is such a line.
+pub fn joint_in(grid: Grid, piece: Piece) -> Int? {
+  if not Side.all.all(
+    side => grid.mark(piece.row, pieces.column_beside(grid, piece, side)).is_upright()
+  ) {
+    return none
+  }
+
+  for column in piece.first + 1..piece.last {
+    mark = grid.mark(piece.row, column)
+    if mark != :text and touches_open_bar(grid, piece.row, column, mark == :dash) { return column }
+  }
+
+  none
+}
+
+fn touches_open_bar(grid: Grid, row: Int, column: Int, can_reach_foot: Bool) -> Bool {
   [1, -1].any(inward => {
-    grid.mark(row + inward, column) == :bar
-      and (beside.has(:dash) or (inward == 1 and beside.has(:underscore)))
+    (inward == 1 or can_reach_foot)
+      and grid.mark(row + inward, column) == :bar
       and is_open(grid, BarEnd { row: row + inward, column, inward })
   })
 }

@@ -86,10 +86,12 @@ fn spans(grid: Grid, row: Int) -> List<List<Piece>> {
     if mark.is_upright() {
       is_divided = true
     } else if mark != :blank {
-      piece = piece_from(grid, row, column)
+      var piece = piece_from(grid, row, column, grid.width(row))
+      joint = corners.joint_in(grid, piece)
+      if joint is some(stem) { piece = piece_from(grid, row, column, stem) }
       if is_divided or corners.stops(grid, piece, :left) { found.push([]) }
       is_divided = corners.stops(grid, piece, :right)
-      column = piece.last
+      column = joint else piece.last
       found[found.size - 1].push(piece)
     }
 
@@ -101,9 +103,9 @@ fn spans(grid: Grid, row: Int) -> List<List<Piece>> {
 
 // A piece goes on past one blank, or past two if they're in the middle of a name. It stops at a
 // corner.
-fn piece_from(grid: Grid, row: Int, first: Int) -> Piece {
+fn piece_from(grid: Grid, row: Int, first: Int, limit: Int) -> Piece {
   var last = first, has_strokes = grid.mark(row, first).is_level()
-  for column in first + 1..grid.width(row) {
+  for column in first + 1..limit {
     mark = grid.mark(row, column)
     widest_gap = if mark == :text and grid.mark(row, last) == :text { 2 } else { 1 }
     if mark == :blank { continue }
