@@ -67,9 +67,12 @@ fn touches_open_bar(grid: Grid, row: Int, column: Int, can_reach_foot: Bool) -> 
   })
 }
 
-// A bar that has two lines for each winner's needs no corner, so a line near its end only passes
-// by.
+// A line near the end of a bar only passes by if the bar needs no corner there. That's so if it has
+// two lines for each winner's already, or its foot stands on an underscore.
 fn is_open(grid: Grid, bar: BarEnd) -> Bool {
+  is_underlined = Side.all.any(side => grid.mark(bar.row, bar.column + side.step) == :underscore)
+  if bar.inward == -1 and is_underlined { return false }
+
   var left = 0, right = 0, row = bar.row
   while grid.mark(row, bar.column).is_upright() {
     if grid.mark(row, bar.column - 1).is_level() { left += 1 }

@@ -155,6 +155,18 @@ test "a note by the end of a bar isn't an entrant" {
   expect read(by_stem) == "Ann, Bo, >A, Cy, Di, >D, >Di"
 }
 
+test "notes that come near a bare corner are still ignored" {
+  text = """
+                  _Ann_____
+    -- East --             |_A__
+                  _Bo______|
+                  {each("-- South --", "        w/ Pat", "__West__")}
+    """
+
+  expect read(text) == "Ann, Bo, >A"
+  expect read("Cup | 2027    _Ann_\n                   |_A_\n              _Bo__|") == "Ann, Bo, >A"
+}
+
 test "a blank champion's line doesn't take a name that's above another line" {
   text = """
      Ann                                 Cy

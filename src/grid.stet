@@ -98,16 +98,21 @@ fn Grid.is_in_chevron(self, row: Int, column: Int) -> Bool {
   )
 }
 
-// A slash at the top or foot of a bar is a stroke if a name comes to it from just one side, or a
-// line comes to it from the row above. In "Ann / Bo" over a stem, it's neither.
+// A slash at the top or foot of a bar is a stroke if it leans toward a name that ends there, or
+// toward a line in the row above. In "Ann / Bo" over a stem, it does neither.
 fn Grid.is_end_of_bar(self, row: Int, column: Int) -> Bool {
   lean = if @text(row, column, column) == "/" { 1 } else { -1 }
-  is_on_bar = [row - 1, row + 1].any(
-    next => @mark(next, column) == :bar and @text(next, column, column) == "|"
-  )
-  has_one_side = (@mark(row, column - 1) == :blank) != (@mark(row, column + 1) == :blank)
-  is_under_line = @mark(row - 1, column) == :blank and @mark(row - 1, column + lean) != :blank
-  is_on_bar and (has_one_side or is_under_line)
+  [1, -1].any(inward => {
+    (toward, away) = (column + lean * inward, column - lean * inward)
+    has_name = @mark(row, toward) == :text
+      and @mark(row, away) == :blank
+      and not @mark(row + inward, toward).is_level()
+    is_under_line =
+      inward == 1 and @mark(row - 1, toward) != :blank and @mark(row - 1, column) == :blank
+    @mark(row + inward, column) == :bar
+      and @text(row + inward, column, column) == "|"
+      and (has_name or is_under_line)
+  })
 }
 
 pub fn Grid.height(self) -> Int { @rows.size }

@@ -173,21 +173,32 @@ fn ends_heading(grid: Grid, row: Int, column: Int, last: Int) -> Bool {
   column == last or grid.mark(row, next).is_level()
 }
 
-// A span has at most one line, which runs from its first stroke to its last. Text further out is
-// part of it only if that leads on to an upright, or the line has no other name, as in
-// "Duke     ---+". Returns the range of the line's pieces.
+// A span has at most one line, which runs from its first stroke to its last. Text further out isn't
+// part of it, unless the line has no other name, as in "Duke     ---+". Returns the range of the
+// line's pieces.
 fn stroked_line(grid: Grid, span: [Piece]) -> (Int, Int)? {
   var from = try span.find_where(piece => piece.has_strokes)
   var to = 1 + try span.find_last_where(piece => piece.has_strokes)
-  has_before = from > 0 and not is_over_blank_line(grid, span[from - 1])
-  has_after = to < span.size and not is_over_blank_line(grid, span[to])
-  is_blank = span[from..to].all(piece => piece.label.text.is_empty())
-  if has_before and (is_blank or is_overwritten_line(grid, span[from - 1])) { from -= 1 }
-  if has_after and ((is_blank and not has_before) or is_overwritten_line(grid, span[to])) {
-    to += 1
+  if is_final_line(grid, span) { return (0, span.size) }
+
+  if span[from..to].all(piece => piece.label.text.is_empty()) {
+    if from > 0 and not is_over_blank_line(grid, span[from - 1]) {
+      from -= 1
+    } else if to < span.size and not is_over_blank_line(grid, span[to]) {
+      to += 1
+    }
   }
 
   (from, to)
+}
+
+// On a line in three parts, a finalist's name may cover every stroke of its own part.
+fn is_final_line(grid: Grid, span: [Piece]) -> Bool {
+  [left, _, right] = span else return false
+  [(left, Side.left), (right, Side.right)].all(((part, side)) => {
+    grid.mark(part.row, part.end(side) + side.step).is_upright()
+      and (part.has_strokes or not is_over_blank_line(grid, part))
+  })
 }
 
 // Such text is the name of the line under it, and not of one beside it.

@@ -54,30 +54,45 @@ fn find_pair(suspects: [Piece], tips: [Tip], side: Side) -> Piece? {
 
     upper = suspects[above.max() else continue]
     from = tips.partition_point(tip => tip.piece.row <= upper.row)
-    if tips[from..to] is [tip] and leads_on(tip, [upper, lower], side) { return upper }
+    if tips[from..to] is [tip] and leads_on(tip, upper, lower, side) { return upper }
   }
 
   none
 }
 
-// A winner's line starts further in than its feeders, even if a long name has run back over the
-// bar.
-fn leads_on(tip: Tip, pair: [Piece; 2], side: Side) -> Bool {
-  is_further_in = pair.all(piece => (piece.end(side) - tip.piece.end(side)) * side.step > 0)
+// Two feeders are lined up with each other. Their winner's line is midway between them, and starts
+// further in, even if a long name has run back over the bar.
+fn leads_on(tip: Tip, upper: Piece, lower: Piece, side: Side) -> Bool {
+  level_ends = Side.all.count(end => upper.end(end) == lower.end(end))
+  is_lined_up = if upper.has_strokes and lower.has_strokes {
+    level_ends > 0
+  } else {
+    level_ends == 2 and (upper.has_strokes or lower.has_strokes)
+  }
 
-  // Titles and notes often stand beyond the champion's line, so more is asked there.
-  is_close = pair.all(piece => piece.has_strokes and (piece.row - tip.piece.row).abs() <= 2)
-  is_further_in and if tip.is_champion { is_close } else { pair.any(piece => piece.has_strokes) }
+  (above, below) = (tip.piece.row - upper.row, lower.row - tip.piece.row)
+  is_further_in =
+    [upper, lower].all(piece => (piece.end(side) - tip.piece.end(side)) * side.step > 0)
+
+  // Titles and notes often stand beyond the champion's line, so a pair has to be close to that.
+  is_lined_up
+    and (above - below).abs() <= 1
+    and is_further_in
+    and (above <= 2 or not tip.is_champion)
 }
 
 // A slash that has lost the rest of its upright is read as text. And with no row between entrants,
 // as in "Bo__|_B_", the lower one's line runs into the winner's. Then only the upper one is loose.
 fn is_over_lost_bar(grid: Grid, piece: Piece, side: Side, is_compact: Bool) -> Bool {
-  (row, end) = (piece.row + 1, piece.end(side))
-  if not piece.has_mark(grid, :underscore) { return false }
+  (row, start, end) = (piece.row + 1, piece.end(side.opposite()), piece.end(side))
+  if piece.label.text.is_empty() or not piece.has_mark(grid, :underscore) { return false }
 
   [before, bar, after] = arrays.map([0, 1, 2], n => grid.mark(row, end + n * side.step))
   is_slash = bar == :text and grid.text(row, end + side.step, end + side.step) is "/" | "\\"
   is_hole = before == :underscore and bar != :underscore and after == :underscore
-  is_slash or is_hole or (is_compact and (bar != :blank or after != :blank))
+
+  // The line below starts where this one does, or just further in if its row has lost a few cells.
+  is_flush = grid.mark(row, start - side.step) == :blank
+    and [0, 1, 2, 3].any(n => grid.mark(row, start + n * side.step) != :blank)
+  is_slash or is_hole or (is_compact and is_flush and (bar != :blank or after != :blank))
 }
