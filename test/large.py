@@ -22,8 +22,10 @@ def play(rounds_filled, favorite):
     return rounds
 
 
-def draw(rounds):
+def draw(rounds, is_bare):
+    """Draws with dashes and pluses, or with underscores, bare corners and a short stem."""
     middle = WIDTH * ROUNDS
+    stem_top = 2 ** (ROUNDS - 1) if is_bare else 1
     canvas = [[" "] * (2 * middle + 1) for _ in range(2**ROUNDS + 1)]
     for number, entrants in enumerate(rounds[:-1]):
         half = len(entrants) // 2
@@ -32,35 +34,35 @@ def draw(rounds):
             name = "" if entrant is None else f"T{entrant}" if number else f"Team {entrant}"
             is_left = at < half
             start = number * WIDTH + 1 if is_left else 2 * middle - (number + 1) * WIDTH + 1
-            canvas[row][start : start + WIDTH - 1] = name.center(WIDTH - 1, "-")
+            canvas[row][start : start + WIDTH - 1] = name.center(WIDTH - 1, "_" if is_bare else "-")
             inner = start + WIDTH - 1 if is_left else start - 1
             if half == 1:
-                bars = range(1, row)
+                bars = range(stem_top, row)
             elif at % 2 == 0:
                 bars = range(row, row + 2 ** (number + 1))
             else:
                 bars = []
             for bar in bars:
                 canvas[bar][inner] = "|"
-            canvas[row][inner] = "+"
+            canvas[row][inner] = "+" if not is_bare else " " if half > 1 and at % 2 == 0 else "|"
     champion = "" if rounds[-1][0] is None else f"T{rounds[-1][0]}"
-    canvas[0][middle - 5 : middle + 6] = champion.center(11, "_")
+    canvas[stem_top - 1][middle - 5 : middle + 6] = champion.center(11, "_")
     return "".join("".join(row).rstrip() + "\n" for row in canvas)
 
 
-def save(name, rounds):
+def save(name, rounds, is_bare):
     with open(name, "w") as file:
-        file.write(draw(rounds))
+        file.write(draw(rounds, is_bare))
 
 
 played = ROUNDS // 2
 results = play(played, 0.9)
-save("results.txt", results)
+save("results.txt", results, is_bare=True)
 
 expected = {}
 for person in range(PEOPLE):
     picks = play(ROUNDS, 0.8)
-    save(f"p{person}.txt", picks)
+    save(f"p{person}.txt", picks, is_bare=person % 2 == 1)
     points = remaining = 0
     for number in range(1, ROUNDS + 1):
         for pick, winner in zip(picks[number], results[number]):
