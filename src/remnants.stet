@@ -1,6 +1,5 @@
 // A match whose bar was erased or typed over leaves no upright to complain of. Its entrants' lines
 // are loose, like notes, and its winner's line passes for an entrant's or the champion's.
-import arrays
 import ./grid { Grid }
 import ./layout { Layout }
 import ./pieces { Piece, Side }
@@ -87,8 +86,10 @@ fn is_over_lost_bar(grid: Grid, piece: Piece, side: Side, is_compact: Bool) -> B
   (row, start, end) = (piece.row + 1, piece.end(side.opposite()), piece.end(side))
   if piece.label.text.is_empty() or not piece.has_mark(grid, :underscore) { return false }
 
-  [before, bar, after] = arrays.map([0, 1, 2], n => grid.mark(row, end + n * side.step))
-  is_slash = bar == :text and grid.text(row, end + side.step, end + side.step) is "/" | "\\"
+  column = end + side.step
+  (before, bar, after) =
+    (grid.mark(row, end), grid.mark(row, column), grid.mark(row, column + side.step))
+  is_slash = bar == :text and grid.text(row, column, column) is "/" | "\\"
   is_hole = before == :underscore and bar != :underscore and after == :underscore
 
   // The line below starts where this one does, or just further in if its row has lost a few cells.
