@@ -1,27 +1,29 @@
 # Notes
 
 ## Open questions
-- **Is "Michigan" an abbreviation that fits both Michigan and Michigan State?** Taken as no. A name
-  that's written in full picks that entrant, or Michigan could never be picked in that match. On a
-  line that only Michigan State could have reached, "Michigan" stands for Michigan State.
-- **What follows a queried pick?** The line may hold either entrant that it fits, so a clear name on
-  the next line still counts. A line that's blank, or that fits neither entrant, sends nobody on.
-- **What is a match worth?** SPEC.md doesn't say. It's 1 point in the first round, and doubles in
-  each round after it, unless `--points` says otherwise.
-- **Does "greatest remaining score" include the points already won?** Both numbers are printed.
-- **What if a name in the results is unclear,** or a winner is filled in before the opponent is
-  known? Nothing is scored until it's mended, since nobody could tell who had lost.
+- **Can a bye in underscores step down to its next line,** as `_Ann_` over `|_Ann_` with no opponent?
+  Taken as no. It's just what a match looks like when its last row has been deleted, so it's refused.
+  With a `+` at both corners it's a step, and then a deleted row shows only as a draw that differs
+  from the results'.
 
 ## Rules that must always hold
-1. The matches are the ones that the strokes draw. A broken drawing is refused, and not guessed at.
+1. The matches are the ones that the strokes draw. A broken drawing is refused, and never loses an
+   entrant silently.
 2. My predicted winner comes from one of the two lines that feed that match.
 3. An abbreviation that fits both entrants is queried, and earns nothing.
 4. I get a match's points if I picked its winner, and never otherwise.
 5. My remaining score never includes points for an entrant who has already lost, and I can still win
    all of it.
 6. Nobody is ranked below someone with fewer points.
+7. A sound drawing gives the same matches and picks whether its corners are marked or bare, and
+   whether it has one side or two.
 
 ## Other rules
+- On a line that only Michigan State could have reached, "Michigan" stands for Michigan State.
+- After a queried pick, the line may hold either entrant that it fits, so a clear name on the next
+  line still counts. A line that's blank, or that fits neither entrant, sends nobody on.
+- Nothing is scored while a name in the results is unclear, or a winner there is filled in before the
+  opponent is known.
 - A right winner counts even if the opponent was predicted wrongly.
 - Rounds are counted back from the final, after byes are taken out.
 - Equal points share a rank. Within it, the larger remaining score is first, and then names in order.
@@ -33,6 +35,12 @@
   called Bye.
 - A line may step up or down by two corners. If it has several names with steps or wide gaps between
   them, the one nearest to where it starts counts.
+- At a bare corner, a line has to end in the corner's cell or the one beside it. A line of dashes can
+  be above or below the bar. One of underscores can only be above it, so the bar goes down to the
+  lower line's row.
+- A name with a heading, as in `Name: __Pat__`, gives way to any other name on its line. But in the
+  row of a blank champion's line that ends free, it's taken for the champion.
+- Names with fewer than three blanks between them, and no stroke, are one name.
 - Each side of a two-sided bracket needs a match of its own, even if that's against `BYE`.
 - A number is never shortened, so "Team 1" doesn't fit Team 12. A seed is one or two digits before a
   name, or in parentheses after it.

@@ -45,7 +45,7 @@ the command line or the file given to `show` can't be used, and 3 if the output 
 ## Drawing a bracket
 - **A match** is an upright with two lines on one side and the winner's line on the other. Lines can
   be `-`, `_` or `=`, and uprights `|`, with `+`, `.` and `'`, slashes or nothing at the corners.
-  Box-drawing characters work too.
+  Box-drawing characters work too. Any of these can be used on one side or two.
 - **A name** goes on its line, or just above it. Type over the strokes, so that the uprights stay in
   line. A drawing that's broken is refused, with the row and column.
 - **A bye** is a line that runs on to a later round, or a match against `BYE`. It earns no points.
@@ -78,8 +78,10 @@ Checked on every run: an entry has the same entrants and matches as the results,
 clear.
 
 Only tested:
-- Following the strokes. Generated brackets are drawn in four styles and three directions and read
-  back, and one bracket gets five kinds of typing slip at every position.
+- Following the strokes. Generated brackets, and full draws of up to 64, are drawn in eleven styles
+  with marked or bare corners, and read back. They have one side, or two that meet in six ways. One
+  bracket in each style gets a note in every row of its margins, and another gets seven kinds of
+  typing slip at every position.
 - Taking the winners from the results' lines, which round a match is in, what it's worth, and the
   printed text.
 - That the whole remaining score can be won, by trying every ending of a small tournament.
