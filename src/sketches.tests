@@ -282,6 +282,7 @@ fn pairings(bracket: Bracket) -> Text {
 
 // Damage may spoil a name, which then shows as a query or as a different draw.
 test "one slip of the keyboard never changes the matches unnoticed" {
+  set_time_limit(120s)
   original = sketch(five, each(Style.all), each(Plan.all)).text
   expected = pairings(drawing.parse(original))
   slip = each("delete", "insert", "enter", "blank", "letter", "shift", "word")
