@@ -10,6 +10,8 @@ pub type Pick =
 
 // Returns the entrants who may be on a line, and so can be picked on the next.
 pub fn Pick.entrants(self) -> List<Size> {
+  claim every entrant: Size { result.has(entrant) == may_be(self, entrant) }
+
   match self {
     :clear(entrant) => [entrant]
     :ambiguous(entrants) => entrants
@@ -17,7 +19,7 @@ pub fn Pick.entrants(self) -> List<Size> {
   }
 }
 
-spec fn may_be(pick: Pick, entrant: Size) -> Bool {
+pub spec fn may_be(pick: Pick, entrant: Size) -> Bool {
   pick == :clear(entrant) or (pick is :ambiguous(entrants) and entrants.has(entrant))
 }
 
@@ -25,6 +27,7 @@ spec fn may_be(pick: Pick, entrant: Size) -> Bool {
 pub fn resolve(bracket: Bracket) -> List<Pick> {
   claim result.size == bracket.slots.size
   claim every at in 0..result.size { comes_from_a_feeder(bracket, result, at) }
+  claim every at in 0..result.size { follows_the_name(bracket, result, at) }
 
   var picks = List<Pick>()
   for at, slot in bracket.slots {
@@ -40,7 +43,7 @@ pub fn resolve(bracket: Bracket) -> List<Pick> {
 }
 
 // Whoever may be on a match's line may be on one of the two lines that feed it.
-spec fn comes_from_a_feeder(bracket: Bracket, picks: [Pick], at: Size) -> Bool {
+pub spec fn comes_from_a_feeder(bracket: Bracket, picks: [Pick], at: Size) -> Bool {
   feeders = bracket.slots[at].feeders else return picks[at] == :clear(at)
   every entrant: Size {
     if may_be(picks[at], entrant) {
@@ -49,12 +52,50 @@ spec fn comes_from_a_feeder(bracket: Bracket, picks: [Pick], at: Size) -> Bool {
   }
 }
 
+// A match's line is read against everyone who may be on either of the lines that feed it.
+pub spec fn follows_the_name(bracket: Bracket, picks: [Pick], at: Size) -> Bool {
+  feeders = bracket.slots[at].feeders else return true
+  entrants = picks[feeders.first].entrants() + picks[feeders.second].entrants()
+  means(bracket, bracket.slots[at].label.text, entrants, picks[at])
+}
+
+spec fn means(bracket: Bracket, written: Str, entrants: [Size], pick: Pick) -> Bool {
+  opaque
+  if written.is_empty() { return pick == :blank }
+
+  fits = entrants.map(entrant => Candidate { entrant, fit: fit_of(bracket, written, entrant) })
+  is_closest(fits, pick)
+}
+
+pub spec fn fit_of(bracket: Bracket, written: Str, entrant: Size) -> Fit {
+  slot = bracket.slots.get(entrant) else return :no_fit
+  names.fit(written, slot.label.text)
+}
+
 data Candidate { entrant: Size, fit: Fit }
+
+// A name stands for whoever it fits most closely, and is ambiguous only if there are several.
+spec fn is_closest(candidates: [Candidate], pick: Pick) -> Bool {
+  closest = candidates.filter(candidate => fits_best(candidates, candidate)).map(c => c.entrant)
+  match pick {
+    :clear(entrant) => closest == [entrant]
+    :ambiguous(several) => closest == several and several.size > 1
+    :unknown => closest.is_empty()
+    :blank => false
+  }
+}
+
+spec fn fits_best(candidates: [Candidate], candidate: Candidate) -> Bool {
+  candidate.fit != :no_fit
+    and every rival in candidates { rival.fit.closeness <= candidate.fit.closeness }
+}
 
 fn read_label(bracket: Bracket, written: Str, entrants: [Size]) -> Pick {
   claim every entrant: Size {
     if may_be(result, entrant) { entrants.has(entrant) }
   }
+
+  claim means(bracket, written, entrants, result)
 
   if written.is_empty() { return :blank }
 
@@ -70,6 +111,8 @@ fn choose(candidates: [Candidate]) -> Pick {
       candidates.any(c => c.entrant == entrant and c.fit != :no_fit)
     }
   }
+
+  claim is_closest(candidates, result)
 
   // A name that fits just one of two entrants picks that one.
   claim if candidates is [a, b] and a.fit != :no_fit and b.fit == :no_fit {
@@ -92,10 +135,38 @@ fn choose(candidates: [Candidate]) -> Pick {
 
   fitting = candidates.filter(candidate => candidate.fit != :no_fit)
   best = fitting.max_by(candidate => candidate.fit.closeness) else return :unknown
-  closest = fitting.filter(candidate => candidate.fit == best.fit)
+  closest = candidates.filter(candidate => candidate.fit == best.fit)
+  prove closest == candidates.filter(candidate => fits_best(candidates, candidate))
+  prove closest.has(best)
   if closest.size == 1 {
     :clear(best.entrant)
   } else {
     :ambiguous(closest.map(candidate => candidate.entrant))
   }
+}
+
+// The usual case, with one entrant on each of the lines that feed a match. It's spelled out, so
+// that it doesn't depend on how fits are ranked.
+pub spec fn decides_between(bracket: Bracket, written: Str, a: Size, b: Size, pick: Pick) -> Bool {
+  if written.is_empty() { return pick == :blank }
+
+  match (fit_of(bracket, written, a), fit_of(bracket, written, b)) {
+    (:no_fit, :no_fit) => pick == :unknown
+    (:abbreviated, :abbreviated) | (:in_full, :in_full) | (:verbatim, :verbatim) =>
+      pick is :ambiguous(both) and both == [a, b]
+    (_, :no_fit) | (:in_full, :abbreviated) | (:verbatim, _) => pick == :clear(a)
+    else => pick == :clear(b)
+  }
+}
+
+pub proof fn two_entrants_meet(bracket: Bracket, picks: [Pick], at: Size, a: Size, b: Size) {
+  require picks.size == bracket.slots.size and at < picks.size
+  require follows_the_name(bracket, picks, at)
+  require bracket.slots[at].feeders is some(feeders)
+    and picks[feeders.first] == :clear(a)
+    and picks[feeders.second] == :clear(b)
+
+  claim decides_between(bracket, bracket.slots[at].label.text, a, b, picks[at])
+
+  prove means(bracket, bracket.slots[at].label.text, [a, b], picks[at])
 }
