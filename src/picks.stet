@@ -28,6 +28,9 @@ pub fn resolve(bracket: Bracket) -> List<Pick> {
   claim result.size == bracket.slots.size
   claim every at in 0..result.size { comes_from_a_feeder(bracket, result, at) }
   claim every at in 0..result.size { follows_the_name(bracket, result, at) }
+  claim every at, slot in bracket.slots {
+    (result[at] == :blank) == (slot.feeders is not none and slot.label.text.is_empty())
+  }
 
   var picks = List<Pick>()
   for at, slot in bracket.slots {
@@ -96,6 +99,7 @@ fn read_label(bracket: Bracket, written: Str, entrants: [Size]) -> Pick {
   }
 
   claim means(bracket, written, entrants, result)
+  claim (result == :blank) == written.is_empty()
 
   if written.is_empty() { return :blank }
 

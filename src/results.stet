@@ -8,10 +8,21 @@ pub type Results {
   is_out: List<Bool>,                 // This is kept for speed, since every entry asks for it.
 }
   claim @winners.size == @bracket.slots.size and @is_out.size == @winners.size
+  claim every at in 0..@winners.size { is_as_written(@bracket, @winners, at) }
   claim every entrant in 0..@is_out.size {
     @is_out[entrant]
       == any at in 0..@winners.size { lost_at(@bracket.slots[at], @winners, at, entrant) }
   }
+
+// A match is still to come if its line is blank. Otherwise both of its entrants are known, and the
+// winner is the one that the name on the line picks.
+spec fn is_as_written(bracket: Bracket, winners: [Size?], at: Size) -> Bool {
+  feeders = bracket.slots[at].feeders else return winners[at] == at
+  written = bracket.slots[at].label.text
+  winner = winners[at] else return written.is_empty()
+  (some(a), some(b)) = (winners[feeders.first], winners[feeders.second]) else return false
+  picks.decides_between(bracket, written, a, b, :clear(winner))
+}
 
 // The entrant played in this slot's match, and somebody else won it.
 spec fn lost_at(slot: Slot, winners: [Size?], at: Size, entrant: Int) -> Bool {
@@ -34,9 +45,15 @@ pub data Doubtful { slots: List<Size> }
 // Fails unless every match is either blank, or was clearly won by one of two known entrants.
 // Otherwise nobody could tell who has lost.
 pub fn Results.new(take bracket: Bracket) -> Results {
+  claim if succeeds { result.bracket == bracket }
+  claim succeeds
+    == every at in 0..bracket.slots.size { is_clear(bracket, picks.resolve(bracket), at) }
+
   readings = picks.resolve(bracket)
   var doubtful = List<Size>()
   for at, slot in bracket.slots {
+    invariant doubtful.is_empty() == every done in 0..at { is_clear(bracket, readings, done) }
+
     if slot.feeders is some(feeders) and not is_reliable(readings, at, feeders) {
       doubtful.push(at)
     }
@@ -45,8 +62,25 @@ pub fn Results.new(take bracket: Bracket) -> Results {
   if not doubtful.is_empty() { fail Doubtful { slots: doubtful } }
 
   winners = readings.map(pick => if pick is :clear(entrant) { some(entrant) } else { none })
+  prove every at in 0..winners.size { is_as_written(bracket, winners, at) } by {
+    if bracket.slots[at].feeders is some(feeders)
+        and readings[feeders.first] is :clear(a)
+        and readings[feeders.second] is :clear(b) {
+      picks.two_entrants_meet(bracket, readings, at, a, b)
+    }
+  }
+
   is_out = find_losers(bracket, winners)
   Results { bracket, winners, is_out }
+}
+
+// A name on a match's line picks one entrant, and so do the two lines that feed it.
+spec fn is_clear(bracket: Bracket, readings: [Pick], at: Size) -> Bool {
+  feeders = bracket.slots[at].feeders else return true
+  bracket.slots[at].label.text.is_empty()
+    or (readings[at] is :clear(_)
+      and readings[feeders.first] is :clear(_)
+      and readings[feeders.second] is :clear(_))
 }
 
 fn is_reliable(readings: [Pick], at: Size, feeders: Feeders) -> Bool {
