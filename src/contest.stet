@@ -6,9 +6,15 @@ import ./results { Results }
 import ./scoring { Score }
 import ./stakes
 
-pub type Contest { pub readonly results: Results, stakes: List<Size> }
+pub type Contest { pub readonly results: Results, pub readonly stakes: List<Size> }
+  claim @stakes.size == @results.winners.size
 
 pub fn Contest.new(take results: Results, points_by_round: [Size]?) -> Contest {
+  claim if succeeds { identical(result.results, results) }
+  claim if succeeds {
+    result.stakes == stakes.for_slots(results.bracket, points_by_round)
+  }
+
   Contest { stakes: stakes.for_slots(results.bracket, points_by_round), results }
 }
 
@@ -18,19 +24,44 @@ pub type WrongDraw = other_entrant(found: Label, expected: Text) | other_matches
 pub data Marked { picks: List<Pick>, score: Score }
 
 pub fn Contest.mark(self, entry: Bracket) -> Marked {
+  claim succeeds == is_same_draw(entry, @results.bracket)
+
+  // It's the entry's own picks that are scored.
+  spec lines = range_list(0, entry.slots.size)
+  claim if succeeds { result.picks == picks.resolve(entry) }
+  claim if succeeds {
+    result.score.points == lines.sum(at => scoring.won(@results, at, result.picks[at], @stakes[at]))
+  }
+
+  claim if succeeds {
+    result.score.remaining
+      == lines.sum(at => scoring.open(@results, at, result.picks[at], @stakes[at]))
+  }
+
+  // A line that's queried or blank earns nothing, now or later.
+  claim if succeeds {
+    result.score.points + result.score.remaining
+      <= lines.sum(at => if result.picks[at] is :clear(_) { @stakes[at] } else { 0 })
+  }
+
   check_same_draw(entry, @results.bracket)
   readings = picks.resolve(entry)
   Marked { score: scoring.score(@results, readings, @stakes), picks: readings }
 }
 
 // Picks and results are compared slot by slot, so the slots have to mean the same in both.
+spec fn is_same_draw(entry: Bracket, official: Bracket) -> Bool {
+  entry.slots.size == official.slots.size and every at, slot in entry.slots {
+    slot.feeders == official.slots[at].feeders
+      and (slot.feeders is not none
+        or picks.fit_of(official, slot.label.text, at) is :in_full | :verbatim)
+  }
+}
+
 fn check_same_draw(entry: Bracket, official: Bracket) {
   require not entry.slots.is_empty()
 
-  claim if succeeds {
-    entry.slots.size == official.slots.size
-      and every at, slot in entry.slots { slot.feeders == official.slots[at].feeders }
-  }
+  claim succeeds == is_same_draw(entry, official)
 
   for at, slot in entry.slots {
     expected = official.slots.get(at) else fail WrongDraw.other_matches(slot.label)

@@ -18,3 +18,11 @@ test "an entry with other matches is refused" {
   expect mark("Ann, Bo, >B") fails :other_matches(label("B"))
   expect mark("Ann, Bo, >B, Cy, >, Di, >") fails :other_matches(label("Di"))
 }
+
+test "a queried pick earns nothing, even if one of those it fits has won" {
+  contest = Contest(Results(postfix("Ann, Al, >Ann, Cy, >")), none)
+  expect contest.mark(postfix("Ann, Al, >A, Cy, >A")) == Marked {
+    picks: [:clear(0), :clear(1), :ambiguous([0, 1]), :clear(3), :ambiguous([0, 1])],
+    score: Score {},
+  }
+}

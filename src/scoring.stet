@@ -37,12 +37,12 @@ pub fn score(results: Results, picks: [Pick], stakes: [Size]) -> Score {
 }
 
 // A match's points are won by a clear pick of its winner.
-spec fn won(results: Results, at: Int, pick: Pick, stake: Int) -> Int {
+pub spec fn won(results: Results, at: Int, pick: Pick, stake: Int) -> Int {
   if pick is :clear(entrant) and results.winners[at] == entrant { stake } else { 0 }
 }
 
 // They're still open if the match is to come, and a clear pick hasn't lost.
-spec fn open(results: Results, at: Int, pick: Pick, stake: Int) -> Int {
+pub spec fn open(results: Results, at: Int, pick: Pick, stake: Int) -> Int {
   is_to_come = results.winners[at] is none
   if is_to_come and pick is :clear(entrant) and not results.has_lost(entrant) { stake } else { 0 }
 }

@@ -6,6 +6,8 @@ pub type StakesError = wrong_count(rounds: Int) | too_large
 // Returns the points for each slot, which are 0 for an entrant. With no `by_round`, they start at 1
 // and double in each round. Their total fits in an Int, and so every score does.
 pub fn for_slots(bracket: Bracket, by_round: [Size]?) -> List<Size> {
+  claim if succeeds { result.size == bracket.slots.size }
+
   rounds = bracket.rounds()
   round_count = rounds.max() else 0
   if by_round is some(given) and given.size != round_count {
