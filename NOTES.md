@@ -44,7 +44,8 @@
 - Each side of a two-sided bracket needs a match of its own, even if that's against `BYE`.
 - A number is never shortened, so "Team 1" doesn't fit Team 12. A seed is one or two digits before a
   name, or in parentheses after it.
-- Where two names differ only in accents or punctuation, the exact spelling picks one.
+- Where two names differ only in accents or punctuation, the exact spelling picks one. An entry that
+  has moved one's exact name to the other's line is refused.
 - Files are UTF-8. Columns are counted as they look: a wide character takes two, and tabs stop every
   eight.
 - The results file is skipped if it's also among the entries. Two entries whose files have the same

@@ -1,4 +1,5 @@
 // Holds the results and the stakes, and marks each person's bracket against them.
+import unicode
 import ./bracket { Bracket, Label }
 import ./names
 import ./picks { Pick }
@@ -24,7 +25,9 @@ pub type WrongDraw = other_entrant(found: Label, expected: Text) | other_matches
 pub data Marked { picks: List<Pick>, score: Score }
 
 pub fn Contest.mark(self, entry: Bracket) -> Marked {
-  claim succeeds == is_same_draw(entry, @results.bracket)
+  claim succeeds
+    == (is_same_draw(entry, @results.bracket)
+      and not has_moved(spellings(entry), spellings(@results.bracket)))
 
   // It's the entry's own picks that are scored.
   spec lines = range_list(0, entry.slots.size)
@@ -45,6 +48,10 @@ pub fn Contest.mark(self, entry: Bracket) -> Marked {
   }
 
   check_same_draw(entry, @results.bracket)
+  if find_moved(spellings(entry), spellings(@results.bracket)) is some(at) {
+    fail WrongDraw.other_entrant(entry.slots[at].label, @results.bracket.name(at))
+  }
+
   readings = picks.resolve(entry)
   Marked { score: scoring.score(@results, readings, @stakes), picks: readings }
 }
@@ -74,4 +81,53 @@ fn check_same_draw(entry: Bracket, official: Bracket) {
   if entry.slots.size < official.slots.size {
     fail WrongDraw.other_matches(entry.slots[entry.slots.size - 1].label)
   }
+}
+
+// Returns each entrant's exact name, but for its case, and an empty text for each match.
+fn spellings(bracket: Bracket) -> List<Text> {
+  bracket.slots.map(slot => if slot.feeders is none {
+    unicode.name_key(slot.label.text)
+  } else {
+    ""
+  })
+}
+
+// An exact name is missing from its own slot, and is in another's.
+spec fn has_moved(found: [Text], expected: [Text]) -> Bool {
+  any to in 0..found.size { is_moved_to(found, expected, to) }
+}
+
+spec fn is_moved_to(found: [Text], expected: [Text], to: Int) -> Bool {
+  found[to] != expected[to] and any from in 0..found.size {
+    found[from] != expected[from] and expected[from] == found[to]
+  }
+}
+
+// Pena passes for Peña, so if both are entrants, they could change places and swap their points.
+// Returns the first slot that a name has moved to.
+fn find_moved(found: [Text], expected: [Text]) -> Size? {
+  require found.size == expected.size
+
+  claim (result is not none) == has_moved(found, expected)
+
+  var missing = Set<Text>()
+  for at, name in expected {
+    invariant every text: Text {
+      missing.has(text)
+        == any from in 0..at { found[from] != expected[from] and expected[from] == text }
+    }
+
+    if found[at] != name { missing.add(name) }
+  }
+
+  for at, name in found {
+    invariant every to in 0..at { not is_moved_to(found, expected, to) }
+
+    if name != expected[at] and missing.has(name) {
+      prove is_moved_to(found, expected, at)
+      return at
+    }
+  }
+
+  none
 }

@@ -26,3 +26,14 @@ test "a queried pick earns nothing, even if one of those it fits has won" {
     score: Score {},
   }
 }
+
+test "two entrants whose names differ only in accents or punctuation can't change places" {
+  (a, b) = each(("Peña", "Pena"), ("C#", "C"))
+  contest = Contest(Results(postfix("{a}, {b}, >{a}")), none)
+  expect contest.mark(postfix("{b}, {each(a, "{b}.")}, >{b}")) fails :other_entrant(label(b), a)
+  expect contest.mark(postfix("{a}, {b}, >{a}")).score.points == 1
+  expect contest.mark(postfix("{a}, {b}, >{b}")).score.points == 0
+
+  // Spelling both alike moves nobody, though it leaves no way to pick one.
+  expect contest.mark(postfix("{b}, {b}, >{b}")).picks[2] == :ambiguous([0, 1])
+}
