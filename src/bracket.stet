@@ -11,9 +11,28 @@ pub data Slot { label: Label, feeders: Feeders? = none }
 pub data Feeders { first: Size, second: Size }
 
 // An entrant is known by the index of its slot. The last slot is the champion's.
-pub type Bracket { pub readonly slots: List<Slot> = [] }
+pub type Bracket {
+  pub readonly slots: List<Slot> = [],
+  pub readonly next: List<Size?> = [],  // The match that each slot feeds.
+}
+  claim @next.size == @slots.size
   claim every at, slot in @slots {
     if slot.feeders is some(feeders) { feeders.first < at and feeders.second < at }
+  }
+
+  // A match is between two different lines, and no line feeds two matches.
+  claim every at, slot in @slots {
+    if slot.feeders is some(feeders) {
+      feeders.first != feeders.second and @next[feeders.first] == at and @next[feeders.second] == at
+    }
+  }
+
+  claim every at, next in @next {
+    if next is some(later) {
+      at < later < @slots.size
+        and @slots[later].feeders is some(feeders)
+        and (feeders.first == at or feeders.second == at)
+    }
   }
 
 pub fn Bracket.new() -> Bracket { Bracket {} }
@@ -21,14 +40,20 @@ pub fn Bracket.new() -> Bracket { Bracket {} }
 // Returns the new slot's index.
 pub fn Bracket.add_entrant(edit self, take name: Label) -> Size {
   @slots.push(Slot { label: name })
+  @next.push(none)
   @slots.size - 1
 }
 
 // Returns the new slot's index.
 pub fn Bracket.add_match(edit self, feeders: Feeders, take winner: Label) -> Size {
   require feeders.first < @slots.size and feeders.second < @slots.size
+  require feeders.first != feeders.second
+  require @next[feeders.first] is none and @next[feeders.second] is none
 
+  @next[feeders.first] = @slots.size
+  @next[feeders.second] = @slots.size
   @slots.push(Slot { label: winner, feeders })
+  @next.push(none)
   @slots.size - 1
 }
 
@@ -37,17 +62,47 @@ pub fn Bracket.name(self, entrant: Size) -> Str { @slots[entrant].label.text }
 // Returns each slot's round, which is 0 for an entrant. Rounds are counted back from the final, so
 // both of the matches that feed it are semifinals, whatever byes led to them.
 pub fn Bracket.rounds(self) -> List<Int> {
+  claim result.size == @slots.size
+  claim every at, slot in @slots {
+    if slot.feeders is none { result[at] == 0 } else { result[at] > 0 }
+  }
+
+  // A match is one round before the match that it feeds, and the rounds start at 1.
+  claim every at, slot in @slots {
+    if slot.feeders is not none and @next[at] is some(later) { result[at] == result[later] - 1 }
+  }
+
+  claim if @slots.any(slot => slot.feeders is not none) { result.has(1) }
+
   var depths = List.filled(@slots.size, 0)
   for at, slot in reverse @slots {
+    invariant depths.size == @slots.size
+    invariant every i in 0..@slots.size {
+      0 <= depths[i]
+        and depths[i] == if @next[i] is some(later) and later >= at { depths[later] + 1 } else { 0 }
+    }
+
     feeders = slot.feeders else continue
     depths[feeders.first] = depths[at] + 1
     depths[feeders.second] = depths[at] + 1
   }
 
   deepest = depths.max() else return []
-  List.filled_by(@slots.size, at => if @slots[at].feeders is none {
+  rounds = List.filled_by(@slots.size, at => if @slots[at].feeders is none {
     0
   } else {
     deepest - depths[at]
   })
+
+  prove every at, slot in @slots {
+    if slot.feeders is some(feeders) {
+      depths[feeders.first] == depths[at] + 1 and depths[at] < deepest
+    }
+  }
+
+  prove every at in 0..@slots.size {
+    if depths[at] == deepest and deepest > 0 { @next[at] is some(later) and rounds[later] == 1 }
+  }
+
+  rounds
 }

@@ -6,7 +6,20 @@ pub type StakesError = wrong_count(rounds: Int) | too_large
 // Returns the points for each slot, which are 0 for an entrant. With no `by_round`, they start at 1
 // and double in each round. Their total fits in an Int, and so every score does.
 pub fn for_slots(bracket: Bracket, by_round: [Size]?) -> List<Size> {
-  claim if succeeds { result.size == bracket.slots.size }
+  claim if succeeds {
+    result.size == bracket.slots.size and result.sum() <= Int.max_value()
+  }
+
+  claim if succeeds {
+    every at, round in bracket.rounds() { result[at] == worth(round, by_round) }
+  }
+
+  // Nobody gets points for a line that was filled in for them.
+  claim if succeeds {
+    every at, slot in bracket.slots {
+      if slot.feeders is none { result[at] == 0 }
+    }
+  }
 
   rounds = bracket.rounds()
   round_count = rounds.max() else 0
@@ -22,6 +35,11 @@ pub fn for_slots(bracket: Bracket, by_round: [Size]?) -> List<Size> {
   }
 
   stakes
+}
+
+spec fn worth(round: Int, by_round: [Size]?) -> Int {
+  if round < 1 { return 0 }
+  if by_round is some(given) { given.get(round - 1) else 0 } else { 2.power(round - 1) }
 }
 
 fn for_round(round: Int, by_round: [Size]?) -> Size? {

@@ -17,3 +17,13 @@ test "a ladder that's too long to double is refused" {
   expect for_slots(ladder, none) fails :too_large
   expect for_slots(ladder, List.filled(70, 1)).sum() == 70
 }
+
+test "the points can double for 57 rounds, and no more" {
+  expect for_slots(postfix("A" + ", B, >".repeat(57)), none).last() == 1 << 56
+  expect for_slots(postfix("A" + ", B, >".repeat(58)), none) fails :too_large
+}
+
+test "points whose total would overflow are refused" {
+  expect for_slots(postfix("A" + ", B, >".repeat(127)), List.filled(127, 1 << 56)) succeeds
+  expect for_slots(postfix("A" + ", B, >".repeat(128)), List.filled(128, 1 << 56)) fails :too_large
+}
