@@ -1,6 +1,7 @@
 // Holds the results and the stakes, and marks each person's bracket against them.
 import unicode
 import ./bracket { Bracket, Label }
+import ./endings
 import ./names
 import ./picks { Pick }
 import ./results { Results }
@@ -47,13 +48,46 @@ pub fn Contest.mark(self, entry: Bracket) -> Marked {
       <= lines.sum(at => if result.picks[at] is :clear(_) { @stakes[at] } else { 0 })
   }
 
+  // Some ending of the tournament gives the whole remaining score, and none gives more.
+  claim if succeeds {
+    ending = endings.best_ending(@results, result.picks)
+    endings.is_ending(@results, ending)
+      and endings.final_points(ending, result.picks, @stakes)
+        == result.score.points + result.score.remaining
+  }
+
+  claim if succeeds {
+    every ending: List<Int> {
+      if endings.is_ending(@results, ending) {
+        endings.final_points(ending, result.picks, @stakes)
+          <= result.score.points + result.score.remaining
+      }
+    }
+  }
+
   check_same_draw(entry, @results.bracket)
   if find_moved(spellings(entry), spellings(@results.bracket)) is some(at) {
     fail WrongDraw.other_entrant(entry.slots[at].label, @results.bracket.name(at))
   }
 
   readings = picks.resolve(entry)
-  Marked { score: scoring.score(@results, readings, @stakes), picks: readings }
+  score = scoring.score(@results, readings, @stakes)
+  prove every at in 0..readings.size {
+    picks.comes_from_a_feeder(@results.bracket, readings, at)
+  } by {
+    prove picks.comes_from_a_feeder(entry, readings, at)
+  }
+
+  proof endings.all_can_be_won(@results, readings, @stakes)
+  prove every ending: List<Int> {
+    if endings.is_ending(@results, ending) {
+      endings.final_points(ending, readings, @stakes) <= score.points + score.remaining
+    }
+  } by {
+    endings.no_more_can_be_won(@results, readings, @stakes, ending)
+  }
+
+  Marked { score, picks: readings }
 }
 
 // Picks and results are compared slot by slot, so the slots have to mean the same in both.

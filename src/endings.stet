@@ -1,0 +1,239 @@
+// Proves that the remaining score is the most that can still be won. Nothing here is ever run.
+import ./bracket { Bracket }
+import ./picks { Pick }
+import ./results { Results }
+import ./scoring
+
+// An ending is a way for the tournament to finish. It gives the entrant in every slot.
+pub spec fn is_ending(results: Results, ending: [Int]) -> Bool {
+  ending.size == results.winners.size
+    and every at in 0..ending.size { is_possible(results, ending, at) }
+}
+
+// A result stands, and a match is won by one of the two who reach it.
+spec fn is_possible(results: Results, ending: [Int], at: Int) -> Bool {
+  if results.winners[at] is some(winner) and ending[at] != winner { return false }
+  feeders = results.bracket.slots[at].feeders else return true
+  ending[at] == ending[feeders.first] or ending[at] == ending[feeders.second]
+}
+
+pub spec fn final_points(ending: [Int], readings: [Pick], stakes: [Size]) -> Int {
+  range_list(0, readings.size)
+    .sum(at => if is_right(readings[at], ending[at]) { stakes[at] } else { 0 })
+}
+
+spec fn is_right(pick: Pick, winner: Int) -> Bool { pick is :clear(entrant) and entrant == winner }
+
+spec fn points_and_remaining(results: Results, readings: [Pick], stakes: [Size]) -> Int {
+  range_list(0, readings.size).sum(at => scoring.won(results, at, readings[at], stakes[at]))
+    + range_list(0, readings.size).sum(at => scoring.open(results, at, readings[at], stakes[at]))
+}
+
+// The ending in which every pick that can still come true does.
+pub spec fn best_ending(results: Results, readings: [Pick]) -> [Int] {
+  range_list(0, readings.size).map(at => best_winner(results, readings, at))
+}
+
+spec fn best_winner(results: Results, readings: [Pick], at: Int) -> Int {
+  decreases at
+
+  if not 0 <= at < results.winners.size { return at }
+  if results.winners[at] is some(winner) { return winner }
+  feeders = results.bracket.slots[at].feeders else return at
+  second = best_winner(results, readings, feeders.second)
+  if is_wanted(results.bracket, readings, at, second) {
+    second
+  } else {
+    best_winner(results, readings, feeders.first)
+  }
+}
+
+// A line that's queried goes to whoever is next picked clearly, on the way to the final.
+spec fn is_wanted(bracket: Bracket, readings: [Pick], at: Int, entrant: Int) -> Bool {
+  decreases bracket.slots.size - at
+
+  if not 0 <= at < min(readings.size, bracket.slots.size) { return false }
+  if readings[at] is :clear(picked) { return picked == entrant }
+  later = bracket.next[at] else return false
+  is_wanted(bracket, readings, later, entrant)
+}
+
+pub proof fn all_can_be_won(results: Results, readings: [Pick], stakes: [Size]) {
+  require readings.size == results.winners.size and stakes.size == readings.size
+  require every at in 0..readings.size { picks.comes_from_a_feeder(results.bracket, readings, at) }
+
+  spec ending = best_ending(results, readings)
+  claim is_ending(results, ending)
+  claim final_points(ending, readings, stakes) == points_and_remaining(results, readings, stakes)
+
+  prove every at in 0..readings.size { ending[at] == best_winner(results, readings, at) }
+  prove every at in 0..readings.size { is_possible(results, ending, at) } by {
+    results_stand(results, at)
+  }
+
+  prove every at in 0..readings.size {
+    (if is_right(readings[at], ending[at]) { stakes[at] } else { 0 })
+      == scoring.won(results, at, readings[at], stakes[at])
+        + scoring.open(results, at, readings[at], stakes[at])
+  } by {
+    if readings[at] is :clear(entrant) and results.winners[at] is none {
+      if results.has_lost(entrant) {
+        loser_wins_nothing(results, ending, entrant, at)
+      } else {
+        wanted_entrant_wins(results, readings, entrant, at)
+      }
+    }
+  }
+}
+
+pub proof fn no_more_can_be_won(results: Results, readings: [Pick], stakes: [Size], ending: [Int]) {
+  require readings.size == results.winners.size and stakes.size == readings.size
+  require is_ending(results, ending)
+
+  claim final_points(ending, readings, stakes) <= points_and_remaining(results, readings, stakes)
+
+  prove every at in 0..readings.size {
+    (if is_right(readings[at], ending[at]) { stakes[at] } else { 0 })
+      <= scoring.won(results, at, readings[at], stakes[at])
+        + scoring.open(results, at, readings[at], stakes[at])
+  } by {
+    if readings[at] is :clear(entrant)
+        and results.winners[at] is none
+        and results.has_lost(entrant) {
+      loser_wins_nothing(results, ending, entrant, at)
+    }
+  }
+}
+
+// By induction from the entrant's own line.
+proof fn wanted_entrant_wins(results: Results, readings: [Pick], entrant: Size, at: Size) {
+  require at < readings.size and readings.size == results.winners.size
+  require every line in 0..readings.size {
+    picks.comes_from_a_feeder(results.bracket, readings, line)
+  }
+
+  require picks.may_be(readings[at], entrant) and is_wanted(results.bracket, readings, at, entrant)
+  require not results.has_lost(entrant)
+  decreases at
+
+  claim best_winner(results, readings, at) == entrant
+
+  results_stand(results, at)
+  prove picks.comes_from_a_feeder(results.bracket, readings, at)
+  if results.bracket.slots[at].feeders is some(feeders) {
+    from = if picks.may_be(readings[feeders.first], entrant) {
+      feeders.first
+    } else {
+      feeders.second
+    }
+
+    prove is_wanted(results.bracket, readings, from, entrant)
+    wanted_entrant_wins(results, readings, entrant, from)
+    if results.winners[at] is some(winner) {
+      prove results.winners[from] == entrant
+      prove winner == entrant
+    } else {
+      second = best_winner(results, readings, feeders.second)
+      only_one_is_wanted(results.bracket, readings, at, entrant, second)
+    }
+  }
+}
+
+proof fn only_one_is_wanted(bracket: Bracket, readings: [Pick], at: Size, a: Int, b: Int) {
+  decreases bracket.slots.size - at
+  claim if is_wanted(bracket, readings, at, a) and is_wanted(bracket, readings, at, b) { a == b }
+
+  if at < bracket.slots.size and bracket.next[at] is some(later) {
+    only_one_is_wanted(bracket, readings, later, a, b)
+  }
+}
+
+// A match that has been played was won by one of the two who reached it.
+proof fn results_stand(results: Results, at: Size) {
+  require at < results.winners.size
+
+  claim if results.bracket.slots[at].feeders is some(feeders) {
+    results.winners[at] is none
+      or (results.winners[feeders.first] is not none
+        and results.winners[feeders.second] is not none
+        and (results.winners[at] == results.winners[feeders.first]
+          or results.winners[at] == results.winners[feeders.second]))
+  } else {
+    results.winners[at] == at
+  }
+}
+
+proof fn loser_wins_nothing(results: Results, ending: [Int], entrant: Size, at: Size) {
+  require is_ending(results, ending) and at < ending.size
+  require results.has_lost(entrant) and results.winners[at] is none
+
+  claim ending[at] != entrant
+
+  if ending[at] == entrant {
+    prove every from in 0..ending.size {
+      if results.winners[from] == entrant {
+        results.bracket.next[from] is some(later) and ending[later] == entrant
+      }
+    } by {
+      if at < from {
+        earlier_match_is_played(results, ending, at, from)
+      } else {
+        goes_on(results, ending, from, at)
+      }
+    }
+  }
+}
+
+// An entrant who is in two slots has won the match that the earlier one feeds.
+proof fn goes_on(results: Results, ending: [Int], early: Size, late: Size) {
+  require is_ending(results, ending)
+    and early < late < ending.size
+    and ending[early] == ending[late]
+  decreases early + late
+
+  claim results.bracket.next[early] is some(later)
+    and later <= late
+    and ending[later] == ending[early]
+
+  starts_no_later(results, ending, early)
+  results_stand(results, late)
+  prove is_possible(results, ending, late)
+  if results.bracket.slots[late].feeders is some(feeders) {
+    from = if ending[feeders.first] == ending[late] { feeders.first } else { feeders.second }
+    if from > early { goes_on(results, ending, early, from) }
+    if from < early { goes_on(results, ending, from, early) }
+  }
+}
+
+proof fn starts_no_later(results: Results, ending: [Int], at: Size) {
+  require is_ending(results, ending) and at < ending.size
+  decreases at
+
+  claim ending[at] <= at
+
+  results_stand(results, at)
+  prove is_possible(results, ending, at)
+  if results.bracket.slots[at].feeders is some(feeders) {
+    starts_no_later(results, ending, feeders.first)
+    starts_no_later(results, ending, feeders.second)
+  }
+}
+
+proof fn earlier_match_is_played(results: Results, ending: [Int], early: Size, late: Size) {
+  require is_ending(results, ending)
+    and early < late < ending.size
+    and ending[early] == ending[late]
+  require results.winners[late] is not none
+  decreases late
+
+  claim results.winners[early] is not none
+
+  starts_no_later(results, ending, early)
+  results_stand(results, late)
+  prove is_possible(results, ending, late)
+  if results.bracket.slots[late].feeders is some(feeders) {
+    from = if ending[feeders.first] == ending[late] { feeders.first } else { feeders.second }
+    if from > early { earlier_match_is_played(results, ending, early, from) }
+    if from < early { goes_on(results, ending, from, early) }
+  }
+}
