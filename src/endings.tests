@@ -1,0 +1,105 @@
+// Checks whole contests against a model that plays out every ending. It shares no code with the
+// scorer or its claims, so it would notice if a claim said the wrong thing.
+import ./contest { Contest }
+import ./samples { postfix }
+
+// Whatever the model writes fits one of these names only if the name starts with it.
+const field: List<Text> = ["Ann", "Anna", "Bo", "Al", "Bob", "Cy", "Abe", "Annie"]
+
+type Outcome = to_come | first_won | second_won
+type Guess = first | second | initial | cut_short | outsider(u8) | left_blank
+
+// A match between two lines that are next to each other.
+data Game { place: u8, outcome: Outcome, guess: Guess }
+type Games = List<Game> where 1 <= it.size <= 7
+
+data Ending { winner: Text, points: Int }
+
+// A line, and all that leads to it. Its points are as if it were the champion's.
+data Line {
+  results: Text,
+  entry: Text,
+  rounds: Int = 0,
+  winner: Text?,
+  picked: List<Text>,
+  points: Int = 0,
+  query_count: Int = 0,
+  endings: List<Ending>,
+}
+
+fn entrant(name: Str) -> Line {
+  Line {
+    results: name,
+    entry: name,
+    winner: name,
+    picked: [name],
+    endings: [Ending { winner: name, points: 0 }],
+  }
+}
+
+fn written(guess: Guess, choices: [Text]) -> Text {
+  (first, last) = (choices.first() else "Zed", choices.last() else "Zed")
+  match guess {
+    :first => first
+    :second => last
+    :initial => first[..1]
+    :cut_short => last[..last.size - 1]
+    :outsider(n) => field[Int(n) % field.size]
+    :left_blank => ""
+  }
+}
+
+fn meant(text: Str, choices: [Text]) -> List<Text> {
+  if choices.has(text) { return [text] }
+  choices.filter(name => not text.is_empty() and name.starts_with(text))
+}
+
+fn play(game: Game, a: Line, b: Line) -> Line {
+  text = written(game.guess, a.picked + b.picked)
+  picked = meant(text, a.picked + b.picked)
+  winner: Text? = match (game.outcome, a.winner, b.winner) {
+    (:first_won, some(name), some(_)) | (:second_won, some(_), some(name)) => name
+    else => none
+  }
+
+  // The shorter side has had byes, so its matches are in later rounds, and are worth more.
+  earlier = max(a.rounds, b.rounds)
+  (stake, a_scale, b_scale) = (2.pow(earlier), 2.pow(earlier - a.rounds), 2.pow(earlier - b.rounds))
+  var endings = List<Ending>()
+  for x in a.endings {
+    for y in b.endings {
+      for name in [x.winner, y.winner].filter(name => winner is none or winner == name) {
+        won = if picked == [name] { stake } else { 0 }
+        endings.push(Ending { winner: name, points: x.points * a_scale + y.points * b_scale + won })
+      }
+    }
+  }
+
+  is_right = winner is some(name) and picked == [name]
+  is_queried = not text.is_empty() and picked.size != 1
+  Line {
+    results: "{a.results}, {b.results}, >{winner else ""}",
+    entry: "{a.entry}, {b.entry}, >{text}",
+    rounds: earlier + 1,
+    winner,
+    picked,
+    points: a.points * a_scale + b.points * b_scale + if is_right { stake } else { 0 },
+    query_count: a.query_count + b.query_count + if is_queried { 1 } else { 0 },
+    endings,
+  }
+}
+
+test "a contest of any shape is scored as if every ending were played out" (games: Games) {
+  var lines = field[..games.size + 1].map(name => entrant(name))
+  for game in games {
+    at = Int(game.place) % (lines.size - 1)
+    second = lines.remove(at + 1)
+    lines[at] = play(game, lines[at], second)
+  }
+
+  model = lines[0]
+  marked = Contest(Results(postfix(model.results)), none).mark(postfix(model.entry))
+  expect marked.score.points == model.points
+  expect model.endings.map(ending => ending.points).max() == model.points + marked.score.remaining
+  expect marked.picks.count(pick => pick is :ambiguous(_) | :unknown) == model.query_count
+}
