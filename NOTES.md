@@ -35,6 +35,8 @@
   called Bye.
 - A line may step up or down by two corners. If it has several names with steps or wide gaps between
   them, the one nearest to where it starts counts.
+- Where entrants have no row between them, a note that's on a line with a tick across it, as in
+  `__Round 1__|__Final__`, needs a blank row between it and the bracket. Otherwise it's refused.
 - At a bare corner, a line has to end in the corner's cell or the one beside it. A line of dashes can
   be above or below the bar. One of underscores can only be above it, so the bar goes down to the
   lower line's row.

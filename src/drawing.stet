@@ -71,7 +71,7 @@ fn check_for_damage(grid: Grid, layout: Layout, middle: Meeting?) {
   // When an entrant's line comes away, the rest of its match can look like a step.
   if step_columns.is_empty() { return }
 
-  for piece in layout.figure.loose {
+  for piece in layout.figure.loose + stranded_pieces(layout) {
     is_near_step =
       Side.all.any(side => [0, 1, 2].any(n => step_columns.has(piece.end(side) + n * side.step)))
     if is_named_line(grid, piece)
@@ -80,6 +80,16 @@ fn check_for_damage(grid: Grid, layout: Layout, middle: Meeting?) {
       fail Unreadable { problem: :loose_line, position: piece.label.position }
     }
   }
+}
+
+// With no row between entrants, a match that has lost its upper line is one line with a tick across
+// it, as in "_Bo__|_B__". If that has come away from the next match too, it meets nothing.
+fn stranded_pieces(layout: Layout) -> List<Piece> {
+  if not layout.is_compact() { return [] }
+
+  layout.figure.lines
+    .filter(line => line.left is none and line.right is none)
+    .flat_map(line => line.parts)
 }
 
 // A line with a heading, as in "Name: __Pat__", isn't an entrant's.

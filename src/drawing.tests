@@ -175,3 +175,18 @@ test "what's left of a damaged bracket isn't taken for the whole of it" {
   split = "Ann -------+\n\n           +--\nBo --+     |\n     +-----+\nCy --+"
   expect problem_in(split) == refusal(:broken_upright, 1, 12)
 }
+
+test "with no row between entrants, a match that has come away isn't taken for a note" {
+  compact = """
+    _Ann_
+    _Bo__|_A__
+    _Cy_______|_C______
+    _Di__              |_C_
+    _Ed__|_E___________|
+    """
+
+  expect read(compact) == "Ann, Bo, >A, Cy, >C, Di, Ed, >E, >C"
+  expect problem_in(compact.replace("_Ann_\n", "_Ann_ ")) == refusal(:loose_line, 1, 2)
+  expect read("__Round 1__|__Final__\n\n" + compact) == read(compact)
+  expect read("-- Round 1 --|-- Final --\n" + four) == read(four)
+}

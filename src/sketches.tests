@@ -307,6 +307,24 @@ test "one slip of the keyboard never changes the matches unnoticed" {
   }
 }
 
+const lopsided: [Shape; 4] = [
+  :game(:entrant, :entrant, true),
+  :entrant,
+  :game(:game(:entrant, :entrant, false), :entrant, false),
+  :entrant,
+]
+
+test "a row that's pushed out of line never loses the matches behind it" {
+  rows = sketch(lopsided, each(Style.all), each(Plan.all)).text.lines()
+  expected = pairings(drawing.parse(rows.join("\n")))
+  indent = " ".repeat(each(1..=4))
+  for at in 0..rows.size {
+    damaged = List.filled_by(rows.size, row => (if row == at { indent } else { "" }) + rows[row])
+    bracket = drawing.parse(damaged.join("\n")) catch _ { continue }
+    expect pairings(bracket) == expected
+  }
+}
+
 test "no scribble makes the reader panic" (marks: List<(u16, u8)>, style: Style, plan: Plan) {
   alphabet = "|+-_/\\.':x \t\n┐┘東".char_list()
   var chars = sketch(five, style, plan).text.char_list()
