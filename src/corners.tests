@@ -223,3 +223,16 @@ test "labels between strokes aren't taken for a match that has lost its bar" {
   expect read(text) == "Ann, Bo, >A, Cy, Di, >C, >C"
   expect read("Ann --+   == Champion ==\n      +--- A --\nBo ---+   Good luck!") == "Ann, Bo, >A"
 }
+
+test "a slash that has lost the rest of its upright isn't taken for a note" {
+  text = """
+    Ann___                                 ___Cy
+          \\_A__         _Di_          __D_/
+    Bo____/    \\         |           /    \\___Di
+               |_E_______|_______D___|
+    Eve________/                     \\________Flo
+    """
+
+  expect read(text) == "Ann, Bo, >A, Eve, >E, Cy, Di, >D, Flo, >D, >Di"
+  expect problem_in(text.lines()[..3].join("\n")) == refusal(:broken_upright, 3, 12)
+}

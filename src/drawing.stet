@@ -68,6 +68,10 @@ fn check_for_damage(grid: Grid, layout: Layout, middle: Meeting?) {
     fail Unreadable { problem: :loose_line, position: piece.label.position }
   }
 
+  if remnants.find_stray_slash(grid, layout) is some(position) {
+    fail Unreadable { problem: :broken_upright, position }
+  }
+
   // When an entrant's line comes away, the rest of its match can look like a step.
   if step_columns.is_empty() { return }
 
