@@ -197,3 +197,16 @@ test "a reader that goes away ends the tool with 141" with scenarios {
     expect process.wait_for_exit(1m) == 141
   })
 }
+
+test "a deleted row that show takes for a bye is caught by score" with scenarios {
+  with_contest(() => {
+    write_file("bo.txt", drawn("Mia", "D", "M").replace("\nIowa ---+", ""))
+    expect run_command("show bo.txt").stdout.contains("Miami v Duke")
+
+    scored = run_command("score results.txt bo.txt")
+    expect scored.exit_code == 1
+    expect scored.stdout.ends_with(
+      "Not scored\n  bo.txt:4:21: the results have other matches here\n"
+    )
+  })
+}

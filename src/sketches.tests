@@ -1,8 +1,15 @@
 // Draws brackets of every shape in several styles, and checks that they're read back.
 import ./bracket { Bracket }
+import ./contest { Contest }
 import ./drawing
+import ./grid { Grid }
+import ./layout { Layout }
+import ./meeting
 import ./pieces { Side }
-import ./samples { to_postfix }
+import ./results { Results }
+import ./samples { postfix, to_postfix }
+import ./steps
+import ./strokes
 
 type Shape = entrant | bye | game(Shape, Shape, is_filled: Bool)
 
@@ -322,6 +329,46 @@ test "a row that's pushed out of line never loses the matches behind it" {
     damaged = List.filled_by(rows.size, row => (if row == at { indent } else { "" }) + rows[row])
     bracket = drawing.parse(damaged.join("\n")) catch _ { continue }
     expect pairings(bracket) == expected
+  }
+}
+
+// What's left of a match can be a sound step. In a compact bracket, a match with a lone entrant can
+// also be a sound stem, once the real one has gone.
+fn has_lookalike(text: Str) -> Bool {
+  grid = Grid(text)
+  layout = Layout(steps.straighten(grid, strokes.trace(grid)))
+  stem = meeting.find(layout)?.stem
+  layout.figure.uprights.any(upright => upright.is_step)
+    or (layout.is_compact() and layout.forks.any((_, fork) => fork.upright == stem))
+}
+
+// Returns a contest with this bracket's draw, in which nothing has been played.
+fn unplayed(bracket: Bracket) -> Contest {
+  lines = bracket.slots.map(slot => if slot.feeders is none { slot.label.text } else { ">" })
+  Contest(Results(postfix(lines.join(", "))), none)
+}
+
+// This is where the rule about broken drawings stops.
+test "a lost or repeated row changes the draw only if it leaves a sound one, which isn't scored" {
+  style = each(Style.all)
+  rows = sketch(each(eight, lopsided), style, each(Plan.all)).text.lines().map(row => "{row}")
+  sound = drawing.parse(rows.join("\n"))
+  slip = each("delete", "erase", "repeat")
+  for at in 0..rows.size {
+    var damaged = copy rows
+    match slip {
+      "delete" => _ = damaged.remove(at)
+      "erase" => damaged[at] = ""
+      else => damaged.insert(at, rows[at])
+    }
+
+    text = damaged.join("\n")
+    bracket = drawing.parse(text) catch _ { continue }
+    if pairings(bracket) != pairings(sound) {
+      expect slip != "repeat" and style is :plain | :boxed | :compact and has_lookalike(text)
+      expect unplayed(sound).mark(bracket) fails _
+      expect unplayed(bracket).mark(sound) fails _
+    }
   }
 }
 
