@@ -37,3 +37,51 @@ test "a name fits itself unless it's blank" (name: Text) {
 test "a name with many like words doesn't take exponential time" {
   expect fit("a".repeat(40) + "b", "aa ".repeat(40)) == :no_fit
 }
+
+// Tries every way to keep some of a word's letters.
+fn short_forms(word: Str) -> List<Text> {
+  if word.bytes.all(byte => byte.is_digit()) { return [word] }
+
+  var forms = List<Text>()
+  for kept in 1..1 << word.size {
+    places = List.filled_by(word.size, at => at).filter(at => ((kept >> at) & 1) == 1)
+    is_prefix = places.last() == places.size - 1
+    if is_prefix or (places.has(0) and places.has(word.size - 1)) {
+      forms.push(places.map(at => "{word[at..at + 1]}").join(""))
+    }
+  }
+
+  forms
+}
+
+// Each word is left out, or is shortened and put after the last, with or without a space.
+fn all_abbreviations(name: [Str]) -> Set<Text> {
+  var found = Set<Text>()
+  for word in name {
+    earlier = found.keys()
+    for form in short_forms(word) {
+      found.add(form)
+      for start in earlier { found.extend(["{start}{form}", "{start} {form}"]) }
+    }
+  }
+
+  found
+}
+
+// Returns every text of up to this many characters that starts with a word.
+fn all_texts(size: Int) -> List<Text> {
+  if size == 0 { return [] }
+
+  var texts: List<Text> = ["a", "b", "1"]
+  for start in all_texts(size - 1) { texts += ["{start}a", "{start}b", "{start}1", "{start} "] }
+  texts
+}
+
+test "a short text fits a name only if it's among all the ways to shorten it" {
+  vocabulary = ["a", "ab", "aab", "ba1b", "11"]
+  name = [each(vocabulary), each(vocabulary), each(vocabulary)]
+  expected = all_abbreviations(name)
+  for written in all_texts(5).filter(text => not text.contains("  ") and not text.ends_with(" ")) {
+    expect (fit(written, name.join(" ")) != :no_fit) == expected.has(written)
+  }
+}
