@@ -74,6 +74,10 @@ fn section(title: Str, lines: [Text]) -> Text {
 
 // Returns a line for each name that doesn't pick one entrant.
 pub fn queries(file: Str, bracket: Bracket, readings: [Pick]) -> List<Text> {
+  require readings.size == bracket.slots.size
+
+  claim result.size == range_list(0, readings.size).count(at => is_queried(bracket, readings, at))
+
   var lines = List<Text>()
   for at, slot in bracket.slots {
     message = query(bracket, readings, at) else continue
@@ -83,7 +87,13 @@ pub fn queries(file: Str, bracket: Bracket, readings: [Pick]) -> List<Text> {
   lines
 }
 
+spec fn is_queried(bracket: Bracket, readings: [Pick], at: Int) -> Bool {
+  bracket.slots[at].feeders is not none and readings[at] is :ambiguous(_) | :unknown
+}
+
 fn query(bracket: Bracket, readings: [Pick], at: Size) -> Text? {
+  claim (result is not none) == is_queried(bracket, readings, at)
+
   feeders = try bracket.slots[at].feeders
   written = "\"{bracket.slots[at].label.text}\""
   match readings[at] {
