@@ -36,3 +36,11 @@ expect_text err 'no such file or folder'
 
 expect_exit 0 "$PROGRAM" --help
 expect_text out usage
+
+expect_exit 2 "$PROGRAM" score pat.txt
+expect_text err 'too few arguments'
+
+if [ -w /dev/full ]; then
+  expect_exit 3 sh -c '"$PROGRAM" show pat.txt > /dev/full'
+  expect_text err 'the output is incomplete'
+fi
