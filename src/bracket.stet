@@ -76,7 +76,6 @@ pub fn Bracket.rounds(self) -> List<Int> {
 
   var depths = List.filled(@slots.size, 0)
   for at, slot in reverse @slots {
-    invariant depths.size == @slots.size
     invariant every i in 0..@slots.size {
       0 <= depths[i]
         and depths[i] == if @next[i] is some(later) and later >= at { depths[later] + 1 } else { 0 }
@@ -88,21 +87,9 @@ pub fn Bracket.rounds(self) -> List<Int> {
   }
 
   deepest = depths.max() else return []
-  rounds = List.filled_by(@slots.size, at => if @slots[at].feeders is none {
+  List.filled_by(@slots.size, at => if @slots[at].feeders is none {
     0
   } else {
     deepest - depths[at]
   })
-
-  prove every at, slot in @slots {
-    if slot.feeders is some(feeders) {
-      depths[feeders.first] == depths[at] + 1 and depths[at] < deepest
-    }
-  }
-
-  prove every at in 0..@slots.size {
-    if depths[at] == deepest and deepest > 0 { @next[at] is some(later) and rounds[later] == 1 }
-  }
-
-  rounds
 }

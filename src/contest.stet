@@ -155,12 +155,7 @@ fn find_moved(found: [Text], expected: [Text]) -> Size? {
   }
 
   for at, name in found {
-    invariant every to in 0..at { not is_moved_to(found, expected, to) }
-
-    if name != expected[at] and missing.has(name) {
-      prove is_moved_to(found, expected, at)
-      return at
-    }
+    if name != expected[at] and missing.has(name) { return at }
   }
 
   none

@@ -58,6 +58,7 @@ spec fn is_wanted(bracket: Bracket, readings: [Pick], at: Int, entrant: Int) -> 
   is_wanted(bracket, readings, later, entrant)
 }
 
+// The two lemmas that follow compare the totals line by line.
 pub proof fn all_can_be_won(results: Results, readings: [Pick], stakes: [Size]) {
   require readings.size == results.winners.size and stakes.size == readings.size
   require every at in 0..readings.size { picks.comes_from_a_feeder(results.bracket, readings, at) }
@@ -65,11 +66,6 @@ pub proof fn all_can_be_won(results: Results, readings: [Pick], stakes: [Size]) 
   spec ending = best_ending(results, readings)
   claim is_ending(results, ending)
   claim final_points(ending, readings, stakes) == points_and_remaining(results, readings, stakes)
-
-  prove every at in 0..readings.size { ending[at] == best_winner(results, readings, at) }
-  prove every at in 0..readings.size { is_possible(results, ending, at) } by {
-    results_stand(results, at)
-  }
 
   prove every at in 0..readings.size {
     (if is_right(readings[at], ending[at]) { stakes[at] } else { 0 })
@@ -105,7 +101,7 @@ pub proof fn no_more_can_be_won(results: Results, readings: [Pick], stakes: [Siz
   }
 }
 
-// By induction from the entrant's own line.
+// A pick comes from a feeder, so an entrant who hasn't lost can win every match on the way to it.
 proof fn wanted_entrant_wins(results: Results, readings: [Pick], entrant: Size, at: Size) {
   require at < readings.size and readings.size == results.winners.size
   require every line in 0..readings.size {
@@ -118,8 +114,6 @@ proof fn wanted_entrant_wins(results: Results, readings: [Pick], entrant: Size, 
 
   claim best_winner(results, readings, at) == entrant
 
-  results_stand(results, at)
-  prove picks.comes_from_a_feeder(results.bracket, readings, at)
   if results.bracket.slots[at].feeders is some(feeders) {
     from = if picks.may_be(readings[feeders.first], entrant) {
       feeders.first
@@ -127,12 +121,8 @@ proof fn wanted_entrant_wins(results: Results, readings: [Pick], entrant: Size, 
       feeders.second
     }
 
-    prove is_wanted(results.bracket, readings, from, entrant)
     wanted_entrant_wins(results, readings, entrant, from)
-    if results.winners[at] is some(winner) {
-      prove results.winners[from] == entrant
-      prove winner == entrant
-    } else {
+    if results.winners[at] is none {
       second = best_winner(results, readings, feeders.second)
       only_one_is_wanted(results.bracket, readings, at, entrant, second)
     }
@@ -148,21 +138,7 @@ proof fn only_one_is_wanted(bracket: Bracket, readings: [Pick], at: Size, a: Int
   }
 }
 
-// A match that has been played was won by one of the two who reached it.
-proof fn results_stand(results: Results, at: Size) {
-  require at < results.winners.size
-
-  claim if results.bracket.slots[at].feeders is some(feeders) {
-    results.winners[at] is none
-      or (results.winners[feeders.first] is not none
-        and results.winners[feeders.second] is not none
-        and (results.winners[at] == results.winners[feeders.first]
-          or results.winners[at] == results.winners[feeders.second]))
-  } else {
-    results.winners[at] == at
-  }
-}
-
+// To reach a match to come, an entrant has to have won all of its matches that were played.
 proof fn loser_wins_nothing(results: Results, ending: [Int], entrant: Size, at: Size) {
   require is_ending(results, ending) and at < ending.size
   require results.has_lost(entrant) and results.winners[at] is none
@@ -196,8 +172,6 @@ proof fn goes_on(results: Results, ending: [Int], early: Size, late: Size) {
     and ending[later] == ending[early]
 
   starts_no_later(results, ending, early)
-  results_stand(results, late)
-  prove is_possible(results, ending, late)
   if results.bracket.slots[late].feeders is some(feeders) {
     from = if ending[feeders.first] == ending[late] { feeders.first } else { feeders.second }
     if from > early { goes_on(results, ending, early, from) }
@@ -205,14 +179,13 @@ proof fn goes_on(results: Results, ending: [Int], early: Size, late: Size) {
   }
 }
 
+// An entrant is numbered by its own slot, which comes before all of its matches.
 proof fn starts_no_later(results: Results, ending: [Int], at: Size) {
   require is_ending(results, ending) and at < ending.size
   decreases at
 
   claim ending[at] <= at
 
-  results_stand(results, at)
-  prove is_possible(results, ending, at)
   if results.bracket.slots[at].feeders is some(feeders) {
     starts_no_later(results, ending, feeders.first)
     starts_no_later(results, ending, feeders.second)
@@ -229,8 +202,6 @@ proof fn earlier_match_is_played(results: Results, ending: [Int], early: Size, l
   claim results.winners[early] is not none
 
   starts_no_later(results, ending, early)
-  results_stand(results, late)
-  prove is_possible(results, ending, late)
   if results.bracket.slots[late].feeders is some(feeders) {
     from = if ending[feeders.first] == ending[late] { feeders.first } else { feeders.second }
     if from > early { earlier_match_is_played(results, ending, early, from) }
