@@ -5,6 +5,9 @@
   Taken as no. It's just what a match looks like when its last row has been deleted, so it's refused.
   With a `+` at both corners it's a step, and then a deleted row shows only as a draw that differs
   from the results'.
+- **Should a step be refused, or pointed out by `show`?** Taken as no, since it's a usual way to draw a
+  bye. But damage that leaves a sound drawing of another draw then gets past rule 1, and README.md
+  lists the known cases. Most of them leave a step or a tick.
 
 ## Rules that must always hold
 1. The matches are the ones that the strokes draw. A broken drawing is refused, and never loses an
@@ -37,6 +40,7 @@
   them, the one nearest to where it starts counts.
 - Where entrants have no row between them, a note that's on a line with a tick across it, as in
   `__Round 1__|__Final__`, needs a blank row between it and the bracket. Otherwise it's refused.
+- A lone slash that leads down from the end of a line is a broken upright, and not a note.
 - At a bare corner, a line has to end in the corner's cell or the one beside it. A line of dashes can
   be above or below the bar. One of underscores can only be above it, so the bar goes down to the
   lower line's row.

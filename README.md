@@ -47,7 +47,8 @@ the command line or the file given to `show` can't be used, and 3 if the output 
   be `-`, `_` or `=`, and uprights `|`, with `+`, `.` and `'`, slashes or nothing at the corners.
   Box-drawing characters work too. Any of these can be used on one side or two.
 - **A name** goes on its line, or just above it. Type over the strokes, so that the uprights stay in
-  line. A drawing that's broken is refused, with the row and column.
+  line. A drawing that's broken is refused, with the row and column, but see
+  [Damage that isn't refused](#damage-that-isnt-refused).
 - **A bye** is a line that runs on to a later round, or a match against `BYE`. It earns no points.
 - **Two sides** meet at a stem that goes up or down to the champion, as above. Or they share a line in
   three parts, as in `+-- Ann --|-- Cy --|-- Cy --+`.
@@ -62,27 +63,57 @@ neither, is queried and earns nothing. A full name beats an abbreviation, so `Mi
 for Michigan State when the two meet.
 
 ## What's proved, and what's tested
-Proved, once a drawing has been read:
+The proofs start once a drawing has been read, and stop before anything is printed. They take as given
+how well a name fits an entrant, and they cover the runs that don't crash.
+
+Proved:
 - A predicted winner comes from one of the two lines that feed the match. A line with an ambiguous
   name counts as holding each entrant that it fits.
-- Given two entrants and how well a name fits each, an abbreviation that fits both picks neither, and
-  a name that fits just one picks that one. Judging the fit, and passing in both entrants, is only
-  tested.
-- A score is the sum of the points for the matches whose winner was clearly picked. So a queried or
-  blank pick earns nothing.
+- Each name is compared with everyone on those two lines, and picks the one that it fits most closely.
+  An abbreviation that fits both entrants picks neither, and a name that fits just one picks that one.
+  An entry gets as many queries about names as it has names that pick nobody or several.
+- Each winner in the results is the one that the name on that line picks, and a match is still to come
+  only if its line is blank. Results are refused just when a name is unclear, or wins before both
+  entrants are known.
+- An entry is scored just when it has the results' matches, each entrant's name is there in full, and
+  no exact name has moved to another entrant's line.
+- Its score is the sum of the points for the matches whose winner it clearly picked. So a queried or
+  blank pick earns nothing, now or later.
 - The remaining score is the sum for the unplayed matches whose pick hasn't lost a match in the
   results. So it never includes an entrant who has lost.
-- Everyone who was scored is ranked once, and nobody is listed below someone with fewer points.
+- There's always a way for the tournament to end that gives a person the whole remaining score, and
+  none gives more.
+- A match is worth the points for its round, which is one before that of the match that it feeds.
+- Every score that's passed to the ranking is ranked once, and nobody is listed below someone with
+  fewer points.
 
-Checked on every run: an entry has the same entrants and matches as the results, and every result is
-clear.
+Checked on every run: no line feeds two matches.
 
 Only tested:
 - Following the strokes. Generated brackets, and full draws of up to 64, are drawn in eleven styles
   with marked or bare corners, and read back. They have one side, or two that meet in six ways. One
-  bracket in each style gets a note in every row of its margins, and another gets seven kinds of
-  typing slip at every position.
-- Taking the winners from the results' lines, which round a match is in, what it's worth, and the
-  printed text.
-- That the whole remaining score can be won, by trying every ending of a small tournament.
-- A contest of 1,024 entrants, against a separate scorer.
+  bracket in each style gets a note in every row of its margins.
+- Refusing a broken drawing, as far as the next section says. In each style, one bracket gets seven
+  kinds of typing slip at every position, one has each row pushed out of line, and two have each row
+  deleted, erased and repeated.
+- How well a name fits, by examples, and against every way to shorten some short names.
+- Reading the files and `--points`, putting each score and query beside the right person, the printed
+  text and the exit codes.
+- Whole contests. Generated ones of up to eight entrants are compared with a model that plays out every
+  ending, and one of 1,024 with a separate scorer.
+
+## Damage that isn't refused
+A broken drawing is refused, but some damage leaves what reads as a sound drawing of another draw. Then
+`show` lists that draw with no warning, and it may be short of an entrant or several. These are the
+known cases:
+- An entrant's row is deleted or erased between `+` or box-drawing corners. What's left of the match
+  is a step, which is read as a bye.
+- In a bracket with no row between entrants, a row is lost, or the row of the champion's line is
+  shifted. What's left of a match can be a line with a tick across it. In a lopsided one, a lost row or
+  a word typed against the stem can also make a semifinal pass for the final.
+- The top or bottom of the file is cut off, and what's left is a smaller bracket.
+- Rarely, a line break is added or lost, and what it moves looks like a title or leaves a step.
+
+`score` doesn't score such an entry, because its draw differs from the results'. If the results are
+damaged, it refuses the sound entries. But it can't tell if all the files have the same damage, so
+**check that `show` lists every entrant of the blank before you hand it out.**
