@@ -32,3 +32,11 @@ test "nobody goes on from a line that's blank or unknown" {
   expect last_pick("Miami, Maine, >{each("", "Ohio")}, Duke, >Maine") == :unknown
   expect last_pick("Miami, Maine, >{each("", "Ohio")}, Duke, >Duke") == :clear(3)
 }
+
+test "punctuation in a pick doesn't lose it, or give it to the opponent" {
+  expect last_pick("USC, Utah State College, >U.S.C.") == :clear(0)
+  expect last_pick("NC State, Duke, >{each("N.C. State", "N.C. St")}") == :clear(0)
+  expect last_pick("Spider-Man, Spider-Man 2, >Spiderman") == :clear(0)
+  expect last_pick("St. John's, Duke, >St John´s") == :clear(0)
+  expect last_pick("Ann, Bo, ><Ann>") == :clear(0)
+}
