@@ -85,3 +85,18 @@ test "a short text fits a name only if it's among all the ways to shorten it" {
     expect (fit(written, name.join(" ")) != :no_fit) == expected.has(written)
   }
 }
+
+test "punctuation anywhere in a name leaves it whole, and leaves its abbreviation fitting" {
+  mark = each(".", "-", "&", "/", "*", "'", "’", "‘", "`", "´", "ʻ", "ʼ", "<", ">", "·")
+  (name, short) = each(("USC", "US"), ("NC State", "NC St"), ("Manchester United", "Man Utd"))
+  for at in 0..=name.size {
+    punctuated = "{name[..at]}{mark}{name[at..]}"
+    expect fit(punctuated, name) == :in_full
+    expect fit(name, punctuated) == :in_full
+    expect fit(short, punctuated) == :abbreviated
+  }
+
+  for at in 0..=short.size {
+    expect fit("{short[..at]}{mark}{short[at..]}", name) == :abbreviated
+  }
+}
