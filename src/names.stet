@@ -11,44 +11,71 @@ pub table Fit | closeness: Int {
 
 type Word = List<Char>
 
+// Punctuation may divide two words, as in "St.Louis", or be inside one, as in "N.C.". So a text is
+// read both ways.
+data Words { split: List<Word> = [], joined: List<Word> = [] }
+
 pub fn fit(written: Str, name: Str) -> Fit {
   written_words = words(written)
   name_words = words(name)
-  if written_words.is_empty() { return :no_fit }
+  if written_words.split.is_empty() { return :no_fit }
   if unicode.name_key(written) == unicode.name_key(name) { return :verbatim }
-  if written_words == name_words or written_words == without_seed(name) { return :in_full }
-  if abbreviates(written_words, name_words) { :abbreviated } else { :no_fit }
+  if written_words.matches(name_words) or written_words.split == without_seed(name) {
+    return :in_full
+  }
+
+  if written_words.is_short_for(name_words) { :abbreviated } else { :no_fit }
 }
 
 pub fn is_same(written: Str, name: Str) -> Bool { fit(written, name) is :in_full | :verbatim }
 
 // A placeholder such as "?" or "..." counts as blank.
-pub fn is_blank(text: Str) -> Bool { words(text).is_empty() }
+pub fn is_blank(text: Str) -> Bool { words(text).split.is_empty() }
 
-// Splits at spaces and punctuation, and drops case, accents and apostrophes.
-fn words(text: Str) -> List<Word> {
-  var found = List<Word>(), word = List<Char>()
-  for c in unicode.nfkd(unicode.fold_full(text)).chars {
-    if c is '\u{300}'..='\u{36f}' | '\'' | '’' { continue }
-    if not is_separator(c) {
-      word.push(c)
-    } else if not word.is_empty() {
-      found.push(replace(edit word, []))
+fn words(text: Str) -> Words {
+  var found = Words {}, starts_split = true, starts_joined = true
+  for c in fold(text) {
+    if is_separator(c) {
+      starts_split = true
+      if c.is_space() { starts_joined = true }
+      continue
     }
+
+    if replace(edit starts_split, false) { found.split.push([]) }
+    if replace(edit starts_joined, false) { found.joined.push([]) }
+    found.split[found.split.size - 1].push(c)
+    found.joined[found.joined.size - 1].push(c)
   }
 
-  if not word.is_empty() { found.push(word) }
   found
 }
 
-// Symbols aren't separators, so an entrant can be a flag or an emoji.
-fn is_separator(c: Char) -> Bool { c.is_space() or unicode.category(c).label.starts_with("P") }
+fn Words.matches(self, other: Words) -> Bool { @split == other.split or @joined == other.joined }
+
+// Words may always be run together, so the split ones fit only if the joined ones do.
+fn Words.is_short_for(self, name: Words) -> Bool {
+  abbreviates(@joined, name.split)
+    or (name.joined != name.split and abbreviates(@joined, name.joined))
+}
+
+// Drops case, accents and apostrophes. A lone ´ goes first, since it decomposes into a space.
+fn fold(text: Str) -> List<Char> {
+  var chars = unicode.nfkd(unicode.fold_full(text.replace("´", ""))).char_list()
+  chars.retain(c => c is not '\u{300}'..='\u{36f}' | '\'' | '’' | '‘' | '`' | 'ʻ' | 'ʼ')
+  chars
+}
+
+// Symbols aren't separators, so an entrant can be a flag or an emoji. Unicode counts < and > as
+// symbols, but here they're brackets or arrowheads.
+fn is_separator(c: Char) -> Bool {
+  c.is_space() or c is '<' | '>' or unicode.category(c).label.starts_with("P")
+}
 
 fn is_number(word: [Char]) -> Bool { word.all(c => c.is_digit()) }
 
 // A seed has one or two digits, and is first, as in "8 Iowa", or last, as in "Iowa (8)".
 fn without_seed(name: Str) -> List<Word> {
-  var rest = words(name)
+  var rest = words(name).split
   if rest.first() is some(first) and is_seed(first) {
     _ = rest.remove(0)
   } else if name.ends_with(")") and rest.last() is some(last) and is_seed(last) {
