@@ -40,3 +40,11 @@ test "punctuation in a pick doesn't lose it, or give it to the opponent" {
   expect last_pick("St. John's, Duke, >St John´s") == :clear(0)
   expect last_pick("Ann, Bo, ><Ann>") == :clear(0)
 }
+
+test "a letter with a stroke through it is an accented one" {
+  expect last_pick("Brøndby, Bromley, >Bro") == :ambiguous([0, 1])
+  expect last_pick("Łódź, Lyon, >L") == :ambiguous([0, 1])
+  expect last_pick("Łódź, Lyon, >Lodz") == :clear(0)
+  expect last_pick("Đoković, Kasımpaşa, >Dok") == :clear(0)
+  expect last_pick("Đoković, Kasımpaşa, >KASIMPASA") == :clear(1)
+}
