@@ -1,4 +1,5 @@
 // Decides whether what somebody wrote on a line stands for an entrant's name.
+import text_search
 import unicode
 
 // How well a written name fits an entrant's. A closer fit beats a looser one.
@@ -60,7 +61,8 @@ fn Words.is_short_for(self, name: Words) -> Bool {
 
 // Drops case, accents and apostrophes. A lone ´ goes first, since it decomposes into a space.
 fn fold(text: Str) -> List<Char> {
-  var chars = unicode.nfkd(unicode.fold_full(text.replace("´", ""))).char_list()
+  decomposed = unicode.nfkd(unicode.fold_full(text.replace("´", "")))
+  var chars = text_search.fold(decomposed).char_list()
   chars.retain(c => c is not '\u{300}'..='\u{36f}' | '\'' | '’' | '‘' | '`' | 'ʻ' | 'ʼ')
   chars
 }
