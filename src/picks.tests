@@ -48,3 +48,9 @@ test "a letter with a stroke through it is an accented one" {
   expect last_pick("Đoković, Kasımpaşa, >Dok") == :clear(0)
   expect last_pick("Đoković, Kasımpaşa, >KASIMPASA") == :clear(1)
 }
+
+test "a number that's part of a word isn't shortened" {
+  expect last_pick("Team12, Team3, >{each("Team1", "T2")}") == :unknown
+  expect last_pick("Team12, Team1, >T1") == :clear(1)
+  expect last_pick("Team12, Team2, >T2") == :clear(1)
+}
