@@ -100,3 +100,17 @@ test "punctuation anywhere in a name leaves it whole, and leaves its abbreviatio
     expect fit("{short[..at]}{mark}{short[at..]}", name) == :abbreviated
   }
 }
+
+test "a name fits no number but its own, wherever that is in a word" {
+  (name, short) =
+    each(("Team N", "TN"), ("TeamN", "TN"), ("Team-N", "TmN"), ("Ners", "Ns"), ("RoomNb", "RNb"))
+
+  for own in [1, 2, 12, 21, 102, 112] {
+    for other in 0..=120 {
+      for written in [name, short] {
+        found = fit(written.replace("N", "{other}"), name.replace("N", "{own}"))
+        expect (found != :no_fit) == (other == own)
+      }
+    }
+  }
+}
