@@ -121,18 +121,21 @@ fn words_needed(written: [Char], name: [Word], start: Int) -> Int? {
 fn shortens(short: [Char], word: [Char]) -> Bool {
   require 0 < short.size <= word.size
 
-  if is_number(word) { return short == word }
-  if short == word[..short.size] { return true }
+  if short[0] != word[0] { return false }
 
-  keeps_both_ends = short[0] == word[0] and short[short.size - 1] == word[word.size - 1]
-  short.size > 1 and keeps_both_ends and is_subsequence(short, word)
+  is_contraction = short[short.size - 1] == word[word.size - 1] and is_subsequence(short, word)
+  (short == word[..short.size] or is_contraction) and is_subsequence(numbers(short), numbers(word))
 }
 
-fn is_subsequence(short: [Char], word: [Char]) -> Bool {
+fn numbers(word: [Char]) -> List<[Char]> {
+  word.split_where(c => not c.is_digit()).filter(digits => not digits.is_empty())
+}
+
+fn is_subsequence<T: Equal>(part: [T], whole: [T]) -> Bool {
   var matched = 0
-  for c in word {
-    if matched < short.size and short[matched] == c { matched += 1 }
+  for item in whole {
+    if matched < part.size and part[matched] == item { matched += 1 }
   }
 
-  matched == short.size
+  matched == part.size
 }
