@@ -54,3 +54,9 @@ test "a number that's part of a word isn't shortened" {
   expect last_pick("Team12, Team1, >T1") == :clear(1)
   expect last_pick("Team12, Team2, >T2") == :clear(1)
 }
+
+test "a seed doesn't lose a pick" {
+  expect last_pick("Iowa, Duke, >(8) Iowa") == :clear(0)
+  expect last_pick("8 Iowa, 9 Duke, >{each("Iowa (8)", "Io (8)")}") == :clear(0)
+  expect last_pick("1 C#, 2 C, >C#") == :clear(0)
+}
