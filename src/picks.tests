@@ -60,3 +60,34 @@ test "a seed doesn't lose a pick" {
   expect last_pick("8 Iowa, 9 Duke, >{each("Iowa (8)", "Io (8)")}") == :clear(0)
   expect last_pick("1 C#, 2 C, >C#") == :clear(0)
 }
+
+fn seeded(name: Str, seed: Int) -> List<Text> {
+  [name, "{seed} {name}", "({seed}) {name}", "#{seed} {name}", "{seed}. {name}", "{name} ({seed})"]
+}
+
+test "a full name picks its owner, however either is seeded" {
+  (a, b) = each(
+    ("Iowa", "Duke"),
+    ("Michigan", "Michigan State"),
+    ("C#", "C"),
+    (".NET", "Net"),
+    ("Peña", "Pena"),
+    ("Apollo 13", "Apollo"),
+  )
+
+  for first in seeded(a, 8) {
+    for second in seeded(b, 16) {
+      for pick in seeded(a, 8) { expect last_pick("{first}, {second}, >{pick}") == :clear(0) }
+      for pick in seeded(b, 16) { expect last_pick("{first}, {second}, >{pick}") == :clear(1) }
+    }
+  }
+}
+
+test "a number that looks like a seed still tells names apart" {
+  expect last_pick("21 Jump Street, 22 Jump Street, >22 Jump") == :clear(1)
+  expect last_pick("21 Jump Street, Alien, >22 Jump Street") == :unknown
+  expect last_pick("12 Monkeys, Matrix, >12 M") == :clear(0)
+  expect last_pick("12 Monkeys, Monkeys, >Monkeys") == :clear(1)
+  expect last_pick("12 Monkeys, Monkeys, >12 Monkeys") == :clear(0)
+  expect last_pick("1 12 Monkeys, 2 Monkeys, >12 Monkeys") == :clear(0)
+}
