@@ -95,7 +95,7 @@ spec fn is_same_draw(entry: Bracket, official: Bracket) -> Bool {
   entry.slots.size == official.slots.size and every at, slot in entry.slots {
     slot.feeders == official.slots[at].feeders
       and (slot.feeders is not none
-        or picks.fit_of(official, slot.label.text, at) is :in_full | :verbatim)
+        or picks.fit_of(official, slot.label.text, at) is :in_full | :as_spelled | :verbatim)
   }
 }
 

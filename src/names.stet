@@ -7,7 +7,8 @@ pub table Fit | closeness: Int {
   no_fit      | 0
   abbreviated | 1
   in_full     | 2  // Every word is there, though accents, punctuation or the seed may differ.
-  verbatim    | 3  // Only the case may differ. This tells Peña from Pena.
+  as_spelled  | 3  // Only the case or the seed may differ. This tells Peña from Pena.
+  verbatim    | 4  // Only the case may differ. This tells 12 Monkeys from Monkeys.
 }
 
 type Word = List<Char>
@@ -16,19 +17,42 @@ type Word = List<Char>
 // read both ways.
 data Words { split: List<Word> = [], joined: List<Word> = [] }
 
+// Either name may have a seed that the other lacks, or has in another place.
 pub fn fit(written: Str, name: Str) -> Fit {
-  written_words = words(written)
-  name_words = words(name)
-  if written_words.split.is_empty() { return :no_fit }
-  if unicode.name_key(written) == unicode.name_key(name) { return :verbatim }
-  if written_words.matches(name_words) or written_words.split == without_seed(name) {
-    return :in_full
+  whole = compare(written, name)
+  if whole == :as_spelled { return :verbatim }
+
+  (written_seed, name_seed) = (split_seed(written), split_seed(name))
+  var best = whole
+  if name_seed is some(entrant) { best = closer(best, compare(written, entrant.name)) }
+  pick = written_seed else return best
+  if name_seed is some(entrant) and entrant.seed == pick.seed {
+    return closer(best, compare(pick.name, entrant.name))
   }
 
+  // The number may be no seed, and "12 M" isn't short for Matrix. So the rest has to be whole.
+  rest = compare(pick.name, name)
+  if rest == :abbreviated { best } else { closer(best, rest) }
+}
+
+fn closer(a: Fit, b: Fit) -> Fit {
+  if a.closeness < b.closeness { b } else { a }
+}
+
+// Takes a seed for a word like any other.
+fn compare(written: Str, name: Str) -> Fit {
+  written_words = words(written)
+  if written_words.split.is_empty() { return :no_fit }
+  if unicode.name_key(written) == unicode.name_key(name) { return :as_spelled }
+
+  name_words = words(name)
+  if written_words.matches(name_words) { return :in_full }
   if written_words.is_short_for(name_words) { :abbreviated } else { :no_fit }
 }
 
-pub fn is_same(written: Str, name: Str) -> Bool { fit(written, name) is :in_full | :verbatim }
+pub fn is_same(written: Str, name: Str) -> Bool {
+  fit(written, name) is :in_full | :as_spelled | :verbatim
+}
 
 // A placeholder such as "?" or "..." counts as blank.
 pub fn is_blank(text: Str) -> Bool { words(text).split.is_empty() }
@@ -73,21 +97,30 @@ fn is_separator(c: Char) -> Bool {
   c.is_space() or c is '<' | '>' or unicode.category(c).label.starts_with("P")
 }
 
-fn is_number(word: [Char]) -> Bool { word.all(c => c.is_digit()) }
+data Seeded { seed: Str, name: Str }
 
 // A seed has one or two digits, and is first, as in "8 Iowa", or last, as in "Iowa (8)".
-fn without_seed(name: Str) -> List<Word> {
-  var rest = words(name).split
-  if rest.first() is some(first) and is_seed(first) {
-    _ = rest.remove(0)
-  } else if name.ends_with(")") and rest.last() is some(last) and is_seed(last) {
-    _ = rest.pop()
-  }
+fn split_seed(text: Str) -> Seeded? { leading_seed(text) else trailing_seed(text) }
 
-  rest
+fn leading_seed(text: Str) -> Seeded? {
+  (_, start) = unicode.split_prefix_where(text, is_separator)
+  (seed, after) = unicode.split_prefix_where(start, c => c.is_digit())
+  (next, _) = try after.decode_char(0)
+  if not (is_seed(seed) and is_separator(next)) { return none }
+
+  (_, name) = unicode.split_prefix_where(after, c => is_separator(c) and not c.is_space())
+  Seeded { seed, name }
 }
 
-fn is_seed(word: [Char]) -> Bool { word.size <= 2 and is_number(word) }
+fn trailing_seed(text: Str) -> Seeded? {
+  (name, inside) = (try text.strip_suffix(")")).cut_last('(')
+  seed = unicode.trim_where(try inside, is_separator)
+  if is_seed(seed) { Seeded { seed, name } } else { none }
+}
+
+fn is_seed(text: Str) -> Bool {
+  1 <= text.size <= 2 and text.bytes.all(byte => byte.is_digit())
+}
 
 // Each written word has to be made of shortened words of the name, in the name's order. Words of
 // the name may be left out.

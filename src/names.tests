@@ -12,7 +12,7 @@ test "case, accents, punctuation and seeds aren't needed for a full name" {
   expect fit("PEÑA", "Peña") == :verbatim
   expect fit("Pena", "Peña") == :in_full
   expect fit("st johns", "St. John's") == :in_full
-  expect fit("Iowa", each("8 Iowa", "(8) Iowa", "#16 Iowa", "Iowa (8)")) == :in_full
+  expect fit("Iowa", each("8 Iowa", "(8) Iowa", "#16 Iowa", "Iowa (8)")) == :as_spelled
   expect fit("Munich", "1860 Munich") == :abbreviated
   expect fit("Apollo", "Apollo 13") == :abbreviated
   expect fit("Anne", "Ann E") == :abbreviated

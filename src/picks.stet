@@ -156,9 +156,11 @@ pub spec fn decides_between(bracket: Bracket, written: Str, a: Size, b: Size, pi
 
   match (fit_of(bracket, written, a), fit_of(bracket, written, b)) {
     (:no_fit, :no_fit) => pick == :unknown
-    (:abbreviated, :abbreviated) | (:in_full, :in_full) | (:verbatim, :verbatim) =>
-      pick is :ambiguous(both) and both == [a, b]
-    (_, :no_fit) | (:in_full, :abbreviated) | (:verbatim, _) => pick == :clear(a)
+    (first, second) if first == second => pick is :ambiguous(both) and both == [a, b]
+    (_, :no_fit)
+      | (:in_full, :abbreviated)
+      | (:as_spelled, :abbreviated | :in_full)
+      | (:verbatim, _) => pick == :clear(a)
     else => pick == :clear(b)
   }
 }
