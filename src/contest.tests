@@ -37,3 +37,8 @@ test "two entrants whose names differ only in accents or punctuation can't chang
   // Spelling both alike moves nobody, though it leaves no way to pick one.
   expect contest.mark(postfix("{b}, {b}, >{b}")).picks[2] == :ambiguous([0, 1])
 }
+
+test "leaving out the seeds doesn't let two near-identical names change places" {
+  contest = Contest(Results(postfix("1 C#, 2 C, >1 C#")), none)
+  expect contest.mark(postfix("C, C#, >C")) fails :other_entrant(label("C"), "1 C#")
+}
