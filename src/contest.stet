@@ -28,7 +28,8 @@ pub data Marked { picks: List<Pick>, score: Score }
 pub fn Contest.mark(self, entry: Bracket) -> Marked {
   claim succeeds
     == (is_same_draw(entry, @results.bracket)
-      and not has_moved(spellings(entry), spellings(@results.bracket)))
+      and not has_moved(spellings(entry, :kept), spellings(@results.bracket, :kept))
+      and not has_moved(spellings(entry, :dropped), spellings(@results.bracket, :dropped)))
 
   // It's the entry's own picks that are scored.
   spec lines = range_list(0, entry.slots.size)
@@ -66,7 +67,7 @@ pub fn Contest.mark(self, entry: Bracket) -> Marked {
   }
 
   check_same_draw(entry, @results.bracket)
-  if find_moved(spellings(entry), spellings(@results.bracket)) is some(at) {
+  if find_moved(spellings(entry, :kept), spellings(@results.bracket, :kept)) is some(at) {
     fail WrongDraw.other_entrant(entry.slots[at].label, @results.bracket.name(at))
   }
 
@@ -117,12 +118,13 @@ fn check_same_draw(entry: Bracket, official: Bracket) {
   }
 }
 
+type Seeds = kept | dropped
+
 // Returns each entrant's exact name, but for its case, and an empty text for each match.
-fn spellings(bracket: Bracket) -> List<Text> {
-  bracket.slots.map(slot => if slot.feeders is none {
-    unicode.name_key(slot.label.text)
-  } else {
-    ""
+fn spellings(bracket: Bracket, seeds: Seeds) -> List<Text> {
+  bracket.slots.map(slot => {
+    name = if slot.feeders is none { slot.label.text[..] } else { "" }
+    unicode.name_key(if seeds == :kept { name } else { names.without_seed(name) })
   })
 }
 

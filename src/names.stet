@@ -97,6 +97,8 @@ fn is_separator(c: Char) -> Bool {
   c.is_space() or c is '<' | '>' or unicode.category(c).label.starts_with("P")
 }
 
+pub fn without_seed(text: Str) -> Str { split_seed(text)?.name else text }
+
 data Seeded { seed: Str, name: Str }
 
 // A seed has one or two digits, and is first, as in "8 Iowa", or last, as in "Iowa (8)".
