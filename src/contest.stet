@@ -67,7 +67,9 @@ pub fn Contest.mark(self, entry: Bracket) -> Marked {
   }
 
   check_same_draw(entry, @results.bracket)
-  if find_moved(spellings(entry, :kept), spellings(@results.bracket, :kept)) is some(at) {
+  moved = find_moved(spellings(entry, :kept), spellings(@results.bracket, :kept))
+    else find_moved(spellings(entry, :dropped), spellings(@results.bracket, :dropped))
+  if moved is some(at) {
     fail WrongDraw.other_entrant(entry.slots[at].label, @results.bracket.name(at))
   }
 
