@@ -190,3 +190,8 @@ test "with no row between entrants, a match that has come away isn't taken for a
   expect read("__Round 1__|__Final__\n\n" + compact) == read(compact)
   expect read("-- Round 1 --|-- Final --\n" + four) == read(four)
 }
+
+test "a note with a stroke in it doesn't replace the entrant in its row" {
+  note = each("== EAST ==", "Due Friday - noon", "Name: Pat______")
+  expect read("     +-- Ann      {note}\n--A--+\n     +-- Bo") == "Ann, Bo, >A"
+}
