@@ -267,11 +267,22 @@ fn with_note(text: Str, row: Int, side: Side, note: Str) -> Text {
     .join("\n")
 }
 
+// These have strokes on each side of the words, between them and nowhere.
+const notes: List<Text> = [
+  "Friday",
+  "== EAST ==",
+  "-- Pat",
+  "Due Friday - noon",
+  "Name: ___Pat___",
+  "Name: Pat______",
+  "Name: _________",
+]
+
 test "a note in the margin changes nothing, whichever row it's in" {
   (style, side) = (each(Style.all), each(Side.all))
   drawn = sketch(eight, style, each(Plan.all))
   for row in 0..drawn.text.lines().size {
-    for note in ["Name: ___Pat___", "Name: _________", "Friday"] {
+    for note in notes {
       text = with_note(drawn.text, row, side, note)
 
       // Plain text is the name of a line beside it that has none on it, as in "Duke     ---+".
