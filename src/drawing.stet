@@ -2,6 +2,7 @@
 import ./bracket { Bracket, Feeders, Label, Position }
 import ./grid { Grid }
 import ./layout { Fork, Layout }
+import ./margins
 import ./meeting { Meeting }
 import ./names
 import ./pieces { Piece, Side }
@@ -24,7 +25,7 @@ pub data Unreadable { problem: Problem, position: Position? }
 
 pub fn parse(drawing: Str) -> Bracket {
   grid = Grid(drawing)
-  layout = Layout(steps.straighten(grid, strokes.trace(grid)))
+  layout = Layout(steps.straighten(grid, margins.set_notes_aside(strokes.trace(grid))))
   middle = meeting.find(layout)
   check_for_damage(grid, layout, middle)
   var walk = Walk { bracket: Bracket(), visited: Set() }
@@ -55,7 +56,8 @@ fn check_for_damage(grid: Grid, layout: Layout, middle: Meeting?) {
   var step_columns = Set<Int>()
   for at, upright in layout.figure.uprights {
     is_inside = top <= upright.top <= bottom
-    if is_inside and upright.is_step { step_columns.add(upright.column) }
+    is_final_tick = middle is some(final) and final.has_tick(upright)
+    if is_inside and upright.is_step and not is_final_tick { step_columns.add(upright.column) }
     if in_use.has(at) or at == middle?.stem { continue }
 
     if upright.arms.any(arm => is_inside or layout.ends_free(arm)) {

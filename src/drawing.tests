@@ -195,3 +195,7 @@ test "a note with a stroke in it doesn't replace the entrant in its row" {
   note = each("== EAST ==", "Due Friday - noon", "Name: Pat______")
   expect read("     +-- Ann      {note}\n--A--+\n     +-- Bo") == "Ann, Bo, >A"
 }
+
+test "a name that's lined up with another entrant's isn't a note, whatever follows it" {
+  expect read("Ann ---   -- 7pm -+\n                  +-- A\nBo ---------------+") == "Ann, Bo, >A"
+}

@@ -1,0 +1,38 @@
+// A line goes on across wide gaps, so it takes in any note in its row that has a stroke, such as
+// "== EAST ==". The note would then pass for the entrant, being nearest to where the line starts.
+import ./pieces { Piece, Side }
+import ./strokes { Figure, Line }
+
+// Takes such notes off their lines. A note is further out than any name that has a line to itself.
+pub fn set_notes_aside(take figure: Figure) -> Figure {
+  for side in Side.all {
+    edge = find_edge(figure, side) else continue
+    for edit line in figure.lines {
+      is_named_inside = named_parts(line).any(part => not is_beyond(part, side, edge))
+      if line.end(side) is none and is_named_inside {
+        figure.loose += line.parts.filter(part => is_beyond(part, side, edge))
+        line.parts.retain(part => not is_beyond(part, side, edge))
+      }
+    }
+  }
+
+  figure
+}
+
+// Returns the last column before one side's margin.
+fn find_edge(figure: Figure, side: Side) -> Int? {
+  var ends = List<Int>()
+  for line in figure.lines {
+    if line.end(side) is none and named_parts(line) is [only] { ends.push(only.end(side)) }
+  }
+
+  if side == :left { ends.min() } else { ends.max() }
+}
+
+fn named_parts(line: Line) -> List<Piece> {
+  line.parts.filter(part => not part.label.text.is_empty())
+}
+
+fn is_beyond(part: Piece, side: Side, edge: Int) -> Bool {
+  if side == :left { part.last < edge } else { part.first > edge }
+}
