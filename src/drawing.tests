@@ -199,3 +199,7 @@ test "a note with a stroke in it doesn't replace the entrant in its row" {
 test "a name that's lined up with another entrant's isn't a note, whatever follows it" {
   expect read("Ann ---   -- 7pm -+\n                  +-- A\nBo ---------------+") == "Ann, Bo, >A"
 }
+
+test "a winner can be typed right after a heading" {
+  expect read("Ann __\n      |_Champion: Ann____\nBo ___|") == "Ann, Bo, >Ann"
+}
