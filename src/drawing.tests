@@ -203,3 +203,10 @@ test "a name that's lined up with another entrant's isn't a note, whatever follo
 test "a winner can be typed right after a heading" {
   expect read("Ann __\n      |_Champion: Ann____\nBo ___|") == "Ann, Bo, >Ann"
 }
+
+test "the start of an entrant's name isn't a heading" {
+  (name, pick) = (each("Alien: Covenant", "Alien Covenant"), each("Alien: Covenant", "A: C"))
+  drawing = "{name.pad_end(16)}--+\n                  +-- {pick}\nCovenant ---------+"
+  expect read(drawing) == "{name}, Covenant, >{pick}"
+  expect read(drawing.replace("+-- ", "+-- Champion: ")) == read(drawing)
+}

@@ -392,3 +392,17 @@ test "no scribble makes the reader panic" (marks: List<(u16, u8)>, style: Style,
 
   _ = drawing.parse(chars.map(c => "{c}").join("")) catch _ { return }
 }
+
+test "a heading is left out of each winner's name, wherever the line and the name are" {
+  drawn = sketch(five, each(Style.all), each(Plan.all), each(:indented, :at_left, :at_right))
+  for slot in drawing.parse(drawn.text).slots {
+    name = slot.label.text
+    if slot.feeders is none or name.is_empty() { continue }
+
+    for heading in ["W: ", "W:"] {
+      typed = name[heading.size..].replace(" ", "x")
+      text = drawn.text.replace(name, heading + typed)
+      expect to_postfix(drawing.parse(text)) == drawn.expected.replace(name, typed)
+    }
+  }
+}
