@@ -140,9 +140,21 @@ data Walk { bracket: Bracket, visited: Set<Fork> }
 // it has no slot of its own.
 fn Walk.add_match(edit self, first: Size?, second: Size?, winner: Label) -> Size? {
   match (first, second) {
-    (some(a), some(b)) => @bracket.add_match(Feeders { first: a, second: b }, winner)
+    (some(a), some(b)) =>
+      @bracket.add_match(Feeders { first: a, second: b }, @without_heading(winner))
     (unopposed, none) | (none, unopposed) => unopposed
   }
+}
+
+// "Champion: Ann" looks just like "Alien: Covenant", so only the entrants can tell them apart.
+fn Walk.without_heading(self, winner: Label) -> Label {
+  (heading, some(name)) = winner.text.cut(':') else return winner
+  is_in_name = @bracket.slots.any(
+    slot => slot.feeders is none and names.fit(heading, slot.label.text) != :no_fit
+  )
+  if is_in_name { return winner }
+
+  Label { ..winner, text: if names.is_blank(name) { "" } else { name.trim() } }
 }
 
 // Adds a match and all that lead to it. No fork can be reached twice, since the only way to one is
