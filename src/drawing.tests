@@ -210,3 +210,7 @@ test "the start of an entrant's name isn't a heading" {
   expect read(drawing) == "{name}, Covenant, >{pick}"
   expect read(drawing.replace("+-- ", "+-- Champion: ")) == read(drawing)
 }
+
+test "the champion's line can be double, heavy or dashed" {
+  expect read("Ann ──┐\n      {each("╞══", "┝━━", "├╌╌")} A\nBo ───┘") == "Ann, Bo, >A"
+}
