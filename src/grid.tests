@@ -39,3 +39,22 @@ test "columns are counted as they look" {
   expect marks("\u{feff}e\u{301}\u{a0}|\r\n|") == "a |\n|"
   expect Grid("-東京-").text(0, 1, 4) == "東京"
 }
+
+test "every box-drawing character is a stroke, and a corner turns the way that it looks" {
+  for code in 0x2500..=0x257f {
+    c = Char.of(u32(code)) else panic("it's a character")
+    expected = if "─━┄┅┈┉╌╍═╴╶╸╺╼╾".contains("{c}") {
+      "-"
+    } else if "│┃┆┇┊┋╎╏║╵╷╹╻╽╿\u{2571}\u{2572}".contains("{c}") {
+      "|"
+    } else if "┌┍┎┏┐┑┒┓┬┭┮┯┰┱┲┳╒╓╔╕╖╗╤╥╦╭╮".contains("{c}") {
+      "v"
+    } else if "└┕┖┗┘┙┚┛┴┵┶┷┸┹┺┻╘╙╚╛╜╝╧╨╩╯╰".contains("{c}") {
+      "^"
+    } else {
+      "+"
+    }
+
+    expect marks("{c}") == expected
+  }
+}
