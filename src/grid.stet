@@ -19,15 +19,25 @@ pub fn Mark.is_upright(self) -> Bool { @joins_up or @joins_down }
 
 // What a character is, before its neighbors are looked at.
 table mark_of(c: Char) -> Mark {
-  '-' or '=' or '–' or '—' or '─' or '━' or '═' => :dash
-  '_'                                     => :underscore
-  '|' or '/' or '\\' or '│' or '┃' or '║' => :bar
-  '+' or '├' or '┤' or '┼' or '┣' or '┫' or '╋' or '╠' or '╣' or '╬' => :junction
-  '┌' or '┐' or '┬' or '╭' or '╮' or '┏' or '┓' or '┳' or '╔' or '╗' or '╦' => :top_corner
-  '└' or '┘' or '┴' or '╰' or '╯' or '┗' or '┛' or '┻' or '╚' or '╝' or '╩' => :bottom_corner
-  '.' or ','                              => :top_corner
-  '\'' or '`'                             => :bottom_corner
-  else                                    => :text
+  '-' or '=' or '–' or '—' => :dash
+  '_'                      => :underscore
+  '|' or '/' or '\\'       => :bar
+  '+'                      => :junction
+  '.' or ','               => :top_corner
+  '\'' or '`'              => :bottom_corner
+  '─'..='╿'                => box_mark_of(c)
+  else                     => :text
+}
+
+// Each range is one shape in all its weights, or that and its mirror image.
+table box_mark_of(c: Char) -> Mark {
+  '─' or '━' or '═' or '╴' or '╶' or '╸' or '╺' => :dash
+  '┄' or '┅' or '┈' or '┉' or '╌' or '╍' or '╼' or '╾' => :dash
+  '│' or '┃' or '║' or '╵' or '╷' or '╹' or '╻' or '\u{2571}' or '\u{2572}' => :bar
+  '┆' or '┇' or '┊' or '┋' or '╎' or '╏' or '╽' or '╿' => :bar
+  '┌'..='┓' or '┬'..='┳' or '╒'..='╗' or '╤'..='╦' or '╭' or '╮' => :top_corner
+  '└'..='┛' or '┴'..='┻' or '╘'..='╝' or '╧'..='╩' or '╰' or '╯' => :bottom_corner
+  else => :junction
 }
 
 // `offset` is where the cell's character starts in the row's text. A wide character has two cells.
