@@ -158,8 +158,10 @@ fn shortens(short: [Char], word: [Char]) -> Bool {
 
   if short[0] != word[0] { return false }
 
-  is_contraction = short[short.size - 1] == word[word.size - 1] and is_subsequence(short, word)
-  (short == word[..short.size] or is_contraction) and is_subsequence(numbers(short), numbers(word))
+  is_short_form = short == word[..short.size]
+    or (short[short.size - 1] == word[word.size - 1] and is_subsequence(short, word))
+  is_short_form
+    and (not short.any(c => c.is_digit()) or is_subsequence(numbers(short), numbers(word)))
 }
 
 fn numbers(word: [Char]) -> List<[Char]> {

@@ -134,7 +134,7 @@ fn label_in(grid: Grid, row: Int, first: Int, last: Int) -> Label? {
   // A name may be typed again further along its line, as on the long line of a bye.
   stretches = stretches_of_text(grid, row, from, to)
   longest = stretches.max_by(stretch => stretch.size) else panic("there's some text")
-  is_repeated = stretches.all(stretch => names.fit(stretch, longest) != :no_fit)
+  is_repeated = Set.of(stretches).all(stretch => names.fit(stretch, longest) != :no_fit)
   text = if is_repeated { longest } else { tidy(grid.text(row, from, to)) }
   Label { text, position: Position { row: row + 1, column: from + 1 } }
 }
