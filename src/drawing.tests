@@ -214,3 +214,13 @@ test "the start of an entrant's name isn't a heading" {
 test "the champion's line can be double, heavy or dashed" {
   expect read("Ann ──┐\n      {each("╞══", "┝━━", "├╌╌")} A\nBo ───┘") == "Ann, Bo, >A"
 }
+
+test "a score after a winner isn't a heading and a seed" {
+  written = "{each("Duke", "Du", "Dook")} {each("2:1", "2 : 1", "(2:1)", "OT: 1")}"
+  expect read("1 Iowa -+\n        +-- {written}\n8 Duke -+") == "1 Iowa, 8 Duke, >{written}"
+}
+
+test "a remark after a winner isn't a heading and a name" {
+  written = "{each("Duke wins", "Go Du")}: {each("I", "Iowa")}"
+  expect read("1 Iowa -+\n        +-- {written}\n8 Duke -+") == "1 Iowa, 8 Duke, >{written}"
+}
