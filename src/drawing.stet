@@ -1,4 +1,5 @@
 // Recovers the matches from a drawing's uprights and lines.
+import unicode
 import ./bracket { Bracket, Feeders, Label, Position }
 import ./grid { Grid }
 import ./layout { Fork, Layout }
@@ -146,15 +147,16 @@ fn Walk.add_match(edit self, first: Size?, second: Size?, winner: Label) -> Size
   }
 }
 
-// "Champion: Ann" looks just like "Alien: Covenant", so only the entrants can tell them apart.
+// "Champion: Ann" looks just like "Alien: Covenant", so only the entrants can tell them apart. In
+// doubt, the text is kept whole, and at worst is queried. "Duke 2:1" mustn't pick the first seed.
 fn Walk.without_heading(self, winner: Label) -> Label {
   (heading, some(name)) = winner.text.cut(':') else return winner
-  is_in_name = @bracket.slots.any(
-    slot => slot.feeders is none and names.fit(heading, slot.label.text) != :no_fit
-  )
-  if is_in_name { return winner }
+  names_an_entrant = unicode.words(heading).any(word => {
+    @bracket.slots.any(slot => slot.feeders is none and names.fit(word, slot.label.text) != :no_fit)
+  })
 
-  Label { ..winner, text: if names.is_blank(name) { "" } else { name.trim() } }
+  if names_an_entrant or not name.chars.any(c => unicode.is_letter(c)) { return winner }
+  Label { ..winner, text: name.trim() }
 }
 
 // Adds a match and all that lead to it. No fork can be reached twice, since the only way to one is
