@@ -224,3 +224,20 @@ test "a remark after a winner isn't a heading and a name" {
   written = "{each("Duke wins", "Go Du")}: {each("I", "Iowa")}"
   expect read("1 Iowa -+\n        +-- {written}\n8 Duke -+") == "1 Iowa, 8 Duke, >{written}"
 }
+
+test "beside a tick or a step, a loose line is a note only if it's in the margin" {
+  ticked = """
+    Ann_
+    Bo__|_A_                  ____Cy
+    Eve_____|_E__|_Di_|__D___|____Di
+    """
+
+  expect problem_in(ticked.replace("Bo__|_A_", "Bo_   A_")) == refusal(:loose_line, 1, 1)
+
+  stepped = four.replace("Bo ---+", "       ")
+  for row in stepped.lines() {
+    expect read(
+      stepped.replace(row, row.pad_end(30) + "== EAST ==").replace("+-------", "+-- A --")
+    ) == "Ann, Cy, Di, >D, >A"
+  }
+}
