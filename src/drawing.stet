@@ -57,8 +57,7 @@ fn check_for_damage(grid: Grid, layout: Layout, middle: Meeting?) {
   var step_columns = Set<Int>()
   for at, upright in layout.figure.uprights {
     is_inside = top <= upright.top <= bottom
-    is_final_tick = middle is some(final) and final.has_tick(upright)
-    if is_inside and upright.is_step and not is_final_tick { step_columns.add(upright.column) }
+    if is_inside and upright.is_step { step_columns.add(upright.column) }
     if in_use.has(at) or at == middle?.stem { continue }
 
     if upright.arms.any(arm => is_inside or layout.ends_free(arm)) {

@@ -225,7 +225,7 @@ test "a remark after a winner isn't a heading and a name" {
   expect read("1 Iowa -+\n        +-- {written}\n8 Duke -+") == "1 Iowa, 8 Duke, >{written}"
 }
 
-test "beside a tick or a step, a loose line is a note only if it's in the margin" {
+test "beside a tick or a step, a loose line is refused, even in the margin" {
   ticked = """
     Ann_
     Bo__|_A_                  ____Cy
@@ -234,10 +234,12 @@ test "beside a tick or a step, a loose line is a note only if it's in the margin
 
   expect problem_in(ticked.replace("Bo__|_A_", "Bo_   A_")) == refusal(:loose_line, 1, 1)
 
-  stepped = four.replace("Bo ---+", "       ")
-  for row in stepped.lines() {
-    expect read(
-      stepped.replace(row, row.pad_end(30) + "== EAST ==").replace("+-------", "+-- A --")
-    ) == "Ann, Cy, Di, >D, >A"
-  }
+  slashed = """
+    Ann ___                              ___ Cy
+           \\__ Ann __|__ Cy __|__ Cy ___/
+    Bo  ___/                            \\___ Di
+    """
+
+  expect problem_in(slashed.replace("___ Cy", "   ___ Cy").replace("Cy ___/", "C ___/"))?.problem
+    == :loose_line
 }

@@ -12,17 +12,8 @@ pub data Meeting {
   left: Half,
   right: Half,
   champion: Label,
-  stem: Size? = none,    // The upright where the two sides meet.
-  cap: Piece? = none,    // The champion's name, if it's just past the end of the stem.
-  shared: Line? = none,  // The line in three parts, if there's no stem.
-}
-
-// Whether an upright is a tick between two parts of the shared line.
-pub fn Meeting.has_tick(self, upright: Upright) -> Bool {
-  [left, _, right] = (@shared else return false).parts else panic("it has three parts")
-  upright.top == left.row
-    and upright.bottom == left.row
-    and left.last < upright.column < right.first
+  stem: Size? = none,  // The upright where the two sides meet.
+  cap: Piece? = none,  // The champion's name, if it's just past the end of the stem.
 }
 
 pub fn find(layout: Layout) -> Meeting? {
@@ -110,7 +101,6 @@ fn in_line(layout: Layout) -> Meeting? {
       left: Half { fork: left, finalist: left_name },
       right: Half { fork: right, finalist: right_name },
       champion,
-      shared: line,
     }
   }
 

@@ -279,15 +279,22 @@ const notes: List<Text> = [
 ]
 
 test "a note in the margin changes nothing, whichever row it's in" {
-  (style, side) = (each(Style.all), each(Side.all))
-  drawn = sketch(eight, style, each(Plan.all))
+  (style, side, plan) = (each(Style.all), each(Side.all), each(Plan.all))
+  drawn = sketch(eight, style, plan)
+  first_row = drawn.text.lines().find_where(line => not line.is_blank()) else panic("it has rows")
   for row in 0..drawn.text.lines().size {
     for note in notes {
       text = with_note(drawn.text, row, side, note)
 
       // Plain text is the name of a line beside it that has none on it, as in "Duke     ---+".
       is_name = text.contains("Friday    {style.level}") or text.contains("{style.level}    Friday")
-      if not (style.has_captions and is_name) {
+
+      // Where there are ticks, a note with strokes and no heading may be an entrant's lost line.
+      is_suspect =
+        plan == :ticks and row >= first_row - 1 and note != "Friday" and not note.has(':')
+      if is_suspect {
+        expect drawing.parse(text) fails drawing.Unreadable { problem: :loose_line, .. }
+      } else if not (style.has_captions and is_name) {
         expect to_postfix(drawing.parse(text)) == drawn.expected
       }
     }
