@@ -243,3 +243,16 @@ test "beside a tick or a step, a loose line is refused, even in the margin" {
   expect problem_in(slashed.replace("___ Cy", "   ___ Cy").replace("Cy ___/", "C ___/"))?.problem
     == :loose_line
 }
+
+const stepped_bye = """
+  Ann --+
+        +-- A --+
+                +--+
+  Cy ---+       |  +-- A
+        +---+-D-+
+  Di ---+
+  """
+
+test "a stepped bye that has come away isn't taken for a note" {
+  expect problem_in(stepped_bye.replace("A --+", "A --")) == refusal(:loose_line, 1, 1)
+}
