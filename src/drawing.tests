@@ -256,3 +256,23 @@ const stepped_bye = """
 test "a stepped bye that has come away isn't taken for a note" {
   expect problem_in(stepped_bye.replace("A --+", "A --")) == refusal(:loose_line, 1, 1)
 }
+
+test "no lost or overtyped stroke changes the matches of a drawing with steps" {
+  two_sided = """
+    Ann ──┐                  Ed                 ┌── Ed
+          └── A ──┐          │          ┌── E ──┤
+                  ├─── A ────┴──── E ───┤       └── Flo
+    Cy ───┐       │                     │
+          ├── D ──┘                     └── G ──┐
+    Di ───┘                                     └── Gus
+    """
+
+  sound = each(stepped_bye, two_sided)
+  expected = parse(sound).slots.map(slot => slot.feeders)
+  slip = each("", " ", "x")
+  for (at, c) in unicode.char_indices(sound) {
+    if c.is_space() { continue }
+    bracket = parse("{sound[..at]}{slip}{sound[at + c.utf8_size()..]}") catch _ { continue }
+    expect bracket.slots.map(slot => slot.feeders) == expected
+  }
+}
