@@ -88,13 +88,13 @@ fn check_for_damage(grid: Grid, layout: Layout, middle: Meeting?) {
   }
 }
 
-// With no row between entrants, a match that has lost its upper line is one line with a tick across
-// it, as in "_Bo__|_B__". If that has come away from the next match too, it meets nothing.
+// A bye's stepped line meets nothing if it has come away from its match. Nor does what's left of a
+// match with no row between its entrants, which is a line with a tick across it: "_Bo__|_B__".
 fn stranded_pieces(layout: Layout) -> List<Piece> {
-  if not layout.is_compact() { return [] }
-
+  is_compact = layout.is_compact()
   layout.figure.lines
     .filter(line => line.left is none and line.right is none)
+    .filter(line => is_compact or line.parts.any(part => part.row != line.parts[0].row))
     .flat_map(line => line.parts)
 }
 
