@@ -8,6 +8,17 @@
 - **Should a step be refused, or pointed out by `show`?** Taken as no, since it's a usual way to draw a
   bye. But damage that leaves a sound drawing of another draw then gets past rule 1, and README.md
   lists the known cases. Most of them leave a step or a tick.
+- **How far from a line does a note have to be?** Text in the row of a line that ends free, and has no
+  name on it, is taken for its name at any distance, as in `Duke     ---+`. So a note there is read as
+  the champion, or replaces a name that's above the line. The alternative is a widest gap.
+- **Should a note with strokes, such as `== EAST ==`, be allowed beside a bracket that has a step or a
+  tick?** Taken as no, since it looks like a line that has come away. It needs a heading, or a blank row
+  between it and the bracket. Allowing it would let more damage past rule 1.
+- **Is a `+` that touches a stroke part of a name?** Taken as no, since it may be a tick. So `Disney+__`
+  reads as Disney, and picks Disney if the two meet. A space after the name keeps it whole.
+- **Is a full name that's also short for the opponent queried?** Taken as no, or Michigan couldn't be
+  picked against Michigan State. But `#` is punctuation and `+` isn't, so `C` picks C# against C++.
+- **Should a file that's given twice be scored once?** It's listed twice, and pushes others down a rank.
 
 ## Rules that must always hold
 1. The matches are the ones that the strokes draw. A broken drawing is refused, and never loses an
@@ -37,7 +48,8 @@
 - Whatever is written on the winner's line of a match against `BYE` is ignored. No entrant can be
   called Bye.
 - A line may step up or down by two corners. If it has several names with steps or wide gaps between
-  them, the one nearest to where it starts counts.
+  them, the one nearest to where it starts counts. But one that's across a gap, and further out than
+  every name that has a line to itself, is a note.
 - Where entrants have no row between them, a note that's on a line with a tick across it, as in
   `__Round 1__|__Final__`, needs a blank row between it and the bracket. Otherwise it's refused.
 - A lone slash that leads down from the end of a line is a broken upright, and not a note.
@@ -46,12 +58,15 @@
   lower line's row.
 - A name with a heading, as in `Name: __Pat__`, gives way to any other name on its line. But in the
   row of a blank champion's line that ends free, it's taken for the champion.
-- Names with fewer than three blanks between them, and no stroke, are one name.
+- On a winner's line, what's before a colon is a heading, as in `Champion: Ann`. But it's part of the
+  name if a word of it fits an entrant who is listed before that match, or no letter follows.
+ than three blanks between them, and no stroke, are one name.
 - Each side of a two-sided bracket needs a match of its own, even if that's against `BYE`.
-- A number is never shortened, so "Team 1" doesn't fit Team 12. A seed is one or two digits before a
-  name, or in parentheses after it.
-- Where two names differ only in accents or punctuation, the exact spelling picks one. An entry that
-  has moved one's exact name to the other's line is refused.
+- A number is never shortened, even inside a word, so "Team1" doesn't fit Team12.
+- A seed is one or two digits before a name, or in parentheses after it. A name with another seed than
+  the entrant's doesn't fit. If the entrant has none, one can be added only to the full name.
+- Where two names differ only in accents or punctuation, the exact spelling picks one, with or without
+  its seed. An entry that has moved that spelling to the other's line is refused.
 - Files are UTF-8. Columns are counted as they look: a wide character takes two, and tabs stop every
   eight.
 - The results file is skipped if it's also among the entries. Two entries whose files have the same

@@ -53,7 +53,8 @@ the command line or the file given to `show` can't be used, and 3 if the output 
 - **Two sides** meet at a stem that goes up or down to the champion, as above. Or they share a line in
   three parts, as in `+-- Ann --|-- Cy --|-- Cy --+`.
 - **Titles and notes** are ignored if they keep clear of the lines. So is a heading on a line, as in
-  `Champion: ______`.
+  `Champion: ______`. Keep notes out of the champion's row, and the entrants' rows if their names are
+  above the lines. If the bracket has a step or a tick, a note beside it can't have strokes of its own.
 
 ## Shortening a name
 A name only has to tell apart the two entrants on the lines that feed it. Words can be cut short
@@ -64,7 +65,8 @@ for Michigan State when the two meet.
 
 ## What's proved, and what's tested
 The proofs start once a drawing has been read, and stop before anything is printed. They take as given
-how well a name fits an entrant, and they cover the runs that don't crash.
+how well a name fits an entrant and which part of it is a seed, and they cover the runs that don't
+crash.
 
 Proved:
 - A predicted winner comes from one of the two lines that feed the match. A line with an ambiguous
@@ -76,7 +78,8 @@ Proved:
   only if its line is blank. Results are refused just when a name is unclear, or wins before both
   entrants are known.
 - An entry is scored just when it has the results' matches, each entrant's name is there in full, and
-  no exact name has moved to another entrant's line.
+  no exact name, with its seed or without, has moved to another entrant's line. Two names that differ
+  only in accents or punctuation can still change places if both are misspelled.
 - Its score is the sum of the points for the matches whose winner it clearly picked. So a queried or
   blank pick earns nothing, now or later.
 - The remaining score is the sum for the unplayed matches whose pick hasn't lost a match in the
@@ -92,11 +95,13 @@ Checked on every run: no line feeds two matches.
 Only tested:
 - Following the strokes. Generated brackets, and full draws of up to 64, are drawn in eleven styles
   with marked or bare corners, and read back. They have one side, or two that meet in six ways. One
-  bracket in each style gets a note in every row of its margins.
+  bracket in each style gets seven notes in every row of its margins, and one a heading on each
+  winner's line.
 - Refusing a broken drawing, as far as the next section says. In each style, one bracket gets seven
   kinds of typing slip at every position, one has each row pushed out of line, and two have each row
-  deleted, erased and repeated.
-- How well a name fits, by examples, and against every way to shorten some short names.
+  deleted, erased and repeated. Two with stepped byes have each stroke deleted, erased and typed over.
+- How well a name fits, by examples, and against every way to shorten some short names. A few names
+  get each kind of seed, and punctuation at every position.
 - Reading the files and `--points`, putting each score and query beside the right person, the printed
   text and the exit codes.
 - Whole contests. Generated ones of up to eight entrants are compared with a model that plays out every
@@ -106,11 +111,13 @@ Only tested:
 A broken drawing is refused, but some damage leaves what reads as a sound drawing of another draw. Then
 `show` lists that draw with no warning, and it may be short of an entrant or several. These are the
 known cases:
-- An entrant's row is deleted or erased between `+` or box-drawing corners. What's left of the match
-  is a step, which is read as a bye.
-- In a bracket with no row between entrants, a row is lost, or the row of the champion's line is
-  shifted. What's left of a match can be a line with a tick across it. In a lopsided one, a lost row or
-  a word typed against the stem can also make a semifinal pass for the final.
+- An entrant's row is deleted, or its line is erased along with its corner, where the corners are `+` or
+  box-drawing characters. What's left of the match is a step, which is read as a bye.
+- In a bracket with no row between entrants, a row or an entrant's strokes are lost, or the row of the
+  champion's line is shifted. What's left of a match can be a line with a tick across it. In a lopsided
+  one, a lost row, a slip on the final's line or a word typed against the stem can also make a semifinal
+  pass for the final.
+- `BYE` is misspelled, and so is an entrant.
 - The top or bottom of the file is cut off, and what's left is a smaller bracket.
 - Rarely, a line break is added or lost, and what it moves looks like a title or leaves a step.
 
