@@ -102,6 +102,42 @@ test "a contest can be drawn from both sides in underscores" with scenarios {
   })
 }
 
+test "an entry with no seeds is scored against results with seeds in the margins" with scenarios {
+  results = """
+        Duke                                 Utah
+    1  ________                             ________ 2
+               | Duke                 Utah |
+               |______    ______    _______|
+        Iowa   |                           |  Yale
+    4  ________|                           |________ 3
+    """
+
+  sam = """
+        Duke                                 Utah
+       ________                             ________
+               | Iowa       Utah      Utah |
+               |______    ______    _______|
+        Iowa   |                           |  Yale
+       ________|                           |________
+    """
+
+  stdout = """
+    2 of 3 matches played
+
+    Rank  Name  Points  Remaining  Best
+       1  sam        1          2     3
+       1  pat        1          0     1
+
+    """
+
+  with_tool(() => {
+    write_file("results.txt", results)
+    write_file("pat.txt", results.replace("           Utah |", " Yale      Yale |"))
+    write_file("sam.txt", sam)
+    expect run_command("score results.txt pat.txt sam.txt") == CommandResult { stdout }
+  })
+}
+
 test "--points sets what each round is worth" with scenarios {
   with_contest(() => {
     expect run_command("score results.txt ann.txt --points 10,15").stdout
