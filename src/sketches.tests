@@ -47,7 +47,11 @@ data Canvas {
   direction: Int = 1,
   next_row: Int = 0,
   name_count: Int = 0,
+  starts: List<Start> = [],
 }
+
+// The outermost stroke of a line on which an entrant or a bye starts, and the side that it's on.
+data Start { row: Int, column: Int, side: Side }
 
 // A line that's still to be drawn, and the postfix of all that leads to it, which is empty for a
 // bye.
@@ -112,6 +116,12 @@ fn Canvas.draw(edit self, shape: Shape, edge: Int) -> Stub {
   :game(a, b, is_filled) = shape else {
     @next_row += @style.pitch
     name = if shape == :bye { "BYE" } else { @new_name(round_width) }
+    @starts.push(Start {
+      row: @next_row,
+      column: edge,
+      side: if @direction == 1 { :left } else { :right },
+    })
+
     return Stub {
       row: @next_row,
       start: edge,
@@ -147,7 +157,7 @@ fn Canvas.text(self) -> Text {
   rows.map(row => row.map(c => "{c}").join("")).join("\n")
 }
 
-data Sketch { text: Text, expected: Text }
+data Sketch { text: Text, expected: Text, starts: List<Start> }
 
 // Returns the row of a shape's winner, if it's drawn from the top.
 fn winner_row(shape: Shape, style: Style) -> Int {
@@ -172,7 +182,7 @@ fn sketch(
     canvas.direction = if plan == :rightward { 1 } else { -1 }
     final = canvas.draw(whole, if plan == :rightward { 0 } else { middle + round_width })
     canvas.draw_line(final, final.start + canvas.direction * round_width)
-    return Sketch { text: canvas.text(), expected: final.expected }
+    return Sketch { text: canvas.text(), expected: final.expected, starts: canvas.starts }
   }
 
   // The finalists are level with each other, except at a tall stem. That takes lowering one side.
@@ -186,7 +196,11 @@ fn sketch(
   right = canvas.draw(lower, right_end + middle)
   canvas.draw_line(right, right_end)
   canvas.draw_final(plan, champion, middle, left.row, right.row)
-  Sketch { text: canvas.text(), expected: joined(left.expected, right.expected, champion) }
+  Sketch {
+    text: canvas.text(),
+    expected: joined(left.expected, right.expected, champion),
+    starts: canvas.starts,
+  }
 }
 
 // `column` is where the left finalist's line ends.
@@ -286,15 +300,16 @@ test "a note in the margin changes nothing, whichever row it's in" {
     for note in notes {
       text = with_note(drawn.text, row, side, note)
 
-      // Plain text is the name of a line beside it that has none on it, as in "Duke     ---+".
-      is_name = text.contains("Friday    {style.level}") or text.contains("{style.level}    Friday")
+      // Plain text is the name of a champion's line that has none on it, as in "+---     Duke".
+      is_champion = (plan == :rightward and text.contains("{style.level}    Friday"))
+        or (plan == :leftward and text.contains("Friday    {style.level}"))
 
       // Where there are ticks, a note with strokes and no heading may be an entrant's lost line.
       is_suspect =
         plan == :ticks and row >= first_row - 1 and note != "Friday" and not note.has(':')
       if is_suspect {
         expect drawing.parse(text) fails drawing.Unreadable { problem: :loose_line, .. }
-      } else if not (style.has_captions and is_name) {
+      } else if not (style.has_captions and is_champion) {
         expect to_postfix(drawing.parse(text)) == drawn.expected
       }
     }
@@ -306,9 +321,7 @@ fn pairings(bracket: Bracket) -> Text {
 }
 
 // Damage may spoil a name, which then shows as a query or as a different draw.
-test "one slip of the keyboard never changes the matches unnoticed" {
-  set_time_limit(120s)
-  original = sketch(five, each(Style.all), each(Plan.all)).text
+fn check_slips(original: Str) {
   expected = pairings(drawing.parse(original))
   slip = each("delete", "insert", "enter", "blank", "letter", "shift", "word")
   for at in 0..original.char_count() {
@@ -330,6 +343,11 @@ test "one slip of the keyboard never changes the matches unnoticed" {
     bracket = drawing.parse(damaged) catch _ { continue }
     expect pairings(bracket) == expected
   }
+}
+
+test "one slip of the keyboard never changes the matches unnoticed" {
+  set_time_limit(120s)
+  check_slips(sketch(five, each(Style.all), each(Plan.all)).text)
 }
 
 const lopsided: [Shape; 4] = [
@@ -412,4 +430,89 @@ test "a heading is left out of each winner's name, wherever the line and the nam
       expect to_postfix(drawing.parse(text)) == drawn.expected.replace(name, typed)
     }
   }
+}
+
+const captioned_styles: List<Style> = Style.all.filter(style => style.has_captions)
+
+// Writes a note beyond the free end of each entrant's line, with `gap` blanks between them.
+fn Sketch.with_margins(self, gap: Int, note_for: fn(Int) -> Text) -> Text {
+  margin = gap + 12
+  var canvas = Canvas { style: :plain }
+  for row, line in @text.lines() { canvas.write(row, margin, line) }
+  for at, start in @starts {
+    note = note_for(at)
+    offset = if start.side == :left { -gap - note.char_count() } else { gap + 1 }
+    canvas.write(start.row, margin + start.column + offset, note)
+  }
+
+  canvas.text()
+}
+
+const plain_notes: List<Text> = [
+  "", "1", "16", "(8)", "#2", "3.", "*", "EAST", "East:", "BYE", "EAST   4", "N-1 seed",
+]
+
+test "seeds and plain notes beside the lines never change names that are above them" (
+  halves: [Shape; 4],
+  style: u8,
+  plan: Plan,
+  typing: Typing,
+  gap: u8,
+  choices: [u8; 7],
+) {
+  drawn = sketch(halves, captioned_styles[Int(style) % captioned_styles.size], plan, typing)
+  text =
+    drawn.with_margins(Int(gap) % 6, at => plain_notes[Int(choices[at % 7]) % plain_notes.size])
+  if drawn.expected.contains(">") {
+    expect to_postfix(drawing.parse(text)) == drawn.expected
+  } else {
+    expect drawing.parse(text) fails drawing.Unreadable { problem: :only_byes, .. }
+  }
+}
+
+test "a note beside every line changes nothing, however near it is" {
+  drawn = sketch(five, each(captioned_styles), each(Plan.all), each(Typing.all))
+  for gap in 0..=3 {
+    for note in plain_notes {
+      expect to_postfix(drawing.parse(drawn.with_margins(gap, _ => note))) == drawn.expected
+    }
+  }
+}
+
+test "names above the lines are the entrants just when more than half of the lines have one" {
+  halves: [Shape; 4] = [
+    :entrant,
+    each(Shape.entrant, Shape.bye),
+    :entrant,
+    each(Shape.entrant, five[1]),
+  ]
+  drawn = sketch(halves, each(captioned_styles), each(Plan.all))
+  entrants = drawing.parse(drawn.text).slots.filter(slot => slot.feeders is none)
+  for erased in 0..1 << entrants.size {
+    var (text, names) = (copy drawn.text, entrants.map(slot => slot.label.text))
+    for at, edit name in names {
+      if ((erased >> at) & 1) == 0 { continue }
+      text = text.replace(name, " ".repeat(name.size))
+      name = ""
+    }
+
+    if halves[1] == :bye { names.insert(1, "BYE") }
+    are_above = 2 * names.count(name => not name.is_empty()) > names.size
+    expected = List.filled_by(names.size, at => if are_above and not names[at].is_empty() {
+      names[at]
+    } else {
+      "Side{at}"
+    })
+
+    found = drawing.parse(Sketch { ..drawn, text }.with_margins(2, at => "Side{at}"))
+    expect found.slots.filter(slot => slot.feeders is none).map(slot => slot.label.text)
+      == expected.filter(name => name != "BYE")
+  }
+}
+
+test "seeds in the margins don't let a slip of the keyboard go unnoticed" {
+  set_time_limit(120s)
+  drawn = sketch(five, each(captioned_styles), each(:rightward, :leftward, :short_stem, :ticks))
+  text = drawn.with_margins(each(1, 2), at => "{at + 1}")
+  check_slips(text.lines().map(line => line.trim_prefix(" ".repeat(11))).join("\n"))
 }
