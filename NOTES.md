@@ -8,9 +8,6 @@
 - **Should a step be refused, or pointed out by `show`?** Taken as no, since it's a usual way to draw a
   bye. But damage that leaves a sound drawing of another draw then gets past rule 1, and README.md
   lists the known cases. Most of them leave a step or a tick.
-- **How far from a line does a note have to be?** Text in the row of a line that ends free, and has no
-  name on it, is taken for its name at any distance, as in `Duke     ---+`. So a note there is read as
-  the champion, or replaces a name that's above the line. The alternative is a widest gap.
 - **Should a note with strokes, such as `== EAST ==`, be allowed beside a bracket that has a step or a
   tick?** Taken as no, since it looks like a line that has come away. It needs a heading, or a blank row
   between it and the bracket. Allowing it would let more damage past rule 1.
@@ -31,6 +28,8 @@
 6. Nobody is ranked below someone with fewer points.
 7. A sound drawing gives the same matches and picks whether its corners are marked or bare, and
    whether it has one side or two.
+8. Where the names are above the lines, a seed or a plain note in the margin never changes who the
+   entrants are. README.md gives the rule, and its limit.
 
 ## Other rules
 - On a line that only Michigan State could have reached, "Michigan" stands for Michigan State.
@@ -50,6 +49,10 @@
 - A line may step up or down by two corners. If it has several names with steps or wide gaps between
   them, the one nearest to where it starts counts. But one that's across a gap, and further out than
   every name that has a line to itself, is a note.
+- There's no widest gap. Text in the row of a line that ends free, and has no name on it, is its name at
+  any distance, as in `Duke     ---+`, unless rule 8 makes it a note. In the champion's row it never does.
+- In counting names above the lines, a line counts even if it has a name on it too. A name counts only
+  if it's above the line itself, before any step or tick, and not just above the text in the margin.
 - Where entrants have no row between them, a note that's on a line with a tick across it, as in
   `__Round 1__|__Final__`, needs a blank row between it and the bracket. Otherwise it's refused.
 - A lone slash that leads down from the end of a line is a broken upright, and not a note.

@@ -53,8 +53,31 @@ the command line or the file given to `show` can't be used, and 3 if the output 
 - **Two sides** meet at a stem that goes up or down to the champion, as above. Or they share a line in
   three parts, as in `+-- Ann --|-- Cy --|-- Cy --+`.
 - **Titles and notes** are ignored if they keep clear of the lines. So is a heading on a line, as in
-  `Champion: ______`. Keep notes out of the champion's row, and the entrants' rows if their names are
-  above the lines. If the bracket has a step or a tick, a note beside it can't have strokes of its own.
+  `Champion: ______`. Keep notes out of the champion's row. If the bracket has a step or a tick, a
+  note beside it can't have strokes of its own.
+
+### Names above the lines
+One line alone can't tell a name from a title, so there's one rule for the whole drawing. Count the
+lines on which entrants start, on both sides, with those of `BYE`. If **more than half** have a name
+just above them, then on each of those that name is the entrant. Text in the line's own row beyond its
+free end is a note, however near it is, and a seed there isn't part of the name. This is Duke v Iowa:
+
+```
+          Duke
+EAST  1 --------+
+          Iowa  +--------
+      4 --------+
+```
+
+A name that belongs to another line, as where entrants have no row between them, isn't above this one.
+A name that's on its line, between the strokes, stays the entrant. On any other line, and in a drawing
+with half or fewer, text beside a blank line is its name at any distance.
+
+The rule's limit is that it only counts:
+- If just half of the lines or fewer have a name above them, a seed or a note beside one replaces it.
+- If titles or times are just above more than half, they replace the names that are beside the lines.
+- It doesn't cover a note in the name's own row, which needs three blanks between it and the name.
+- Where a seeded line steps up, a name against the step looks like an opponent. Leave two blanks there.
 
 ## Shortening a name
 A name only has to tell apart the two entrants on the lines that feed it. Words can be cut short
@@ -97,6 +120,9 @@ Only tested:
   with marked or bare corners, and read back. They have one side, or two that meet in six ways. One
   bracket in each style gets seven notes in every row of its margins, and one a heading on each
   winner's line.
+- Names above the lines. Generated brackets in the four such styles get seeds and plain notes beside
+  their lines, from touching to five blanks away. Small ones have each set of their names erased, to
+  try both sides of "more than half", and one with seeds gets the typing slips below.
 - Refusing a broken drawing, as far as the next section says. In each style, one bracket gets seven
   kinds of typing slip at every position, one has each row pushed out of line, and two have each row
   deleted, erased and repeated. Two with stepped byes have each stroke deleted, erased and typed over.

@@ -1,6 +1,7 @@
 // Recovers the matches from a drawing's uprights and lines.
 import unicode
 import ./bracket { Bracket, Feeders, Label, Position }
+import ./captions
 import ./grid { Grid }
 import ./layout { Fork, Layout }
 import ./margins
@@ -9,7 +10,7 @@ import ./names
 import ./pieces { Piece, Side }
 import ./remnants
 import ./steps
-import ./strokes { Arm, Upright }
+import ./strokes { Arm, Figure, Upright }
 
 pub table Problem | message: Str {
   no_matches      | "no match was found, where two lines join and a third leads on"
@@ -26,7 +27,7 @@ pub data Unreadable { problem: Problem, position: Position? }
 
 pub fn parse(drawing: Str) -> Bracket {
   grid = Grid(drawing)
-  layout = Layout(steps.straighten(grid, margins.set_notes_aside(strokes.trace(grid))))
+  layout = Layout(steps.straighten(grid, find_figure(grid)))
   middle = meeting.find(layout)
   check_for_damage(grid, layout, middle)
   var walk = Walk { bracket: Bracket(), visited: Set() }
@@ -47,6 +48,13 @@ pub fn parse(drawing: Str) -> Bracket {
 
   if walk.bracket.slots.size < 2 { fail Unreadable { problem: :only_byes, position: none } }
   walk.bracket
+}
+
+// Returns the uprights and the lines, with the notes in the margins taken off them.
+fn find_figure(grid: Grid) -> Figure {
+  figure = margins.set_notes_aside(strokes.trace(grid))
+  cuts = captions.find_cuts(grid, figure)
+  if cuts.is_empty() { figure } else { margins.set_notes_aside(strokes.trace(grid, cuts)) }
 }
 
 // Strokes that are left over are damage, and ignoring them could lose an entrant. They're taken for

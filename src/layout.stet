@@ -20,7 +20,7 @@ pub fn Layout.new(take figure: Figure) -> Layout {
 
 // Returns no forks unless they account for every arm. There are several where matches are stacked
 // with no row between them, so that their uprights run together.
-fn forks_at(at: Size, upright: Upright) -> List<Fork> {
+pub fn forks_at(at: Size, upright: Upright) -> List<Fork> {
   left = upright.arms.filter(arm => arm.side == :left)
   right = upright.arms.filter(arm => arm.side == :right)
   (feeders, winners) = if left.size > right.size { (left, right) } else { (right, left) }

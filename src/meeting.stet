@@ -86,9 +86,12 @@ fn find_cap(layout: Layout, stem: Upright, upper_row: Int, lower_row: Int) -> Pi
   layout.figure.loose.first_where(piece => {
     is_above = stem.top < upper_row and piece.row == stem.top - 1
     is_below = stem.bottom > lower_row and piece.row == stem.bottom + 1
-    is_in_line = piece.first - 1 <= stem.column <= piece.last + 1
-    (is_above or is_below) and is_in_line and not piece.label.text.is_empty()
+    (is_above or is_below) and is_in_line(stem, piece) and not piece.label.text.is_empty()
   })
+}
+
+pub fn is_in_line(stem: Upright, piece: Piece) -> Bool {
+  piece.first - 1 <= stem.column <= piece.last + 1
 }
 
 // With no stem, the two sides share a line in three parts, and the middle one is the champion's.

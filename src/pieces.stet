@@ -36,16 +36,37 @@ pub fn Piece.has_mark(self, grid: Grid, mark: Mark) -> Bool {
   false
 }
 
-// Each line is a list of its parts, and they're in order from the top. Notes are the other text.
-pub data Writing { lines: List<List<Piece>>, notes: List<Piece> }
+// Whether two pieces have a column in common.
+pub fn Piece.overlaps(self, other: Piece) -> Bool { @first <= other.last and other.first <= @last }
 
-pub fn find_lines(grid: Grid) -> Writing {
-  var lines = List<List<Piece>>(), notes = List<Piece>(), text_above = List<Piece>()
+// Returns what's left from the outermost stroke on one side.
+pub fn Piece.without_text_beyond(self, grid: Grid, side: Side) -> Piece {
+  require @has_strokes
+
+  var end = @end(side)
+  while not grid.mark(@row, end).is_level() { end -= side.step }
+  if side == :left {
+    piece_from(grid, @row, end, @last + 1)
+  } else {
+    piece_from(grid, @row, @first, end + 1)
+  }
+}
+
+// For each row, the columns before which any line has to end.
+pub type Cuts = Map<Int, List<Int>>
+
+// Each line is a list of its parts, and they're in order from the top. Captions are the names that
+// lines took from above them, and notes are the other text.
+pub data Writing { lines: List<List<Piece>>, captions: List<Piece>, notes: List<Piece> }
+
+pub fn find_lines(grid: Grid, cuts: Cuts) -> Writing {
+  var lines = List<List<Piece>>(), captions = List<Piece>(), notes = List<Piece>()
+  var text_above = List<Piece>()
 
   // Bare text waits a row, to see if a line is under it. So this goes one past the last row.
   for row in 0..=grid.height() {
     var stroked = List<List<Piece>>(), text = List<Piece>()
-    for span in spans(grid, row) {
+    for span in spans(grid, row, cuts.get(row) else []) {
       if stroked_line(grid, span) is some((from, to)) {
         stroked.push(span[from..to])
         text += span[..from] + span[to..]
@@ -54,7 +75,7 @@ pub fn find_lines(grid: Grid) -> Writing {
       }
     }
 
-    for edit parts in stroked { take_captions(edit parts, edit text_above) }
+    for edit parts in stroked { captions += take_captions(edit parts, edit text_above) }
     for piece in text_above {
       if is_overwritten_line(grid, piece) { lines.push([piece]) } else { notes.push(piece) }
     }
@@ -63,30 +84,43 @@ pub fn find_lines(grid: Grid) -> Writing {
     text_above = text
   }
 
-  Writing { lines, notes }
+  Writing { lines, captions, notes }
 }
 
-// A name may sit just above a blank line, in place of on it.
-fn take_captions(edit parts: List<Piece>, edit text_above: List<Piece>) {
-  if parts.any(part => not part.has_strokes) { return }
+// A name may sit just above a blank line, in place of on it. Returns those that were taken.
+fn take_captions(edit parts: List<Piece>, edit text_above: List<Piece>) -> List<Piece> {
+  if parts.any(part => not part.has_strokes) { return [] }
 
+  var taken = List<Piece>()
   for edit part in parts {
     if not part.label.text.is_empty() { continue }
-    at = text_above.find_where(text => text.first <= part.last and part.first <= text.last)
-      else continue
-    part.label = text_above.remove(at).label
+    at = text_above.find_where(text => text.overlaps(part)) else continue
+    part.label = text_above[at].label
+    taken.push(text_above.remove(at))
   }
+
+  taken
 }
 
-// Returns a row's pieces, in groups that have no upright or bare corner between them.
-fn spans(grid: Grid, row: Int) -> List<List<Piece>> {
-  var found = List<List<Piece>>(), is_divided = true, column = 0
-  while column < grid.width(row) {
+// Returns a row's pieces, in groups that have no upright, bare corner or cut between them.
+fn spans(grid: Grid, row: Int, cuts: [Int]) -> List<List<Piece>> {
+  var found = List<List<Piece>>(), from = 0
+  for limit in cuts.sorted() + [grid.width(row)] {
+    found += spans_between(grid, row, from, limit)
+    from = limit
+  }
+
+  found
+}
+
+fn spans_between(grid: Grid, row: Int, from: Int, limit: Int) -> List<List<Piece>> {
+  var found = List<List<Piece>>(), is_divided = true, column = from
+  while column < limit {
     mark = grid.mark(row, column)
     if mark.is_upright() {
       is_divided = true
     } else if mark != :blank {
-      var piece = piece_from(grid, row, column, grid.width(row))
+      var piece = piece_from(grid, row, column, limit)
       joint = corners.joint_in(grid, piece)
       if joint is some(stem) { piece = piece_from(grid, row, column, stem) }
       if is_divided or corners.stops(grid, piece, :left) { found.push([]) }

@@ -30,8 +30,7 @@ fn find_tips(layout: Layout, side: Side) -> List<Tip> {
   var tips = List<Tip>()
   for at, line in layout.figure.lines {
     if line.end(side) is not none { continue }
-    piece = line.parts[if side == :left { 0 } else { line.parts.size - 1 }]
-    tips.push(Tip { piece, is_champion: layout.forks.has((at, side)) })
+    tips.push(Tip { piece: line.tip(side), is_champion: layout.forks.has((at, side)) })
   }
 
   tips.sorted_by(tip => tip.piece.row)

@@ -30,7 +30,7 @@ pub fn straighten(grid: Grid, take figure: Figure) -> Figure {
     }
   }
 
-  Figure { uprights, lines, loose: figure.loose }
+  Figure { ..figure, uprights, lines }
 }
 
 // Returns the line to the right of an upright, if that's a step.

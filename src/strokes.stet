@@ -1,7 +1,7 @@
 // Follows a drawing's strokes to find its uprights, and the lines that run between them.
 import ./corners
 import ./grid { Grid }
-import ./pieces { Piece, Side }
+import ./pieces { Cuts, Piece, Side }
 
 // An unbroken vertical stroke. Its arms are in order from the top.
 pub data Upright { column: Int, top: Int, bottom: Int, arms: List<Arm> = [], is_step: Bool = false }
@@ -16,15 +16,26 @@ pub fn Line.end(self, side: Side) -> Size? {
   if side == :left { @left } else { @right }
 }
 
-// `loose` has the pieces that aren't joined to any upright.
-pub data Figure { uprights: List<Upright>, lines: List<Line>, loose: List<Piece> }
+// Returns the outermost part on one side.
+pub fn Line.tip(self, side: Side) -> Piece {
+  @parts[if side == :left { 0 } else { @parts.size - 1 }]
+}
+
+// `loose` has the pieces that aren't joined to any upright, and `captions` the names that lines
+// took from above them.
+pub data Figure {
+  uprights: List<Upright>,
+  lines: List<Line>,
+  loose: List<Piece>,
+  captions: List<Piece>,
+}
 
 // The upright that passes through each (row, column).
 type UprightCells = Map<(Int, Int), Size>
 
-pub fn trace(grid: Grid) -> Figure {
+pub fn trace(grid: Grid, cuts: Cuts = Cuts()) -> Figure {
   var (uprights, cells) = find_uprights(grid)
-  writing = pieces.find_lines(grid)
+  writing = pieces.find_lines(grid, cuts)
   var lines = List<Line>(), loose = writing.notes
   for parts in writing.lines {
     row = parts[0].row
@@ -46,7 +57,7 @@ pub fn trace(grid: Grid) -> Figure {
     lines.push(Line { parts, left, right })
   }
 
-  var figure = Figure { uprights, lines, loose }
+  var figure = Figure { uprights, lines, loose, captions: writing.captions }
   add_covered_entrants(grid, cells, edit figure)
   figure
 }
