@@ -246,3 +246,28 @@ test "a deleted row that show takes for a bye is caught by score" with scenarios
     )
   })
 }
+
+test "a file that's given twice is ranked once, and a copy of it is another entry" with scenarios {
+  stdout = """
+    1 of 1 match played
+
+    Rank  Name  Points  Remaining  Best
+       1  ann        1          0     1
+       1  cy         1          0     1
+       3  bo         0          0     0
+
+    Queries
+      bo.txt:2:13: "D" could be Duke or Dayton
+
+    """
+
+  with_tool(() => {
+    for name in ["results", "ann", "cy"] {
+      write_file("{name}.txt", "Duke ---+\n        +-- Duke --\nDayton -+\n")
+    }
+
+    write_file("bo.txt", "Duke ---+\n        +-- D --\nDayton -+\n")
+    expect run_command("score results.txt ann.txt bo.txt ./ann.txt cy.txt bo.txt")
+      == CommandResult { stdout }
+  })
+}
