@@ -271,3 +271,26 @@ test "a file that's given twice is ranked once, and a copy of it is another entr
       == CommandResult { stdout }
   })
 }
+
+test "giving a file again changes nothing, wherever it comes and however it's spelled"
+    with scenarios {
+  // There are two people called ann, an entry that's refused, one that's missing, and the results.
+  files = ["ann.txt", "bo.txt", "x/ann.txt", "cy.txt", "bad.txt", "missing.txt", "results.txt"]
+  (at, folder) = (each(0..files.size), each("", "./", "x/../", "/here/", "/here//"))
+  with_contest(() => {
+    write_file("x/ann.txt", drawn("Mia", "D", "M"))
+    write_file("bad.txt", "Ann --+")
+    once = run_command("score results.txt {files.join(" ")}")
+    for before in at + 1..=files.size {
+      repeated = files[..before] + ["{folder}{files[at]}"] + files[before..]
+      expect run_command("score results.txt {repeated.join(" ")}") == once
+    }
+  })
+}
+
+test "missing files with one name, in two folders, are two entries" with scenarios {
+  with_contest(() => {
+    expect run_command("score results.txt di.txt x/di.txt").stdout
+      .ends_with("  di.txt: no such file or folder\n  x/di.txt: no such file or folder\n")
+  })
+}

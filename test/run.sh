@@ -31,6 +31,17 @@ expect_exit 1 "$PROGRAM" score "$examples/results.txt" "$examples/blank.txt" pat
 expect_text out 'no pick here, or on 4 other lines'
 expect_text out 'pat.txt:1:1: the results have "Michigan" here, not "Ann"'
 
+# A link to a file is that file, and a missing file is missing once.
+cp pat.txt results.txt
+ln pat.txt hard.txt
+ln -s pat.txt soft.txt
+ln -s . here
+expect_exit 1 "$PROGRAM" score results.txt pat.txt missing
+mv out once
+expect_exit 1 "$PROGRAM" score results.txt pat.txt hard.txt missing soft.txt here/pat.txt \
+  "$PWD/pat.txt" ./missing here/missing "$PWD/missing"
+diff once out
+
 expect_exit 2 "$PROGRAM" show missing
 expect_text err 'no such file or folder'
 
