@@ -15,7 +15,6 @@
   reads as Disney, and picks Disney if the two meet. A space after the name keeps it whole.
 - **Is a full name that's also short for the opponent queried?** Taken as no, or Michigan couldn't be
   picked against Michigan State. But `#` is punctuation and `+` isn't, so `C` picks C# against C++.
-- **Should a file that's given twice be scored once?** It's listed twice, and pushes others down a rank.
 
 ## Rules that must always hold
 1. The matches are the ones that the strokes draw. A broken drawing is refused, and never loses an
@@ -30,6 +29,7 @@
    whether it has one side or two.
 8. Where the names are above the lines, a seed or a plain note in the margin never changes who the
    entrants are. README.md gives the rule, and its limit.
+9. Giving a file again changes nobody's rank.
 
 ## Other rules
 - On a line that only Michigan State could have reached, "Michigan" stands for Michigan State.
@@ -74,4 +74,6 @@
   eight.
 - The results file is skipped if it's also among the entries. Two entries whose files have the same
   name are shown by their paths.
+- A link to a file is that file, and the first mention names the person. A missing file has only its
+  path to go by, so it's listed twice under "Not scored" if it's also given from the root, or by a link.
 - A bracket with too many rounds for the points to keep doubling (over 57) needs `--points`.

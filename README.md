@@ -34,7 +34,8 @@ Queries
 
 Each person is named after their file. *Remaining* is the most that they can still win, and *Best* is
 that plus their points. A match is worth 1 in the first round, and twice as much in each round after
-it. To choose other values, give one for each round, as in `--points 2,3,5`.
+it. To choose other values, give one for each round, as in `--points 2,3,5`. A file that's given twice
+is scored once, however its path is spelled, but two files with the same text are two entries.
 
 `tmp/bracket show examples/entries/cy.txt` lists the matches and picks in one drawing. Use it to check
 a blank before you hand it out, or an entry before you hand it in.
@@ -128,8 +129,8 @@ Only tested:
   deleted, erased and repeated. Two with stepped byes have each stroke deleted, erased and typed over.
 - How well a name fits, by examples, and against every way to shorten some short names. A few names
   get each kind of seed, and punctuation at every position.
-- Reading the files and `--points`, putting each score and query beside the right person, the printed
-  text and the exit codes.
+- Reading the files and `--points`, scoring each file once, putting each score and query beside the
+  right person, the printed text and the exit codes.
 - Whole contests. Generated ones of up to eight entrants are compared with a model that plays out every
   ending, and one of 1,024 with a separate scorer.
 

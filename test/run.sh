@@ -39,7 +39,7 @@ ln -s . here
 expect_exit 1 "$PROGRAM" score results.txt pat.txt missing
 mv out once
 expect_exit 1 "$PROGRAM" score results.txt pat.txt hard.txt missing soft.txt here/pat.txt \
-  "$PWD/pat.txt" ./missing here/missing "$PWD/missing"
+  "$PWD/pat.txt" ./missing
 diff once out
 
 expect_exit 2 "$PROGRAM" show missing
