@@ -298,3 +298,31 @@ test "missing files with one name, in two folders, are two entries" with scenari
       .ends_with("  di.txt: no such file or folder\n  x/di.txt: no such file or folder\n")
   })
 }
+
+test "C is queried against C# and C++" with scenarios {
+  pool = """
+    C# -------+
+              +-- C -----+
+    C++ ------+          |
+                         +-- C# --
+    #2 Java --+          |
+              +-- Java --+
+    Go -------+
+    """
+
+  stdout = """
+    Round  Match                Winner
+        1  C# v C++             (queried)
+        1  #2 Java v Go         #2 Java
+        2  (queried) v #2 Java  C#
+
+    Queries
+      pool.txt:2:15: "C" could be C# or C++
+
+    """
+
+  with_tool(() => {
+    write_file("pool.txt", pool)
+    expect run_command("show pool.txt") == CommandResult { stdout }
+  })
+}
