@@ -114,3 +114,23 @@ test "a name fits no number but its own, wherever that is in a word" {
     }
   }
 }
+
+test "a # that ends a word is part of the name, just as a + is" {
+  texts = [
+    "C", "Java", "C?", "c? dev", "CD", "C??", "F?/C?", "(C?)", "C?.NET", "2 C?", "C? (2)", "2? C",
+    "2 C", "C (2?)",
+  ]
+  (written, name) = (each(texts), each(texts))
+  expect fit(written.replace("?", "#"), name.replace("?", "#"))
+    == fit(written.replace("?", "+"), name.replace("?", "+"))
+}
+
+test "any other # is punctuation, just as a * is" {
+  texts = [
+    "?", "C", "C D", "CD", "?C", "C?D", "C??D", "C ? D", "C ?", "?2 C", "2?C", "C (?2)", "C ?2",
+    "C?2",
+  ]
+  (written, name) = (each(texts), each(texts))
+  expect fit(written.replace("?", "#"), name.replace("?", "#"))
+    == fit(written.replace("?", "*"), name.replace("?", "*"))
+}

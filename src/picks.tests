@@ -91,3 +91,13 @@ test "a number that looks like a seed still tells names apart" {
   expect last_pick("12 Monkeys, Monkeys, >12 Monkeys") == :clear(0)
   expect last_pick("1 12 Monkeys, 2 Monkeys, >12 Monkeys") == :clear(0)
 }
+
+test "a name that's cut short of both entrants' endings picks neither" {
+  endings = ["#", "##", "+", "++", "#+", "♯", "x", "2", "# Dev", " Dev"]
+  (stem, first, second) = (each("C", "Visual F"), each(endings), each(endings))
+  for a in seeded(stem + first, 8) {
+    for b in seeded(stem + second, 16) {
+      expect last_pick("{a}, {b}, >{stem}") == :ambiguous([0, 1])
+    }
+  }
+}
