@@ -14,7 +14,7 @@
 - **Is a `+` that touches a stroke part of a name?** Taken as no, since it may be a tick. So `Disney+__`
   reads as Disney, and picks Disney if the two meet. A space after the name keeps it whole.
 - **Is a full name that's also short for the opponent queried?** Taken as no, or Michigan couldn't be
-  picked against Michigan State. But `#` is punctuation and `+` isn't, so `C` picks C# against C++.
+  picked against Michigan State.
 
 ## Rules that must always hold
 1. The matches are the ones that the strokes draw. A broken drawing is refused, and never loses an
@@ -68,6 +68,8 @@
 - A number is never shortened, even inside a word, so "Team1" doesn't fit Team12.
 - A seed is one or two digits before a name, or in parentheses after it. A name with another seed than
   the entrant's doesn't fit. If the entrant has none, one can be added only to the full name.
+- Several `#`s can end a word, as in `C##`. A number is a word too, so `2#` isn't a seed. In `C#7` the
+  `#` is punctuation, so "C#" doesn't fit it.
 - Where two names differ only in accents or punctuation, the exact spelling picks one, with or without
   its seed. An entry that has moved that spelling to the other's line is refused.
 - Files are UTF-8. Columns are counted as they look: a wide character takes two, and tabs stop every

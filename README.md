@@ -87,6 +87,9 @@ A name only has to tell apart the two entrants on the lines that feed it. Words 
 neither, is queried and earns nothing. A full name beats an abbreviation, so `Michigan` is not taken
 for Michigan State when the two meet.
 
+A `+` is part of a name, and so is a `#` that ends a word, so `C` is queried when C# meets C++. Any other
+`#`, as in `#2 Java`, is punctuation.
+
 ## What's proved, and what's tested
 The proofs start once a drawing has been read, and stop before anything is printed. They take as given
 how well a name fits an entrant and which part of it is a seed, and they cover the runs that don't

@@ -28,7 +28,7 @@ test "a queried pick earns nothing, even if one of those it fits has won" {
 }
 
 test "two entrants whose names differ only in accents or punctuation can't change places" {
-  (a, b) = each(("Peña", "Pena"), ("C#", "C"))
+  (a, b) = each(("Peña", "Pena"), (".NET", "NET"))
   contest = Contest(Results(postfix("{a}, {b}, >{a}")), none)
   expect contest.mark(postfix("{b}, {each(a, "{b}.")}, >{b}")) fails :other_entrant(label(b), a)
   expect contest.mark(postfix("{a}, {b}, >{a}")).score.points == 1
@@ -39,6 +39,17 @@ test "two entrants whose names differ only in accents or punctuation can't chang
 }
 
 test "leaving out the seeds doesn't let two near-identical names change places" {
-  contest = Contest(Results(postfix("1 C#, 2 C, >1 C#")), none)
-  expect contest.mark(postfix("C, C#, >C")) fails :other_entrant(label("C"), "1 C#")
+  (a, b) = each((".NET", "NET"), ("C#", "C"))
+  contest = Contest(Results(postfix("1 {a}, 2 {b}, >1 {a}")), none)
+  expect contest.mark(postfix("{b}, {a}, >{b}")) fails :other_entrant(label(b), "1 {a}")
+}
+
+test "an entry can't leave the # off an entrant" {
+  contest = Contest(Results(postfix("C#, C, >C#")), none)
+  expect contest.mark(postfix("C, {each("C#", "C.", "C")}, >C")) fails :other_entrant(
+    label("C"),
+    "C#",
+  )
+  expect contest.mark(postfix("C#, C, >C#")).score.points == 1
+  expect contest.mark(postfix("C#, C, >C")).score.points == 0
 }

@@ -59,8 +59,11 @@ pub fn is_blank(text: Str) -> Bool { words(text).split.is_empty() }
 
 fn words(text: Str) -> Words {
   var found = Words {}, starts_split = true, starts_joined = true
-  for c in fold(text) {
-    if is_separator(c) {
+  chars = fold(text)
+  for at, c in chars {
+    is_suffix =
+      c == '#' and not starts_split and (chars[at - 1] == '#' or is_hash_suffix(chars[at..]))
+    if is_separator(c) and not is_suffix {
       starts_split = true
       if c.is_space() { starts_joined = true }
       continue
@@ -97,6 +100,12 @@ fn is_separator(c: Char) -> Bool {
   c.is_space() or c is '<' | '>' or unicode.category(c).label.starts_with("P")
 }
 
+// A # is part of the word that it ends, as in C#, and so are several. `rest` is what follows a
+// word.
+fn is_hash_suffix(rest: [Char]) -> Bool {
+  rest.first() == '#' and is_separator(rest.first_where(c => c != '#') else ' ')
+}
+
 pub fn without_seed(text: Str) -> Str { split_seed(text)?.name else text }
 
 data Seeded { seed: Str, name: Str }
@@ -105,10 +114,9 @@ data Seeded { seed: Str, name: Str }
 fn split_seed(text: Str) -> Seeded? { leading_seed(text) else trailing_seed(text) }
 
 fn leading_seed(text: Str) -> Seeded? {
-  (_, start) = unicode.split_prefix_where(text, is_separator)
-  (seed, after) = unicode.split_prefix_where(start, c => c.is_digit())
+  (seed, after) = try split_number(text)
   (next, _) = try after.decode_char(0)
-  if not (is_seed(seed) and is_separator(next)) { return none }
+  if not is_separator(next) { return none }
 
   (_, name) = unicode.split_prefix_where(after, c => is_separator(c) and not c.is_space())
   Seeded { seed, name }
@@ -116,12 +124,20 @@ fn leading_seed(text: Str) -> Seeded? {
 
 fn trailing_seed(text: Str) -> Seeded? {
   (name, inside) = (try text.strip_suffix(")")).cut_last('(')
-  seed = unicode.trim_where(try inside, is_separator)
-  if is_seed(seed) { Seeded { seed, name } } else { none }
+  (seed, after) = try split_number(try inside)
+  if after.chars.all(is_separator) { Seeded { seed, name } } else { none }
 }
 
-fn is_seed(text: Str) -> Bool {
-  1 <= text.size <= 2 and text.bytes.all(byte => byte.is_digit())
+// Returns the digits that a text starts with, after any punctuation, if they could be a seed. The
+// rest comes second.
+fn split_number(text: Str) -> (Str, Str)? {
+  (_, start) = unicode.split_prefix_where(text, is_separator)
+  (digits, after) = unicode.split_prefix_where(start, c => c.is_digit())
+  if 1 <= digits.size <= 2 and not is_hash_suffix(after.char_list()) {
+    (digits, after)
+  } else {
+    none
+  }
 }
 
 // Each written word has to be made of shortened words of the name, in the name's order. Words of
