@@ -1,26 +1,17 @@
 # Notes
 
 ## Open questions
-- **Can a bye in underscores step down to its next line,** as `_Ann_` over `|_Ann_` with no opponent?
-  Taken as no. It's just what a match looks like when its last row has been deleted, so it's refused.
-  With a `+` at both corners it's a step, and then a deleted row shows only as a draw that differs
-  from the results'.
-- **Should a step be refused, or pointed out by `show`?** Taken as no, since it's a usual way to draw a
-  bye. But damage that leaves a sound drawing of another draw then gets past rule 1, and README.md
-  lists the known cases. Most of them leave a step or a tick.
-- **Should a note with strokes, such as `== EAST ==`, be allowed beside a bracket that has a step or a
-  tick?** Taken as no, since it looks like a line that has come away. It needs a heading, or a blank row
-  between it and the bracket. Allowing it would let more damage past rule 1.
-- **Is a `+` that touches a stroke part of a name?** Taken as no, since it may be a tick. So `Disney+__`
-  reads as Disney, and picks Disney if the two meet. A space after the name keeps it whole.
-- **Is a full name that's also short for the opponent queried?** Taken as no, or Michigan couldn't be
-  picked against Michigan State.
+- **Is a name that's against a step up the entrant of the seeded line below it,** as `Duke +--` over
+  `1 ---+`? Taken as no, so that's Duke v 1, and an exception to rule 8. It's just what a match looks like
+  with no row between its entrants, and the other reading could lose one of them.
 
 ## Rules that must always hold
 1. The matches are the ones that the strokes draw. A broken drawing is refused, and never loses an
-   entrant silently.
+   entrant silently. The limit is damage that leaves a sound drawing of another draw, and README.md
+   lists the known cases.
 2. My predicted winner comes from one of the two lines that feed that match.
-3. An abbreviation that fits both entrants is queried, and earns nothing.
+3. An abbreviation that fits both entrants is queried, and earns nothing. A full name beats an
+   abbreviation, so Michigan can be picked against Michigan State.
 4. I get a match's points if I picked its winner, and never otherwise.
 5. My remaining score never includes points for an entrant who has already lost, and I can still win
    all of it.
@@ -49,6 +40,13 @@
 - A line may step up or down by two corners. If it has several names with steps or wide gaps between
   them, the one nearest to where it starts counts. But one that's across a gap, and further out than
   every name that has a line to itself, is a note.
+- A step is neither refused nor pointed out by `show`.
+- A bye in underscores can't step down, as `_Ann_` over `|_Ann_` with no opponent. That's refused, like a
+  match whose last row was deleted. With a `+` at both corners it's a step.
+- A note with strokes, such as `== EAST ==`, is refused beside a bracket that has a step or a tick. It
+  needs a heading, or a blank row between it and the bracket.
+- A `+` that touches a stroke isn't part of a name. So `Disney+__` reads as Disney, and picks Disney if
+  the two meet.
 - There's no widest gap. Text in the row of a line that ends free, and has no name on it, is its name at
   any distance, as in `Duke     ---+`, unless rule 8 makes it a note. In the champion's row it never does.
 - In counting names above the lines, a line counts even if it has a name on it too. A name counts only
@@ -63,7 +61,7 @@
   row of a blank champion's line that ends free, it's taken for the champion.
 - On a winner's line, what's before a colon is a heading, as in `Champion: Ann`. But it's part of the
   name if a word of it fits an entrant who is listed before that match, or no letter follows.
- than three blanks between them, and no stroke, are one name.
+- Names with fewer than three blanks between them, and no stroke, are one name.
 - Each side of a two-sided bracket needs a match of its own, even if that's against `BYE`.
 - A number is never shortened, even inside a word, so "Team1" doesn't fit Team12.
 - A seed is one or two digits before a name, or in parentheses after it. A name with another seed than

@@ -88,7 +88,8 @@ neither, is queried and earns nothing. A full name beats an abbreviation, so `Mi
 for Michigan State when the two meet.
 
 A `+` is part of a name, and so is a `#` that ends a word, so `C` is queried when C# meets C++. Any other
-`#`, as in `#2 Java`, is punctuation.
+`#`, as in `#2 Java`, is punctuation. A `+` that touches a stroke is read as a stroke, so **put a space
+after a name that ends in one,** as in `Disney+ ___`.
 
 ## What's proved, and what's tested
 The proofs start once a drawing has been read, and stop before anything is printed. They take as given
