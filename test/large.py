@@ -22,8 +22,9 @@ def play(rounds_filled, favorite):
     return rounds
 
 
-def draw(rounds, is_bare):
-    """Draws with dashes and pluses, or with underscores, bare corners and a short stem."""
+def draw(rounds, is_bare, is_seeded):
+    """Draws with dashes and pluses, or with underscores, bare corners and a short stem. If there are
+    seeds, they're in the margins, and the entrants' names are above their lines."""
     middle = WIDTH * ROUNDS
     stem_top = 2 ** (ROUNDS - 1) if is_bare else 1
     canvas = [[" "] * (2 * middle + 1) for _ in range(2**ROUNDS + 1)]
@@ -35,6 +36,10 @@ def draw(rounds, is_bare):
             is_left = at < half
             start = number * WIDTH + 1 if is_left else 2 * middle - (number + 1) * WIDTH + 1
             canvas[row][start : start + WIDTH - 1] = name.center(WIDTH - 1, "_" if is_bare else "-")
+            if is_seeded and number == 0:
+                seed, line = 1 + at % 16, ("_" if is_bare else "-") * (WIDTH - 4)
+                canvas[row - 1][start : start + WIDTH - 1] = name.center(WIDTH - 1)
+                canvas[row][start : start + WIDTH - 1] = f"{seed:2} {line}" if is_left else f"{line} {seed:<2}"
             inner = start + WIDTH - 1 if is_left else start - 1
             if half == 1:
                 bars = range(stem_top, row)
@@ -50,9 +55,9 @@ def draw(rounds, is_bare):
     return "".join("".join(row).rstrip() + "\n" for row in canvas)
 
 
-def save(name, rounds, is_bare):
+def save(name, rounds, is_bare, is_seeded=False):
     with open(name, "w") as file:
-        file.write(draw(rounds, is_bare))
+        file.write(draw(rounds, is_bare, is_seeded))
 
 
 played = ROUNDS // 2
@@ -62,7 +67,7 @@ save("results.txt", results, is_bare=True)
 expected = {}
 for person in range(PEOPLE):
     picks = play(ROUNDS, 0.8)
-    save(f"p{person}.txt", picks, is_bare=person % 2 == 1)
+    save(f"p{person}.txt", picks, is_bare=person % 2 == 1, is_seeded=person % 3 == 2)
     points = remaining = 0
     for number in range(1, ROUNDS + 1):
         for pick, winner in zip(picks[number], results[number]):
