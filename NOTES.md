@@ -1,9 +1,12 @@
 # Notes
 
 ## Open questions
-- **Is a name that's against a step up the entrant of the seeded line below it,** as `Duke +--` over
-  `1 ---+`? Taken as no, so that's Duke v 1, and an exception to rule 8. It's just what a match looks like
-  with no row between its entrants, and the other reading could lose one of them.
+- **May the seed before a `=` be another number than the entrant's,** as `3 Alabama = Bama` for
+  2 Alabama? Taken as yes, since "the seed may differ" and one file serves every year, though on a
+  winner's line it wouldn't fit. The cost is that a line for 21 Jump Street serves 22 Jump Street, in a
+  draw that has only that one.
+- **Should the nicknames file be skipped if `*.txt` puts it among the entries,** as the results are?
+  Taken as no, so it's listed under "Not scored", like any file that isn't a drawing.
 
 ## Rules that must always hold
 1. The matches are the ones that the strokes draw. A broken drawing is refused, and never loses an
@@ -21,6 +24,10 @@
 8. Where the names are above the lines, a seed or a plain note in the margin never changes who the
    entrants are. README.md gives the rule, and its limit.
 9. Giving a file again changes nobody's rank.
+10. A nickname that fits just one of those who could have reached its line scores exactly as that
+    entrant's full name would.
+11. A nickname never picks someone who isn't on one of the two lines that feed the match.
+12. A name that fits both entrants is still queried and earns nothing, whatever nicknames are listed.
 
 ## Other rules
 - On a line that only Michigan State could have reached, "Michigan" stands for Michigan State.
@@ -40,6 +47,7 @@
 - A line may step up or down by two corners. If it has several names with steps or wide gaps between
   them, the one nearest to where it starts counts. But one that's across a gap, and further out than
   every name that has a line to itself, is a note.
+- A name that's against a step up, as `Duke +--` over `1 ---+`, is Duke v 1, and an exception to rule 8.
 - A step is neither refused nor pointed out by `show`.
 - A bye in underscores can't step down, as `_Ann_` over `|_Ann_` with no opponent. That's refused, like a
   match whose last row was deleted. With a `+` at both corners it's a step.
@@ -60,7 +68,8 @@
 - A name with a heading, as in `Name: __Pat__`, gives way to any other name on its line. But in the
   row of a blank champion's line that ends free, it's taken for the champion.
 - On a winner's line, what's before a colon is a heading, as in `Champion: Ann`. But it's part of the
-  name if a word of it fits an entrant who is listed before that match, or no letter follows.
+  name if a word of it fits an entrant who is listed before that match, or no letter follows. So it is
+  if the heading, or all that's on the line, is such an entrant's nickname.
 - Names with fewer than three blanks between them, and no stroke, are one name.
 - Each side of a two-sided bracket needs a match of its own, even if that's against `BYE`.
 - A number is never shortened, even inside a word, so "Team1" doesn't fit Team12.
@@ -76,4 +85,15 @@
   name are shown by their paths.
 - A link to a file is that file, and the first mention names the person. A missing file has only its
   path to go by, so it's listed twice under "Not scored" if it's also given from the root, or by a link.
-- A bracket with too many rounds for the points to keep doubling (over 57) needs `--points`.
+- A bracket with too many rounds for the points to keep doubling (over 57) needs `--points` to be
+  scored. `unknown` counts no points, so it takes any bracket.
+- The name before a `=` stands for the entrant whose full name it's closest to, so Peña isn't Pena if
+  both are in the draw. Another seed is overlooked only if the name fits nobody as it is.
+- The nicknames file is read against the results' draw, and with `show` against that file's. A seed on a
+  winner's line is compared with the entrant's in the same drawing.
+- A nickname's words can't be run together, and a number in it can't be left out, as if it were a seed.
+- In the nicknames file, a name or a nickname with only punctuation is blank, and a blank between commas
+  is skipped. A malformed line is refused even if it's for someone who isn't in the draw. Only the first
+  fault is reported.
+- `unknown` spells entrants as the results do. It lists a nickname from the file if its owner isn't on the
+  feeding lines, since entrants may share one, and a full name with another seed than the entrant's.
