@@ -1,4 +1,5 @@
 // A bracket as it was filled in, apart from how it was drawn.
+import ./names { Fit }
 
 // A place in a file. Both numbers count from 1, as in an editor.
 pub data Position { row: Int, column: Int }
@@ -7,8 +8,18 @@ pub data Position { row: Int, column: Int }
 pub data Label { text: Text, position: Position }
 
 // An entrant's line, or the line for the winner of the match between two earlier slots.
-pub data Slot { label: Label, feeders: Feeders? = none }
+pub data Slot { label: Label, feeders: Feeders? = none, nicknames: List<Text> = [] }
 pub data Feeders { first: Size, second: Size }
+
+// How well a written name fits the entrant in this slot. A nickname counts as an abbreviation.
+pub fn Slot.fit(self, written: Str) -> Fit {
+  by_name = names.fit(written, @label.text)
+  if by_name == :no_fit and @has_nickname(written) { :abbreviated } else { by_name }
+}
+
+pub fn Slot.has_nickname(self, written: Str) -> Bool {
+  @nicknames.any(nickname => names.is_nickname(written, nickname, @label.text))
+}
 
 // An entrant is known by the index of its slot. The last slot is the champion's.
 pub type Bracket {
@@ -38,8 +49,8 @@ pub type Bracket {
 pub fn Bracket.new() -> Bracket { Bracket {} }
 
 // Returns the new slot's index.
-pub fn Bracket.add_entrant(edit self, take name: Label) -> Size {
-  @slots.push(Slot { label: name })
+pub fn Bracket.add_entrant(edit self, take name: Label, take nicknames: List<Text> = []) -> Size {
+  @slots.push(Slot { label: name, nicknames })
   @next.push(none)
   @slots.size - 1
 }

@@ -53,3 +53,8 @@ test "an entry can't leave the # off an entrant" {
   expect contest.mark(postfix("C#, C, >C#")).score.points == 1
   expect contest.mark(postfix("C#, C, >C")).score.points == 0
 }
+
+test "a nickname won't do on an entrant's own line" {
+  contest = Contest(Results(postfix("Ann=Nan, Bo, >Nan")), none)
+  expect contest.mark(postfix("Nan=Nan, Bo, >Nan")) fails :other_entrant(label("Nan"), "Ann")
+}

@@ -6,8 +6,19 @@ import ./samples { postfix }
 // Whatever the model writes fits one of these names only if the name starts with it.
 const field: List<Text> = ["Ann", "Anna", "Bo", "Al", "Bob", "Cy", "Abe", "Annie"]
 
+// Some are shared, and some are also short for another entrant.
+table nicknames_of(name: Str) -> List<Text> {
+  "Ann"   => ["Nan"]
+  "Anna"  => ["Nan", "Hannah"]
+  "Bo"    => ["An", "Beau"]
+  "Al"    => ["B"]
+  "Cy"    => ["Han", "Beau"]
+  "Annie" => ["Nan"]
+  else    => []
+}
+
 type Outcome = to_come | first_won | second_won
-type Guess = first | second | initial | cut_short | outsider(u8) | left_blank
+type Guess = first | second | initial | cut_short | outsider(u8) | left_blank | nickname(u8, u8)
 
 // A match between two lines that are next to each other.
 data Game { place: u8, outcome: Outcome, guess: Guess }
@@ -28,9 +39,10 @@ data Line {
 }
 
 fn entrant(name: Str) -> Line {
+  listed = (["{name}"] + nicknames_of(name)).join("=")
   Line {
-    results: name,
-    entry: name,
+    results: listed,
+    entry: listed,
     winner: name,
     picked: [name],
     endings: [Ending { winner: name, points: 0 }],
@@ -46,12 +58,19 @@ fn written(guess: Guess, choices: [Text]) -> Text {
     :cut_short => last[..last.size - 1]
     :outsider(n) => field[Int(n) % field.size]
     :left_blank => ""
+    :nickname(owner, n) => {
+      // It's as often one that belongs to a choice as it's anyone's.
+      owners = if owner % 2 == 0 { choices } else { field[..] }
+      nicknames = owners.flat_map(name => nicknames_of(name))
+      if nicknames.is_empty() { "Zed" } else { nicknames[Int(n) % nicknames.size] }
+    }
   }
 }
 
 fn meant(text: Str, choices: [Text]) -> List<Text> {
   if choices.has(text) { return [text] }
-  choices.filter(name => not text.is_empty() and name.starts_with(text))
+  if text.is_empty() { return [] }
+  choices.filter(name => name.starts_with(text) or nicknames_of(name).has(text))
 }
 
 fn play(game: Game, a: Line, b: Line) -> Line {

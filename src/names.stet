@@ -54,6 +54,18 @@ pub fn is_same(written: Str, name: Str) -> Bool {
   fit(written, name) is :in_full | :as_spelled | :verbatim
 }
 
+// A nickname has to be written whole. A seed can go with it, unless the entrant's `name` has
+// another.
+pub fn is_nickname(written: Str, nickname: Str, name: Str) -> Bool {
+  if is_whole(written, nickname) { return true }
+
+  pick = split_seed(written) else return false
+  if split_seed(name) is some(entrant) and entrant.seed != pick.seed { return false }
+  is_whole(pick.name, nickname)
+}
+
+fn is_whole(written: Str, name: Str) -> Bool { compare(written, name) is :in_full | :as_spelled }
+
 // A placeholder such as "?" or "..." counts as blank.
 pub fn is_blank(text: Str) -> Bool { words(text).split.is_empty() }
 

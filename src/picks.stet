@@ -1,5 +1,5 @@
 // Works out who is meant on each line of a bracket, from the lines that feed it.
-import ./bracket { Bracket }
+import ./bracket { Bracket, Slot }
 import ./names { Fit }
 
 pub type Pick =
@@ -72,7 +72,14 @@ spec fn means(bracket: Bracket, written: Str, entrants: [Size], pick: Pick) -> B
 
 pub spec fn fit_of(bracket: Bracket, written: Str, entrant: Size) -> Fit {
   slot = bracket.slots.get(entrant) else return :no_fit
-  names.fit(written, slot.label.text)
+  match names.fit(written, slot.label.text) {
+    :no_fit if goes_by(slot, written) => :abbreviated
+    by_name => by_name
+  }
+}
+
+spec fn goes_by(slot: Slot, written: Str) -> Bool {
+  any nickname in slot.nicknames { names.is_nickname(written, nickname, slot.label.text) }
 }
 
 data Candidate { entrant: Size, fit: Fit }
@@ -103,10 +110,7 @@ fn read_label(bracket: Bracket, written: Str, entrants: [Size]) -> Pick {
 
   if written.is_empty() { return :blank }
 
-  choose(entrants.map(entrant => Candidate {
-    entrant,
-    fit: names.fit(written, bracket.name(entrant)),
-  }))
+  choose(entrants.map(entrant => Candidate { entrant, fit: bracket.slots[entrant].fit(written) }))
 }
 
 fn choose(candidates: [Candidate]) -> Pick {

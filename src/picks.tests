@@ -101,3 +101,40 @@ test "a name that's cut short of both entrants' endings picks neither" {
     }
   }
 }
+
+test "a nickname picks its owner, whatever its case, accents and punctuation" {
+  written = each("UConn", "uconn", "U-Conn", "U.Conn.", "Ücónn", "HUSKIES!")
+  expect last_pick("Connecticut=UConn=Huskies, Stetson, >{written}") == :clear(0)
+  expect last_pick("Duke, Iowa St.=Iowa State, >{each("iowa state", "Iowa-State")}") == :clear(1)
+}
+
+test "a nickname has to be written whole" {
+  written = each("Crimson", "Tide", "Crim Tide", "CT", "CrimsonTide", "Crimson Tides", "Angry Men")
+  expect last_pick("Alabama=Crimson Tide=12 Angry Men, Duke, >{written}") == :unknown
+}
+
+test "a seed goes with a nickname just as with the full name" {
+  for entrant in seeded("Alabama", 2) {
+    for seed in [2, 3, 12] {
+      for at, nickname in seeded("Bama", seed) {
+        expect last_pick("{entrant}=Bama, Duke, >{nickname}")
+          == last_pick("{entrant}, Duke, >{seeded("Alabama", seed)[at]}")
+      }
+    }
+  }
+
+  expect last_pick("1 Auburn=Tigers, 2 Clemson=Tigers, >Tigers (2)") == :clear(1)
+}
+
+test "a name that fits both picks neither, by nickname or by shortening" {
+  expect last_pick("Auburn=Tigers, Clemson=Tigers, >Tigers") == :ambiguous([0, 1])
+  expect last_pick("Auburn=Tigers, Tigers United, >Tigers") == :ambiguous([0, 1])
+  expect last_pick("Kansas=Kan, Kansas St., >Kan") == :ambiguous([0, 1])
+  expect last_pick("Kansas=Kansas, Kansas St., >Kansas") == :clear(0)
+}
+
+test "a nickname is compared only with those on the feeding lines" {
+  expect last_pick("Auburn=Tigers, Duke, >Duke, Iowa, >Tigers") == :unknown
+  expect last_pick("Auburn=Tigers, Duke, >Duke, Clemson=Tigers, >Tigers") == :clear(3)
+  expect last_pick("Auburn=Tigers, Akron, >A, Iowa, >Tigers") == :clear(0)
+}

@@ -4,6 +4,7 @@ import ./bracket { Bracket, Feeders, Label, Position }
 pub fn label(text: Str) -> Label { Label { text, position: Position { row: 1, column: 1 } } }
 
 // Reads a bracket in postfix. "Ann, Bo, >A" has two entrants, and "A" on their match's line.
+// An entrant's nicknames follow it, as in "Ann=Nan=Annie".
 pub fn postfix(text: Str) -> Bracket {
   var bracket = Bracket.new(), waiting = List<Size>()
   for item in text.split(',') {
@@ -12,7 +13,8 @@ pub fn postfix(text: Str) -> Bracket {
       first = waiting.pop() else panic("a match needs two lines")
       waiting.push(bracket.add_match(Feeders { first, second }, label(winner)))
     } else {
-      waiting.push(bracket.add_entrant(label(item.trim())))
+      names = item.trim().split('=').map(name => "{name}")
+      waiting.push(bracket.add_entrant(label(names[0]), names[1..]))
     }
   }
 
