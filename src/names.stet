@@ -66,6 +66,16 @@ pub fn is_nickname(written: Str, nickname: Str, name: Str) -> Bool {
 
 fn is_whole(written: Str, name: Str) -> Bool { compare(written, name) is :in_full | :as_spelled }
 
+// Two names that are the same have the same letters, once the right seeds are dropped.
+pub fn letters(text: Str) -> Text {
+  var found = ""
+  for word in words(text).split {
+    for c in word { found.push_char(c) }
+  }
+
+  found
+}
+
 // A placeholder such as "?" or "..." counts as blank.
 pub fn is_blank(text: Str) -> Bool { words(text).split.is_empty() }
 
