@@ -25,12 +25,13 @@ pub table Problem | message: Str {
 
 pub data Unreadable { problem: Problem, position: Position? }
 
-pub fn parse(drawing: Str) -> Bracket {
+// If there are `nicknames`, they're for each slot of the draw that's expected.
+pub fn parse(drawing: Str, nicknames: [List<Text>] = []) -> Bracket {
   grid = Grid(drawing)
   layout = Layout(steps.straighten(grid, find_figure(grid)))
   middle = meeting.find(layout)
   check_for_damage(grid, layout, middle)
-  var walk = Walk { bracket: Bracket(), visited: Set() }
+  var walk = Walk { bracket: Bracket(), visited: Set(), nicknames }
   if middle is some(Meeting { left, right, champion, .. }) {
     first = add_fork(layout, left.fork, left.finalist, edit walk)
     second = add_fork(layout, right.fork, right.finalist, edit walk)
@@ -142,7 +143,11 @@ fn find_final(layout: Layout) -> Fork {
 }
 
 // The bracket so far, and the forks that are in it.
-data Walk { bracket: Bracket, visited: Set<Fork> }
+data Walk { bracket: Bracket, visited: Set<Fork>, nicknames: [List<Text>] }
+
+fn Walk.add_entrant(edit self, name: Label) -> Size {
+  @bracket.add_entrant(name, @nicknames.get(@bracket.slots.size) else [])
+}
 
 // Returns the slot of whoever goes on. None stands for a bye. A match against one isn't played, so
 // it has no slot of its own.
@@ -184,7 +189,7 @@ fn add_feeder(layout: Layout, arm: Arm, edit walk: Walk) -> Size? {
 
   name = layout.label(arm.line, arm.side)
   if name.text.is_empty() { fail problem_on(layout, arm, :unnamed_entrant) }
-  if names.is_same("bye", name.text) { none } else { walk.bracket.add_entrant(name) }
+  if names.is_same("bye", name.text) { none } else { walk.add_entrant(name) }
 }
 
 fn problem_on(layout: Layout, arm: Arm, problem: Problem) -> Unreadable {

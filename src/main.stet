@@ -5,6 +5,7 @@ import printf
 import ./bracket { Bracket }
 import ./contest { Contest }
 import ./drawing
+import ./nicknames
 import ./report
 import ./results { Results }
 import ./scoring { Score }
@@ -13,16 +14,22 @@ import ./standings { Entry }
 // Scores knockout brackets that were filled in as text drawings.
 type Command =
   | score(results: cli.File, entries: Entries, ScoreOptions)  // print the standings
-  | show(file: cli.File)  // list the matches and picks in one drawing
+  | show(file: cli.File, NameOptions)  // list the matches and picks in one drawing
 
 type Entries = List<cli.File> where it.size > 0
 
 data ScoreOptions {
   points: Text?,  // what a match is worth in each round, as in 1,2,3,5 (default: 1, then doubling)
+  nicknames: cli.File?,  // other names for the entrants, in lines such as Alabama = Bama, Tide
+}
+
+data NameOptions {
+  nicknames: cli.File?,  // other names for the entrants, in lines such as Alabama = Bama, Tide
 }
 
 Command is cli.Cli
-ScoreOptions is cli.Cli { points as "--points LIST" }
+ScoreOptions is cli.Cli { points as "--points LIST", nicknames as "--nicknames FILE" }
+NameOptions is cli.Cli { nicknames as "--nicknames FILE" }
 
 table Exit       | code: u8 {
   done           | 0
@@ -34,14 +41,28 @@ table Exit       | code: u8 {
 // Why a file or an option can't be used.
 data Refusal { messages: List<Text> }
 
-fn load(file: cli.File) -> Bracket {
-  text = io.read_text(file.path()) catch e {
+fn read_file(file: cli.File) -> Text {
+  io.read_text(file.path()) catch e {
     fail Refusal { messages: [printf.replace_control_chars("{e.unquoted()}")] }
   }
+}
 
-  drawing.parse(text) catch e {
+fn parse_drawing(file: cli.File, text: Str, nicknames_by_slot: [List<Text>]) -> Bracket {
+  drawing.parse(text, nicknames_by_slot) catch e {
     fail Refusal { messages: [report.located(file.text(), e.position, e.problem.message)] }
   }
+}
+
+// The nicknames depend on who is in the draw, so a drawing is read without them first.
+fn load(file: cli.File, nicknames_file: cli.File?) -> Bracket {
+  text = read_file(file)
+  draw = parse_drawing(file, text, [])
+  list = nicknames_file else return draw
+  by_slot = nicknames.parse(read_file(list), draw) catch nicknames.BadLine(line) {
+    fail Refusal { messages: [report.bad_nicknames(list.text(), draw, line)] }
+  }
+
+  parse_drawing(file, text, by_slot)
 }
 
 fn parse_points(list: Str) -> List<Size> {
@@ -56,7 +77,7 @@ fn whole_number(text: Str) -> Size? { Size.of(try text.parse_digits(10)) }
 
 fn load_contest(file: cli.File, options: ScoreOptions) -> Contest {
   points: List<Size>? = if options.points is some(list) { parse_points(list) } else { none }
-  bracket = load(file)
+  bracket = load(file, options.nicknames)
   results = Results(bracket) catch doubtful {
     fail Refusal { messages: report.doubtful_results(file.text(), bracket, doubtful) }
   }
@@ -66,7 +87,8 @@ fn load_contest(file: cli.File, options: ScoreOptions) -> Contest {
 
 // Returns the score, and the queries for its owner.
 fn mark(contest: Contest, file: cli.File) -> (Score, List<Text>) {
-  bracket = load(file)
+  by_slot = contest.results.bracket.slots.map(slot => slot.nicknames)
+  bracket = parse_drawing(file, read_file(file), by_slot)
   marked = contest.mark(bracket) catch e {
     fail Refusal { messages: [report.wrong_draw(file.text(), e)] }
   }
@@ -141,7 +163,7 @@ fn score(results: cli.File, given: [cli.File], options: ScoreOptions) -> Exit {
 fn run(command: Command) -> Exit {
   match command {
     :score(results, entries, options) => score(results, entries, options)
-    :show(file) => print(report.matches(file.text(), load(file)), :done)
+    :show(file, options) => print(report.matches(file.text(), load(file, options.nicknames)), :done)
   }
 }
 

@@ -326,3 +326,179 @@ test "C is queried against C# and C++" with scenarios {
     expect run_command("show pool.txt") == CommandResult { stdout }
   })
 }
+
+// Draws the bracket of four that the tests of nicknames use.
+fn east(top: Str, bottom: Str, champion: Str) -> Text {
+  """
+
+    - Connecticut -----+
+                       +{on_line(top)}+
+    - Stetson ---------+                   |
+                                           +{on_line(champion)}
+    - Alabama ---------+                   |
+                       +{on_line(bottom)}+
+    - Charleston ------+
+
+    """
+}
+
+fn on_line(name: Str) -> Text {
+  (if name.is_empty() { "" } else { "- {name} " }).pad_end(19, '-')
+}
+
+fn with_seeds(text: Str) -> Text {
+  var seeded = "{text}"
+  for (seed, name) in [(1, "Connecticut"), (4, "Stetson"), (2, "Alabama"), (3, "Charleston")] {
+    seeded = seeded.replace("- {name} --", "- {seed} {name} ")
+  }
+
+  seeded
+}
+
+const yearly_nicknames = """
+  // Kept from year to year
+  Connecticut = UConn, Huskies
+
+  alabama = Bama
+  Gonzaga = Zags, Stetson
+  Alabama = Crimson Tide
+
+  """
+
+test "nicknames count in the results and in entries" with scenarios {
+  stdout = """
+    2 of 3 matches played
+
+    Rank  Name  Points  Remaining  Best
+       1  ann        2          2     4
+       2  bo         1          2     3
+
+    """
+
+  with_tool(() => {
+    write_file("results.txt", east("UConn", "Alabama", ""))
+    write_file("ann.txt", east("U-Conn", "BAMA", "Huskies"))
+    write_file("bo.txt", east("Stetson", "Crimson Tide", "Ala"))
+    write_file("nicks.txt", yearly_nicknames)
+    expect run_command("score results.txt ann.txt bo.txt --nicknames nicks.txt")
+      == CommandResult { stdout }
+  })
+}
+
+test "show calls entrants by their own names, and queries a nickname that fits both"
+    with scenarios {
+  cy = """
+
+    - Michigan St. ----+
+                       +- MSU -------------+
+    - Yale ------------+                   |
+                                           +- MSU -------------+
+    - Mississippi St. -+                   |                   |
+                       +- MSU -------------+                   |
+    - Drake -----------+                                       |
+                                                               +- Spartans --------
+    - Kansas ----------+                                       |
+                       +- Kan -------------+                   |
+    - Kansas St. ------+                   |                   |
+                                           +- Iowa State ------+
+    - Duke ------------+                   |
+                       +- Iowa State ------+
+    - Iowa St. --------+
+    """
+
+  nicks = """
+    Michigan St. = MSU, Spartans
+    Mississippi St = MSU
+    Kansas = Kan
+    Iowa St. = Iowa State
+    """
+
+  stdout = """
+    Round  Match                           Winner
+        1  Michigan St. v Yale             Michigan St.
+        1  Mississippi St. v Drake         Mississippi St.
+        1  Kansas v Kansas St.             (queried)
+        1  Duke v Iowa St.                 Iowa St.
+        2  Michigan St. v Mississippi St.  (queried)
+        2  (queried) v Iowa St.            Iowa St.
+        3  (queried) v Iowa St.            Michigan St.
+
+    Queries
+      cy.txt:5:43: "MSU" could be Michigan St. or Mississippi St.
+      cy.txt:11:23: "Kan" could be Kansas or Kansas St.
+
+    """
+
+  with_tool(() => {
+    write_file("cy.txt", cy)
+    write_file("nicks.txt", nicks)
+    expect run_command("show cy.txt --nicknames nicks.txt") == CommandResult { stdout }
+  })
+}
+
+test "a nickname is queried if it's cut short, has lost or has the wrong seed" with scenarios {
+  stdout = """
+    2 of 3 matches played
+
+    Rank  Name  Points  Remaining  Best
+       1  ann        4          0     4
+       2  cy         2          5     7
+       2  bo         2          0     2
+
+    Queries
+      ann.txt:5:43: "Husk" doesn't fit 1 Connecticut or 2 Alabama
+      bo.txt:5:43: "UConn" doesn't fit 4 Stetson or 2 Alabama
+      cy.txt:7:23: "3 Bama" doesn't fit 2 Alabama or 3 Charleston
+
+    """
+
+  with_tool(() => {
+    write_file("results.txt", with_seeds(east("Connecticut", "Alabama", "")))
+    write_file("ann.txt", with_seeds(east("UConn (1)", "2 Bama", "Husk")))
+    write_file("bo.txt", with_seeds(east("Stetson", "Bama", "UConn")))
+    write_file("cy.txt", with_seeds(east("UConn", "3 Bama", "Huskies")))
+    write_file("nicks.txt", "Connecticut = UConn, Huskies\n2 Alabama = Bama\n")
+    expect run_command("score results.txt ann.txt bo.txt cy.txt --nicknames nicks.txt --points 2,5")
+      == CommandResult { stdout }
+  })
+}
+
+test "an entry that spells the entrants its own way has the results' nicknames" with scenarios {
+  with_tool(() => {
+    write_file("results.txt", "1 Qualifier -+\n             +- Ann\n2 Qualifier -+")
+    write_file("pat.txt", "Qualifier -+\n           +- Ann\nQualifier -+")
+    write_file("nicks.txt", "1 Qualifier = Ann\n2 Qualifier = Bo")
+    expect run_command("score results.txt pat.txt --nicknames nicks.txt").stdout
+      .ends_with("1  pat        1          0     1\n")
+  })
+}
+
+test "a bad nicknames file is refused, with its row" with scenarios {
+  command = "{each("score results.txt", "show")} ann.txt --nicknames nicks.txt"
+  refusals = [
+    (
+      "Connecticut = UConn\n\nAlabama = Bama, charleston\n",
+      "3: \"charleston\" can't be a nickname, since Charleston is another entrant",
+    ),
+    (
+      "Connecticut = UConn\nAlabama: Bama\n",
+      "2: this line has no =. Write it as in Connecticut = UConn, Huskies",
+    ),
+    ("= Bama", "1: there's no name before the ="),
+    ("Alabama =", "1: there's no nickname after the ="),
+  ]
+
+  with_tool(() => {
+    write_file("results.txt", east("", "", ""))
+    write_file("ann.txt", east("Conn", "Bama", "Huskies"))
+    expect run_command(command) == refused("nicks.txt: no such file or folder")
+    for (text, message) in refusals {
+      write_file("nicks.txt", text)
+      expect run_command(command) == refused("nicks.txt:{message}")
+    }
+
+    for file in ["results.txt", "ann.txt"] { write_file(file, "1 Al -+\n      +--\n2 Al -+") }
+    write_file("nicks.txt", "Al = Big Al")
+    expect run_command(command) == refused("nicks.txt:1: \"Al\" could be 1 Al or 2 Al")
+  })
+}

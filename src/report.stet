@@ -3,6 +3,7 @@ import printf
 import unicode
 import ./bracket { Bracket, Position }
 import ./contest { WrongDraw }
+import ./nicknames { BadLine }
 import ./picks { Pick }
 import ./results { Doubtful, Results }
 import ./scoring { Score }
@@ -134,6 +135,19 @@ pub fn wrong_draw(file: Str, difference: WrongDraw) -> Text {
       located(file, found.position, "the results have \"{expected}\" here, not \"{found.text}\"")
     :other_matches(found) => located(file, found.position, "the results have other matches here")
   }
+}
+
+pub fn bad_nicknames(file: Str, draw: Bracket, line: BadLine) -> Text {
+  message: Text = match line.problem {
+    :no_equals => "this line has no =. Write it as in Connecticut = UConn, Huskies"
+    :no_name => "there's no name before the ="
+    :no_nickname => "there's no nickname after the ="
+    :several_entrants(name, entrants) => "\"{name}\" could be {either(draw, entrants)}"
+    :full_name(nickname, entrant) =>
+      "\"{nickname}\" can't be a nickname, since {draw.name(entrant)} is another entrant"
+  }
+
+  located("{file}:{line.row}", none, message)
 }
 
 pub fn bad_stakes(problem: StakesError) -> Text {
