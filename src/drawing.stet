@@ -163,8 +163,12 @@ fn Walk.add_match(edit self, first: Size?, second: Size?, winner: Label) -> Size
 // doubt, the text is kept whole, and at worst is queried. "Duke 2:1" mustn't pick the first seed.
 fn Walk.without_heading(self, winner: Label) -> Label {
   (heading, some(name)) = winner.text.cut(':') else return winner
-  names_an_entrant = unicode.words(heading).any(word => {
-    @bracket.slots.any(slot => slot.feeders is none and names.fit(word, slot.label.text) != :no_fit)
+  words = unicode.words(heading)
+  names_an_entrant = @bracket.slots.any(slot => {
+    slot.feeders is none
+      and (words.any(word => slot.fit(word) != :no_fit)
+        or slot.has_nickname(heading)
+        or slot.has_nickname(winner.text))
   })
 
   if names_an_entrant or not name.chars.any(c => unicode.is_letter(c)) { return winner }

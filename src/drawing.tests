@@ -225,6 +225,19 @@ test "a remark after a winner isn't a heading and a name" {
   expect read("1 Iowa -+\n        +-- {written}\n8 Duke -+") == "1 Iowa, 8 Duke, >{written}"
 }
 
+// Returns what's taken for the winner's name, where Alabama has nicknames.
+fn winner_with_nicknames(written: Str) -> Text {
+  drawing = "Alabama -+\n         +-- {written}\nIowa ----+"
+  parse(drawing, [["Bama", "Crimson Tide", "Roll: Iowa"]]).slots[2].label.text
+}
+
+test "a nickname isn't a heading, and nor is the start of one" {
+  written = each("Roll: Iowa", "2 roll:iowa", "Bama wins: Iowa", "Crimson Tide: Iowa")
+  expect winner_with_nicknames(written) == written
+  expect winner_with_nicknames("Champion: {written}") == written
+  expect winner_with_nicknames("{each("Champion", "Crim", "Roll")}: Bama") == "Bama"
+}
+
 test "beside a tick or a step, a loose line is refused, even in the margin" {
   ticked = """
     Ann_
