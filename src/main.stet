@@ -3,12 +3,11 @@ import cli
 import io
 import printf
 import ./bracket { Bracket }
-import ./contest { Contest }
+import ./contest { Contest, Marked }
 import ./drawing
 import ./nicknames
 import ./report
 import ./results { Results }
-import ./scoring { Score }
 import ./standings { Entry }
 
 // Scores knockout brackets that were filled in as text drawings.
@@ -75,26 +74,25 @@ fn parse_points(list: Str) -> List<Size> {
 
 fn whole_number(text: Str) -> Size? { Size.of(try text.parse_digits(10)) }
 
-fn load_contest(file: cli.File, options: ScoreOptions) -> Contest {
-  points: List<Size>? = if options.points is some(list) { parse_points(list) } else { none }
-  bracket = load(file, options.nicknames)
-  results = Results(bracket) catch doubtful {
+fn load_results(file: cli.File, nicknames_file: cli.File?) -> Results {
+  bracket = load(file, nicknames_file)
+  Results(bracket) catch doubtful {
     fail Refusal { messages: report.doubtful_results(file.text(), bracket, doubtful) }
   }
+}
 
+fn set_stakes(take results: Results, points: [Size]?) -> Contest {
   Contest(results, points) catch e { fail Refusal { messages: [report.bad_stakes(e)] } }
 }
 
-// Returns the score, and the queries for its owner.
-fn mark(contest: Contest, file: cli.File) -> (Score, List<Text>) {
+fn mark(contest: Contest, file: cli.File) -> (Bracket, Marked) {
   by_slot = contest.results.bracket.slots.map(slot => slot.nicknames)
   bracket = parse_drawing(file, read_file(file), by_slot)
   marked = contest.mark(bracket) catch e {
     fail Refusal { messages: [report.wrong_draw(file.text(), e)] }
   }
 
-  queries = report.queries(file.text(), bracket, marked.picks)
-  (marked.score, queries + report.blanks(file.text(), bracket, marked.picks))
+  (bracket, marked)
 }
 
 // A pattern such as *.txt takes in the results too, which would top the standings.
@@ -138,26 +136,49 @@ fn without_repeats(files: [cli.File]) -> List<cli.File> {
   kept
 }
 
-// One person's bad file doesn't hold up everyone else's standings.
-fn score(results: cli.File, given: [cli.File], options: ScoreOptions) -> Exit {
-  contest = load_contest(results, options)
+data Submission { file: Str, person: Str, bracket: Bracket, marked: Marked }
+
+// One person's bad file doesn't hold up everyone else's. Returns why any were left out.
+fn mark_entries(
+  contest: Contest,
+  results: cli.File,
+  given: [cli.File],
+  accept: fn(Submission),
+) -> List<Text> {
   files = without_repeats(given)
   people = standings.people(files.map(file => file.text()))
-  var entries = List<Entry>(), queries = List<Text>(), left_out = List<Text>()
+  var left_out = List<Text>()
   for at, file in files {
     if is_results(file, results) { continue }
 
-    (total, own_queries) = mark(contest, file) catch refusal {
+    (bracket, marked) = mark(contest, file) catch refusal {
       left_out += refusal.messages
       continue
     }
 
-    entries.push(Entry { person: people[at], score: total })
-    queries += own_queries
+    accept(Submission { file: file.text(), person: people[at], bracket, marked })
   }
 
+  left_out
+}
+
+fn exit_for(left_out: [Text]) -> Exit {
+  if left_out.is_empty() { :done } else { :entry_left_out }
+}
+
+fn score(results: cli.File, given: [cli.File], options: ScoreOptions) -> Exit {
+  points: List<Size>? = if options.points is some(list) { parse_points(list) } else { none }
+  contest = set_stakes(load_results(results, options.nicknames), points)
+  var entries = List<Entry>(), queries = List<Text>()
+  left_out = mark_entries(contest, results, given, submission => {
+    Submission { file, person, bracket, marked } = submission
+    entries.push(Entry { person, score: marked.score })
+    queries += report.queries(file, bracket, marked.picks)
+    queries += report.blanks(file, bracket, marked.picks)
+  })
+
   output = report.leaderboard(contest.results, standings.rank(entries), queries, left_out)
-  print(output, if left_out.is_empty() { :done } else { :entry_left_out })
+  print(output, exit_for(left_out))
 }
 
 fn run(command: Command) -> Exit {
