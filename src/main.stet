@@ -9,11 +9,13 @@ import ./nicknames
 import ./report
 import ./results { Results }
 import ./standings { Entry }
+import ./unknown { Tally }
 
 // Scores knockout brackets that were filled in as text drawings.
 type Command =
   | score(results: cli.File, entries: Entries, ScoreOptions)  // print the standings
   | show(file: cli.File, NameOptions)  // list the matches and picks in one drawing
+  | unknown(results: cli.File, entries: Entries, NameOptions)  // list the names that fit nobody
 
 type Entries = List<cli.File> where it.size > 0
 
@@ -181,9 +183,23 @@ fn score(results: cli.File, given: [cli.File], options: ScoreOptions) -> Exit {
   print(output, exit_for(left_out))
 }
 
+fn list_unknown(results: cli.File, given: [cli.File], options: NameOptions) -> Exit {
+  // No points are at stake, so a bracket can't have too many rounds for them.
+  official = load_results(results, options.nicknames)
+  no_points = List<Size>.filled(official.bracket.rounds().max() else 0, 0)
+  contest = set_stakes(official, no_points)
+  var tally = Tally(contest.results.bracket)
+  left_out = mark_entries(contest, results, given, submission => {
+    tally.add(submission.bracket, submission.marked.picks)
+  })
+
+  print(report.unknown_names(contest.results.bracket, tally.ranked(), left_out), exit_for(left_out))
+}
+
 fn run(command: Command) -> Exit {
   match command {
     :score(results, entries, options) => score(results, entries, options)
+    :unknown(results, entries, options) => list_unknown(results, entries, options)
     :show(file, options) => print(report.matches(file.text(), load(file, options.nicknames)), :done)
   }
 }

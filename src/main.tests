@@ -474,7 +474,8 @@ test "an entry that spells the entrants its own way has the results' nicknames" 
 }
 
 test "a bad nicknames file is refused, with its row" with scenarios {
-  command = "{each("score results.txt", "show")} ann.txt --nicknames nicks.txt"
+  command =
+    "{each("score results.txt", "unknown results.txt", "show")} ann.txt --nicknames nicks.txt"
   refusals = [
     (
       "Connecticut = UConn\n\nAlabama = Bama, charleston\n",
@@ -500,5 +501,107 @@ test "a bad nicknames file is refused, with its row" with scenarios {
     for file in ["results.txt", "ann.txt"] { write_file(file, "1 Al -+\n      +--\n2 Al -+") }
     write_file("nicks.txt", "Al = Big Al")
     expect run_command(command) == refused("nicks.txt:1: \"Al\" could be 1 Al or 2 Al")
+  })
+}
+
+fn with_unplayed_contest(scene: fn()) {
+  with_tool(() => {
+    write_file("results.txt", east("", "", ""))
+    write_file("ann.txt", east("Conn", "Bama", "Huskies"))
+    write_file("bo.txt", east("uconn", "Alabama", "uconn"))
+    write_file("cy.txt", east("Connecticut", "Char", "UConn"))
+    write_file("di.txt", east("Stetson", "Alabama", "Charleston"))
+    write_file("ed.txt", east("Hatters", "Ala", "Ala"))
+    scene()
+  })
+}
+
+test "unknown lists the names that fit nobody, and then those that nicknames uncover"
+    with scenarios {
+  at_first = """
+    Name     Entries  Could be
+    uconn          2  Connecticut or Stetson or Charleston
+    Bama           1  Alabama or Charleston
+    Hatters        1  Connecticut or Stetson
+
+    """
+
+  with_nicknames = """
+    Name     Entries  Could be
+    Huskies        1  Connecticut or Alabama
+    Hatters        1  Connecticut or Stetson
+
+    """
+
+  command = "unknown results.txt ann.txt bo.txt cy.txt di.txt ed.txt"
+  with_unplayed_contest(() => {
+    write_file("nicks.txt", "Connecticut = UConn\nAlabama = Bama\n")
+    expect run_command("{command} ./ann.txt") == CommandResult { stdout: at_first }
+    expect run_command("{command} --nicknames nicks.txt")
+      == CommandResult { stdout: with_nicknames }
+  })
+}
+
+test "unknown says if there's nothing to list, and leaves out a bad entry" with scenarios {
+  stdout = """
+    No unknown names
+
+    Not scored
+      bo.txt:2:3: the results have "Connecticut" here, not "UConn"
+
+    """
+
+  with_unplayed_contest(() => {
+    write_file("bo.txt", east("UConn", "Bama", "UConn").replace("Connecticut ", "UConn ------"))
+    write_file("nicks.txt", yearly_nicknames)
+    expect run_command("unknown results.txt ann.txt bo.txt --nicknames nicks.txt")
+      == CommandResult { exit_code: 1, stdout }
+    expect run_command("unknown results.txt results.txt")
+      == CommandResult { stdout: "No unknown names\n" }
+  })
+}
+
+test "unknown has the draw's order and spelling, whatever the entries have" with scenarios {
+  stdout = """
+    Name  Entries  Could be
+    Z\u{fffd}d         2  1 Connecticut or 4 Stetson or 2 Alabama or 3 Charleston
+
+    Not scored
+      x.txt: no such file or folder
+
+    """
+
+  with_tool(() => {
+    write_file("results.txt", with_seeds(east("", "", "")))
+    write_file("ann.txt", east("Conn", "Zed", "").replace("Zed ", "Z\u{1b}d  "))
+    write_file("bo.txt", east("Zed", "Ala", "").replace("Zed ", "z\u{1b}d  "))
+    expect run_command("unknown results.txt ann.txt x.txt bo.txt")
+      == CommandResult { exit_code: 1, stdout }
+  })
+}
+
+test "unknown refuses the results that score does" with scenarios {
+  with_unplayed_contest(() => {
+    write_file("results.txt", east("UConn", "", ""))
+    expect run_command("{each("score", "unknown")} results.txt ann.txt")
+      == refused("results.txt:3:23: \"UConn\" doesn't fit Connecticut or Stetson")
+  })
+}
+
+test "unknown takes a bracket that score needs --points for" with scenarios {
+  // This is a ladder, where each winner meets one more entrant.
+  var ladder = "T0 --+\n"
+  for round in 1..=60 {
+    indent = " ".repeat(5 * round)
+    ladder += "{indent}+----{if round < 60 { "+" } else { "" }}\n"
+    ladder += "{"T{round} ".pad_end(5 * round, '-')}+{if round < 60 { "    |" } else { "" }}\n"
+  }
+
+  with_tool(() => {
+    write_file("results.txt", ladder)
+    write_file("ann.txt", ladder)
+    expect run_command("score results.txt ann.txt").stderr.contains("the points are too large")
+    expect run_command("unknown results.txt ann.txt")
+      == CommandResult { stdout: "No unknown names\n" }
   })
 }

@@ -9,6 +9,7 @@ import ./results { Doubtful, Results }
 import ./scoring { Score }
 import ./stakes { StakesError }
 import ./standings { Standing }
+import ./unknown { Unknown }
 
 // Returns a message in the form that editors can jump to, with the file's text made safe to print.
 pub fn located(file: Str, position: Position?, message: Str) -> Text {
@@ -44,6 +45,21 @@ fn progress(results: Results) -> Text {
   match_count = results.bracket.slots.count(slot => slot.feeders is not none)
   to_come = results.winners.count(winner => winner is none)
   "{(match_count - to_come).with_commas()} of {match_count.with_noun("match", "matches")} played"
+}
+
+pub fn unknown_names(draw: Bracket, ranked: [Unknown], left_out: [Text]) -> Text {
+  var rows: List<List<Text>> = [["Name", "Entries", "Could be"]]
+  for row in ranked {
+    rows.push([row.name, "{row.entry_count}", either(draw, row.could_be.keys().sorted())])
+  }
+
+  listing = if ranked.is_empty() {
+    "No unknown names\n"
+  } else {
+    unicode.format_table(rows, [:left, :right])
+  }
+
+  listing + section("Not scored", left_out)
 }
 
 // Lists the matches round by round, so that someone can see how their drawing was read.
