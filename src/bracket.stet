@@ -13,8 +13,17 @@ pub data Feeders { first: Size, second: Size }
 
 // How well a written name fits the entrant in this slot. A nickname counts as an abbreviation.
 pub fn Slot.fit(self, written: Str) -> Fit {
+  claim match names.fit(written, @label.text) {
+    :no_fit => result == if @goes_by(written) { :abbreviated } else { :no_fit }
+    as_named => result == as_named
+  }
+
   by_name = names.fit(written, @label.text)
   if by_name == :no_fit and @has_nickname(written) { :abbreviated } else { by_name }
+}
+
+pub spec fn Slot.goes_by(self, written: Str) -> Bool {
+  any nickname in @nicknames { names.is_nickname(written, nickname, @label.text) }
 }
 
 pub fn Slot.has_nickname(self, written: Str) -> Bool {

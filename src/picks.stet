@@ -1,5 +1,5 @@
 // Works out who is meant on each line of a bracket, from the lines that feed it.
-import ./bracket { Bracket, Slot }
+import ./bracket { Bracket }
 import ./names { Fit }
 
 pub type Pick =
@@ -72,14 +72,7 @@ spec fn means(bracket: Bracket, written: Str, entrants: [Size], pick: Pick) -> B
 
 pub spec fn fit_of(bracket: Bracket, written: Str, entrant: Size) -> Fit {
   slot = bracket.slots.get(entrant) else return :no_fit
-  match names.fit(written, slot.label.text) {
-    :no_fit if goes_by(slot, written) => :abbreviated
-    by_name => by_name
-  }
-}
-
-spec fn goes_by(slot: Slot, written: Str) -> Bool {
-  any nickname in slot.nicknames { names.is_nickname(written, nickname, slot.label.text) }
+  slot.fit(written)
 }
 
 data Candidate { entrant: Size, fit: Fit }
@@ -179,4 +172,53 @@ pub proof fn two_entrants_meet(bracket: Bracket, picks: [Pick], at: Size, a: Siz
   claim decides_between(bracket, bracket.slots[at].label.text, a, b, picks[at])
 
   prove means(bracket, bracket.slots[at].label.text, [a, b], picks[at])
+}
+
+// What nicknames can and can't do in that usual case, without regard to how they're ranked.
+pub proof fn nicknames_are_fair(bracket: Bracket, at: Size, a: Size, b: Size) {
+  require at < bracket.slots.size and a < bracket.slots.size and b < bracket.slots.size
+  require not bracket.slots[at].label.text.is_empty()
+
+  spec readings = resolve(bracket)
+
+  require bracket.slots[at].feeders is some(feeders)
+    and readings[feeders.first] == :clear(a)
+    and readings[feeders.second] == :clear(b)
+
+  spec written = bracket.slots[at].label.text
+
+  // Resolving makes these calls, but the prover has to be told that they don't panic.
+  require bracket.slots[a].fit(written) returns _ and bracket.slots[b].fit(written) returns _
+
+  spec a_by_name = names.fit(written, bracket.name(a))
+  spec b_by_name = names.fit(written, bracket.name(b))
+  spec a_by_nickname = bracket.slots[a].goes_by(written)
+  spec b_by_nickname = bracket.slots[b].goes_by(written)
+
+  // A nickname that fits just one of them picks that one.
+  claim if a_by_nickname and not b_by_nickname and b_by_name == :no_fit {
+    readings[at] == :clear(a)
+  }
+
+  claim if b_by_nickname and not a_by_nickname and a_by_name == :no_fit {
+    readings[at] == :clear(b)
+  }
+
+  // A name that fits both, by nickname or by shortening, picks neither.
+  claim if (a_by_name == :abbreviated or (a_by_name == :no_fit and a_by_nickname))
+      and (b_by_name == :abbreviated or (b_by_name == :no_fit and b_by_nickname)) {
+    readings[at] is :ambiguous(_)
+  }
+
+  // No nickname breaks a tie between their names, or takes a pick from a name in full.
+  claim if a_by_name == b_by_name and a_by_name != :no_fit { readings[at] is :ambiguous(_) }
+  claim if a_by_name is not :no_fit | :abbreviated and b_by_name is :no_fit | :abbreviated {
+    readings[at] == :clear(a)
+  }
+
+  claim if b_by_name is not :no_fit | :abbreviated and a_by_name is :no_fit | :abbreviated {
+    readings[at] == :clear(b)
+  }
+
+  two_entrants_meet(bracket, readings, at, a, b)
 }
