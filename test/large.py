@@ -1,6 +1,7 @@
 #!/usr/bin/env python3
 # Scores a large two-sided contest with the built program, $PROGRAM, and compares the standings with
-# ones that are worked out here. The arguments are the number of rounds and the number of people.
+# ones that are worked out here. It does that again with nicknames, and lists the unknown names.
+# The arguments are the number of rounds and the number of people.
 import os
 import random
 import subprocess
@@ -22,9 +23,14 @@ def play(rounds_filled, favorite):
     return rounds
 
 
-def draw(rounds, is_bare, is_seeded):
+def draw(rounds, is_bare, is_seeded, nicknamed):
     """Draws with dashes and pluses, or with underscores, bare corners and a short stem. If there are
-    seeds, they're in the margins, and the entrants' names are above their lines."""
+    seeds, they're in the margins, and the entrants' names are above their lines. Winners who
+    are in `nicknamed` are written by their nicknames."""
+
+    def winner(entrant):
+        return "" if entrant is None else f"Club {entrant}" if entrant in nicknamed else f"T{entrant}"
+
     middle = WIDTH * ROUNDS
     stem_top = 2 ** (ROUNDS - 1) if is_bare else 1
     canvas = [[" "] * (2 * middle + 1) for _ in range(2**ROUNDS + 1)]
@@ -32,7 +38,7 @@ def draw(rounds, is_bare, is_seeded):
         half = len(entrants) // 2
         for at, entrant in enumerate(entrants):
             row = 1 + 2**number + (at % half) * 2 ** (number + 1)
-            name = "" if entrant is None else f"T{entrant}" if number else f"Team {entrant}"
+            name = winner(entrant) if number else f"Team {entrant}"
             is_left = at < half
             start = number * WIDTH + 1 if is_left else 2 * middle - (number + 1) * WIDTH + 1
             canvas[row][start : start + WIDTH - 1] = name.center(WIDTH - 1, "_" if is_bare else "-")
@@ -50,24 +56,47 @@ def draw(rounds, is_bare, is_seeded):
             for bar in bars:
                 canvas[bar][inner] = "|"
             canvas[row][inner] = "+" if not is_bare else " " if half > 1 and at % 2 == 0 else "|"
-    champion = "" if rounds[-1][0] is None else f"T{rounds[-1][0]}"
+    champion = winner(rounds[-1][0])
     canvas[stem_top - 1][middle - 5 : middle + 6] = champion.center(11, "_")
     return "".join("".join(row).rstrip() + "\n" for row in canvas)
 
 
-def save(name, rounds, is_bare, is_seeded=False):
+def save(name, rounds, is_bare, is_seeded=False, nicknamed=()):
     with open(name, "w") as file:
-        file.write(draw(rounds, is_bare, is_seeded))
+        file.write(draw(rounds, is_bare, is_seeded, nicknamed))
+
+
+def run(*arguments):
+    command = [os.environ["PROGRAM"], *arguments]
+    return subprocess.run(command, check=True, stdout=subprocess.PIPE, text=True).stdout
+
+
+def unknown_lines(rounds, nicknamed, number, at):
+    """Yields each nicknamed winner, and the two who met, where both were written by name."""
+    if number == 0:
+        return
+    yield from unknown_lines(rounds, nicknamed, number - 1, 2 * at)
+    yield from unknown_lines(rounds, nicknamed, number - 1, 2 * at + 1)
+    pair = rounds[number - 1][2 * at : 2 * at + 2]
+    if rounds[number][at] in nicknamed and (number == 1 or nicknamed.isdisjoint(pair)):
+        yield rounds[number][at], pair
 
 
 played = ROUNDS // 2
 results = play(played, 0.9)
 save("results.txt", results, is_bare=True)
 
-expected = {}
+os.mkdir("nicknamed")
+expected, unknown = {}, {}
 for person in range(PEOPLE):
     picks = play(ROUNDS, 0.8)
     save(f"p{person}.txt", picks, is_bare=person % 2 == 1, is_seeded=person % 3 == 2)
+    nicknamed = set(random.Random(person).sample(range(2**ROUNDS), 2**ROUNDS // 2))
+    save(f"nicknamed/p{person}.txt", picks, person % 2 == 1, person % 3 == 2, nicknamed)
+    for entrant, pair in unknown_lines(picks, nicknamed, ROUNDS, 0):
+        people, could_be = unknown.setdefault(entrant, (set(), set()))
+        people.add(person)
+        could_be.update(pair)
     points = remaining = 0
     for number in range(1, ROUNDS + 1):
         for pick, winner in zip(picks[number], results[number]):
@@ -77,11 +106,23 @@ for person in range(PEOPLE):
                 remaining += 2 ** (number - 1)
     expected[f"p{person}"] = (points, remaining)
 
-command = [os.environ["PROGRAM"], "score", "results.txt", *(f"{name}.txt" for name in expected)]
-output = subprocess.run(command, check=True, stdout=subprocess.PIPE, text=True).stdout
+output = run("score", "results.txt", *(f"{name}.txt" for name in expected))
 rows = []
 for name, (points, remaining) in expected.items():
     rank = 1 + sum(other > points for other, _ in expected.values())
     rows.append((rank, name, points, remaining, points + remaining))
 rows.sort(key=lambda row: (row[0], -row[3], row[1]))
 assert [line.split() for line in output.splitlines()[3:]] == [list(map(str, row)) for row in rows], output
+
+# Everyone has a nickname of their own and a shared one, and half of the lines are for other years.
+with open("nicknames.txt", "w") as file:
+    file.writelines(f"Team {at} = Tigers, Club {at}\n" for at in range(2 ** (ROUNDS + 1)))
+entries = [f"nicknamed/{name}.txt" for name in expected]
+assert run("score", "results.txt", *entries, "--nicknames", "nicknames.txt") == output
+assert run("unknown", "results.txt", *entries, "--nicknames", "nicknames.txt") == "No unknown names\n"
+
+listed = run("unknown", "results.txt", *entries)
+assert [" ".join(line.split()) for line in listed.splitlines()[1:]] == [
+    f"Club {entrant} {len(people)} " + " or ".join(f"Team {at}" for at in sorted(could_be))
+    for entrant, (people, could_be) in sorted(unknown.items(), key=lambda row: -len(row[1][0]))
+], listed
