@@ -41,7 +41,8 @@ is scored once, however its path is spelled, but two files with the same text ar
 a blank before you hand it out, or an entry before you hand it in.
 
 The exit code is 0 even if there are queries. It's 1 if an entry couldn't be scored, 2 if the results,
-the command line or the file given to `show` can't be used, and 3 if the output couldn't be written.
+the nicknames, the command line or the file given to `show` can't be used, and 3 if the output couldn't
+be written.
 
 ## Drawing a bracket
 - **A match** is an upright with two lines on one side and the winner's line on the other. Lines can
@@ -91,17 +92,63 @@ A `+` is part of a name, and so is a `#` that ends a word, so `C` is queried whe
 `#`, as in `#2 Java`, is punctuation. A `+` that touches a stroke is read as a stroke, so **put a space
 after a name that ends in one,** as in `Disney+ ___`.
 
+## Nicknames
+A name that isn't a shortening is queried, and sends nobody on, so it can void later picks too:
+
+```
+$ tmp/bracket score examples/results.txt examples/di.txt
+...
+  examples/di.txt:3:20: "Sparty" doesn't fit Michigan or Michigan State
+  examples/di.txt:5:32: "UNC" doesn't fit North Carolina
+  examples/di.txt:5:49: "Zags" doesn't fit Duke or Gonzaga
+  examples/di.txt:1:41: "Zags" has nobody on the two lines that feed it
+```
+
+To mend that without editing anyone's drawing:
+
+1. Run `unknown` on the same files. It lists the names that fit nobody, with the number of entries that
+   have each one, and everyone that it could be.
+   ```
+   $ tmp/bracket unknown examples/results.txt examples/di.txt
+   Name    Entries  Could be
+   Sparty        1  Michigan or Michigan State
+   Zags          1  Duke or Gonzaga
+   ```
+2. Write the ones that you recognize in a file, with the entrant's full name before the `=`, and its
+   nicknames after, between commas. Blank lines are skipped, and so are those that start with `//`.
+   ```
+   Michigan State = Sparty, MSU
+   Gonzaga = Zags
+   ```
+3. Run `unknown` again with `--nicknames FILE`. A name is listed only once both of the lines that feed it
+   hold somebody, so more may turn up, as `UNC` does here. Go on until it prints `No unknown names`, or
+   what's left are mistakes. An entrant's full name is never listed, since that's an impossible pick.
+4. Give the same option to `score` or `show`. With `--nicknames examples/nicknames.txt`, di has no queries.
+
+A nickname has to be written whole, though case, accents and punctuation don't matter, and a seed may go
+with it as with the full name. It counts as an abbreviation, on a winner's line in the results or an
+entry. So it's queried if it also fits the opponent, and won't do on an entrant's starting line.
+
+An entrant may have several lines in the file, and entrants may share a nickname. A line for someone who
+isn't in the draw is ignored, so one file serves every year, but a misspelled name gets no warning. The
+file is refused, with the row, if a line lacks its `=`, name or nickname, if the name is equally two
+entrants', or if a nickname is another entrant's full name. Keep it apart from the entries, or `*.txt`
+will take it for one.
+
 ## What's proved, and what's tested
 The proofs start once a drawing has been read, and stop before anything is printed. They take as given
-how well a name fits an entrant and which part of it is a seed, and they cover the runs that don't
-crash.
+how well a name fits an entrant's, which part of it is a seed, which nicknames each entrant has and
+whether a name is one of them. They cover the runs that don't crash.
 
 Proved:
-- A predicted winner comes from one of the two lines that feed the match. A line with an ambiguous
-  name counts as holding each entrant that it fits.
+- A predicted winner comes from one of the two lines that feed the match, whatever the nicknames. A line
+  with an ambiguous name counts as holding each entrant that it fits.
 - Each name is compared with everyone on those two lines, and picks the one that it fits most closely.
   An abbreviation that fits both entrants picks neither, and a name that fits just one picks that one.
   An entry gets as many queries about names as it has names that pick nobody or several.
+- A nickname fits just as an abbreviation does. Where each feeding line holds one entrant, a nickname
+  that fits just one of them picks that one, and a name that fits both, by nickname or by shortening,
+  picks neither. No nickname breaks a tie between their names, or takes a pick from a name in full.
 - Each winner in the results is the one that the name on that line picks, and a match is still to come
   only if its line is blank. Results are refused just when a name is unclear, or wins before both
   entrants are known.
@@ -133,10 +180,12 @@ Only tested:
   deleted, erased and repeated. Two with stepped byes have each stroke deleted, erased and typed over.
 - How well a name fits, by examples, and against every way to shorten some short names. A few names
   get each kind of seed, and punctuation at every position.
+- Reading the nicknames file, giving each entrant its own, and telling that one is written whole.
+- All that `unknown` lists, by examples, and against a separate count for the contest of 1,024.
 - Reading the files and `--points`, scoring each file once, putting each score and query beside the
   right person, the printed text and the exit codes.
 - Whole contests. Generated ones of up to eight entrants are compared with a model that plays out every
-  ending, and one of 1,024 with a separate scorer.
+  ending, and one of 1,024 with a separate scorer. Both have nicknames.
 
 ## Damage that isn't refused
 A broken drawing is refused, but some damage leaves what reads as a sound drawing of another draw. Then

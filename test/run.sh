@@ -27,6 +27,12 @@ expect_exit 0 "$PROGRAM" score "$examples/results.txt" "$examples"/entries/*.txt
 expect_text out '1  ann        2          8    10'
 expect_text out '"Mich" could be Michigan or Michigan State'
 
+expect_exit 0 "$PROGRAM" unknown "$examples/results.txt" "$examples/di.txt"
+expect_text out 'Sparty        1  Michigan or Michigan State'
+expect_exit 0 "$PROGRAM" score "$examples/results.txt" "$examples/di.txt" \
+  --nicknames "$examples/nicknames.txt"
+expect_text out '1  di         2          8    10'
+
 expect_exit 1 "$PROGRAM" score "$examples/results.txt" "$examples/blank.txt" pat.txt
 expect_text out 'no pick here, or on 4 other lines'
 expect_text out 'pat.txt:1:1: the results have "Michigan" here, not "Ann"'
