@@ -96,4 +96,6 @@
   is skipped. A malformed line is refused even if it's for someone who isn't in the draw. Only the first
   fault is reported.
 - `unknown` spells entrants as the results do. It lists a nickname from the file if its owner isn't on the
-  feeding lines, since entrants may share one, and a full name with another seed than the entrant's.
+  feeding lines, since entrants may share one.
+- A name with another seed than the entrant's isn't its name in full, except before a `=`. So `unknown`
+  lists it, and it may be a nickname.
