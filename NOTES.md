@@ -1,12 +1,14 @@
 # Notes
 
 ## Open questions
-- **May the seed before a `=` be another number than the entrant's,** as `3 Alabama = Bama` for
-  2 Alabama? Taken as yes, since "the seed may differ" and one file serves every year, though on a
-  winner's line it wouldn't fit. The cost is that a line for 21 Jump Street serves 22 Jump Street, in a
-  draw that has only that one.
-- **Should the nicknames file be skipped if `*.txt` puts it among the entries,** as the results are?
-  Taken as no, so it's listed under "Not scored", like any file that isn't a drawing.
+- **Should Remaining count the bonus for an upset whose favorite is already out?** The ticket leaves it
+  out only if the underdog is. But the two can no longer meet, so that bonus can't be won, and rule 5 says
+  that all of the remaining score can. Taken as no: it's left out if either of them has lost. The match's
+  own points still count while the underdog is in.
+- **Should a seed in the margin count for the bonus,** where the names are above the lines? Taken as no,
+  since it isn't in the name (rule 8). So `--upset-bonus` is refused on a draw that has only such seeds.
+- **Which is the seed of `12 Monkeys (3)`?** Taken as 12, as it is when names are compared. To seed a name
+  that starts with a number, write `3 12 Monkeys`.
 
 ## Rules that must always hold
 1. The matches are the ones that the strokes draw. A broken drawing is refused, and never loses an
@@ -28,6 +30,7 @@
     entrant's full name would.
 11. A nickname never picks someone who isn't on one of the two lines that feed the match.
 12. A name that fits both entrants is still queried and earns nothing, whatever nicknames are listed.
+13. Nobody earns a bonus for a match whose winner they didn't pick.
 
 ## Other rules
 - On a line that only Michigan State could have reached, "Michigan" stands for Michigan State.
@@ -81,14 +84,16 @@
   its seed. An entry that has moved that spelling to the other's line is refused.
 - Files are UTF-8. Columns are counted as they look: a wide character takes two, and tabs stop every
   eight.
-- The results file is skipped if it's also among the entries. Two entries whose files have the same
-  name are shown by their paths.
+- The results and the nicknames file are skipped if they're also among the entries. Two entries whose
+  files have the same name are shown by their paths.
 - A link to a file is that file, and the first mention names the person. A missing file has only its
   path to go by, so it's listed twice under "Not scored" if it's also given from the root, or by a link.
 - A bracket with too many rounds for the points to keep doubling (over 57) needs `--points` to be
   scored. `unknown` counts no points, so it takes any bracket.
 - The name before a `=` stands for the entrant whose full name it's closest to, so Peña isn't Pena if
-  both are in the draw. Another seed is overlooked only if the name fits nobody as it is.
+  both are in the draw. Another seed is overlooked only if the name fits nobody as it is. So
+  `3 Alabama = Bama` serves 2 Alabama, and a line for 21 Jump Street serves 22 Jump Street in a draw that
+  has only that one.
 - The nicknames file is read against the results' draw, and with `show` against that file's. A seed on a
   winner's line is compared with the entrant's in the same drawing.
 - A nickname's words can't be run together, and a number in it can't be left out, as if it were a seed.
@@ -99,3 +104,10 @@
   feeding lines, since entrants may share one.
 - A name with another seed than the entrant's isn't its name in full, except before a `=`. So `unknown`
   lists it, and it may be a nickname.
+- For the upset bonus, seeds are compared as numbers, so `08` equals `8`, and `0` is the best. The seeds
+  in an entry's own drawing play no part.
+- An entrant with a bye is on the line that feeds its first real match, even if the entry left the line
+  after `BYE` blank. A bye is never an upset.
+- A bonus is too large if all the points, with a bonus for every match, come to more than 2^63 - 1,
+  whatever the entries call.
+- `--upset-bonus 0` changes no score, but is still refused on a draw with no seeds.
