@@ -132,8 +132,8 @@ entry. So it's queried if it also fits the opponent, and won't do on an entrant'
 An entrant may have several lines in the file, and entrants may share a nickname. A line for someone who
 isn't in the draw is ignored, so one file serves every year, but a misspelled name gets no warning. The
 file is refused, with the row, if a line lacks its `=`, name or nickname, if the name is equally two
-entrants', or if a nickname is another entrant's full name. Keep it apart from the entries, or `*.txt`
-will take it for one.
+entrants', or if a nickname is another entrant's full name. If `*.txt` puts it among the entries, it's
+skipped, as the results are.
 
 ## What's proved, and what's tested
 The proofs start once a drawing has been read, and stop before anything is printed. They take as given

@@ -97,10 +97,9 @@ fn mark(contest: Contest, file: cli.File) -> (Bracket, Marked) {
   (bracket, marked)
 }
 
-// A pattern such as *.txt takes in the results too, which would top the standings.
-fn is_results(file: cli.File, results: cli.File) -> Bool {
+fn is_same_file(entry: cli.File, other: cli.File) -> Bool {
   // If the entry can't be looked at, loading it will say why.
-  io.is_same_file(file.path(), results.path()) catch _ { false }
+  io.is_same_file(entry.path(), other.path()) catch _ { false }
 }
 
 // A file that can't be looked at has only its path to go by. Loading it will say what's wrong.
@@ -144,6 +143,7 @@ data Submission { file: Str, person: Str, bracket: Bracket, marked: Marked }
 fn mark_entries(
   contest: Contest,
   results: cli.File,
+  nicknames_file: cli.File?,
   given: [cli.File],
   accept: fn(Submission),
 ) -> List<Text> {
@@ -151,7 +151,9 @@ fn mark_entries(
   people = standings.people(files.map(file => file.text()))
   var left_out = List<Text>()
   for at, file in files {
-    if is_results(file, results) { continue }
+    // A pattern such as *.txt takes in the results and the nicknames too.
+    if is_same_file(file, results) { continue }
+    if nicknames_file is some(list) and is_same_file(file, list) { continue }
 
     (bracket, marked) = mark(contest, file) catch refusal {
       left_out += refusal.messages
@@ -172,7 +174,7 @@ fn score(results: cli.File, given: [cli.File], options: ScoreOptions) -> Exit {
   points: List<Size>? = if options.points is some(list) { parse_points(list) } else { none }
   contest = set_stakes(load_results(results, options.nicknames), points)
   var entries = List<Entry>(), queries = List<Text>()
-  left_out = mark_entries(contest, results, given, submission => {
+  left_out = mark_entries(contest, results, options.nicknames, given, submission => {
     Submission { file, person, bracket, marked } = submission
     entries.push(Entry { person, score: marked.score })
     queries += report.queries(file, bracket, marked.picks)
@@ -189,7 +191,7 @@ fn list_unknown(results: cli.File, given: [cli.File], options: NameOptions) -> E
   no_points = List<Size>.filled(official.bracket.rounds().max() else 0, 0)
   contest = set_stakes(official, no_points)
   var tally = Tally(contest.results.bracket)
-  left_out = mark_entries(contest, results, given, submission => {
+  left_out = mark_entries(contest, results, options.nicknames, given, submission => {
     tally.add(submission.bracket, submission.marked.picks)
   })
 

@@ -542,6 +542,19 @@ test "unknown lists the names that fit nobody, and then those that nicknames unc
   })
 }
 
+test "the nicknames file is skipped if it's among the entries" with scenarios {
+  command = "{each("score", "unknown")} results.txt --nicknames nicks.txt ann.txt"
+  with_unplayed_contest(() => {
+    for file in ["nicks.txt", "copy.txt"] { write_file(file, "Alabama = Bama\n") }
+    apart = run_command("{command} bo.txt")
+    expect apart.exit_code == 0
+    expect run_command("{command} {each("", "./", "/here/")}nicks.txt bo.txt") == apart
+
+    // Another file with the same text is an entry that can't be read.
+    expect run_command("{command} copy.txt").stdout.contains("Not scored\n  copy.txt: no match")
+  })
+}
+
 test "unknown says if there's nothing to list, and leaves out a bad entry" with scenarios {
   stdout = """
     No unknown names
