@@ -130,6 +130,8 @@ fn is_hash_suffix(rest: [Char]) -> Bool {
 
 pub fn without_seed(text: Str) -> Str { split_seed(text)?.name else text }
 
+pub fn seed_of(name: Str) -> Int? { (try split_seed(name)).seed.parse_digits(10) }
+
 data Seeded { seed: Str, name: Str }
 
 // A seed has one or two digits, and is first, as in "8 Iowa", or last, as in "Iowa (8)".

@@ -18,6 +18,12 @@ test "case, accents, punctuation and seeds aren't needed for a full name" {
   expect fit("Anne", "Ann E") == :abbreviated
 }
 
+test "a seed is read as a number, from before a name or after it" {
+  expect seed_of(each("8 Iowa", "08 Iowa", "(8) Iowa", "#8 Iowa", "8. Iowa", "Iowa (8)")) == 8
+  expect seed_of(each("12 Monkeys", "12 Monkeys (3)", "12 3 Musketeers")) == 12
+  expect seed_of(each("Iowa", "Apollo 13", "76ers", "1860 Munich", "Miami (FL)", "8", "")) is none
+}
+
 test "a number is never shortened" {
   expect fit("Team 1", "Team 12") == :no_fit
   expect fit("1", "16 Siena") == :no_fit

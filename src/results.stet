@@ -1,13 +1,16 @@
 // What has happened in the tournament so far.
 import ./bracket { Bracket, Feeders, Slot }
+import ./names
 import ./picks { Pick }
 
 pub type Results {
   pub readonly bracket: Bracket,
   pub readonly winners: List<Size?>,  // The entrant in each slot, or none for a match to come.
+  pub readonly seeds: List<Int?>,     // The seed in each entrant's name, and none for a match.
   is_out: List<Bool>,                 // This is kept for speed, since every entry asks for it.
 }
   claim @winners.size == @bracket.slots.size and @is_out.size == @winners.size
+  claim @seeds.size == @winners.size
   claim every at in 0..@winners.size { is_as_written(@bracket, @winners, at) }
   claim every entrant in 0..@is_out.size {
     @is_out[entrant]
@@ -46,6 +49,12 @@ pub data Doubtful { slots: List<Size> }
 // Otherwise nobody could tell who has lost.
 pub fn Results.new(take bracket: Bracket) -> Results {
   claim if succeeds { result.bracket == bracket }
+  claim if succeeds {
+    every at, slot in bracket.slots {
+      result.seeds[at] == if slot.feeders is none { names.seed_of(slot.label.text) } else { none }
+    }
+  }
+
   claim succeeds
     == every at in 0..bracket.slots.size { is_clear(bracket, picks.resolve(bracket), at) }
 
@@ -71,7 +80,13 @@ pub fn Results.new(take bracket: Bracket) -> Results {
   }
 
   is_out = find_losers(bracket, winners)
-  Results { bracket, winners, is_out }
+  seeds = bracket.slots.map(slot => if slot.feeders is none {
+    names.seed_of(slot.label.text)
+  } else {
+    none
+  })
+
+  Results { bracket, winners, seeds, is_out }
 }
 
 // A name on a match's line picks one entrant, and so do the two lines that feed it.

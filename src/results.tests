@@ -16,3 +16,7 @@ test "a match can't be won before both of its entrants are known" {
   expect Results(postfix("Ann, Bo, >A, Cy, Di, >, >A")) fails Doubtful { slots: [6] }
   expect Results(postfix("Ann, Bo, >, Cy, Di, >C, >C")) fails Doubtful { slots: [6] }
 }
+
+test "only the entrants' own lines have seeds" {
+  expect Results(postfix("1 Ann, Bo, >2 Bo, Cy (12), >")).seeds == [1, none, none, 12, none]
+}
