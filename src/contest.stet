@@ -6,18 +6,33 @@ import ./names
 import ./picks { Pick }
 import ./results { Results }
 import ./scoring { Score }
-import ./stakes
+import ./stakes { Bonus }
 
-pub type Contest { pub readonly results: Results, pub readonly stakes: List<Size> }
+pub type Contest {
+  pub readonly results: Results,
+  pub readonly stakes: List<Size>,
+  pub readonly bonus: Bonus,
+}
   claim @stakes.size == @results.winners.size
 
-pub fn Contest.new(take results: Results, points_by_round: [Size]?) -> Contest {
-  claim if succeeds { identical(result.results, results) }
+pub fn Contest.new(
+  take results: Results,
+  points_by_round: [Size]?,
+  bonus: Bonus? = none,
+) -> Contest {
+  claim if succeeds {
+    identical(result.results, results) and result.bonus == (bonus else 0)
+  }
+
   claim if succeeds {
     result.stakes == stakes.for_slots(results.bracket, points_by_round)
   }
 
-  Contest { stakes: stakes.for_slots(results.bracket, points_by_round), results }
+  Contest {
+    stakes: stakes.for_slots(results.bracket, points_by_round),
+    bonus: bonus else 0,
+    results,
+  }
 }
 
 // The first place where an entry's draw differs from the results'.
@@ -35,18 +50,21 @@ pub fn Contest.mark(self, entry: Bracket) -> Marked {
   spec lines = range_list(0, entry.slots.size)
   claim if succeeds { result.picks == picks.resolve(entry) }
   claim if succeeds {
-    result.score.points == lines.sum(at => scoring.won(@results, at, result.picks[at], @stakes[at]))
+    result.score.points
+      == lines.sum(at => scoring.won(@results, at, result.picks[at], @stakes[at]))
+        + lines.sum(at => scoring.bonus_won(@results, at, result.picks, @bonus))
   }
 
   claim if succeeds {
     result.score.remaining
       == lines.sum(at => scoring.open(@results, at, result.picks[at], @stakes[at]))
+        + lines.sum(at => scoring.bonus_open(@results, at, result.picks, @bonus))
   }
 
   // A line that's queried or blank earns nothing, now or later.
   claim if succeeds {
     result.score.points + result.score.remaining
-      <= lines.sum(at => if result.picks[at] is :clear(_) { @stakes[at] } else { 0 })
+      <= lines.sum(at => if result.picks[at] is :clear(_) { @stakes[at] + @bonus } else { 0 })
   }
 
   // Some ending of the tournament gives the whole remaining score, and none gives more.
@@ -74,7 +92,7 @@ pub fn Contest.mark(self, entry: Bracket) -> Marked {
   }
 
   readings = picks.resolve(entry)
-  score = scoring.score(@results, readings, @stakes)
+  score = scoring.score(@results, readings, @stakes, @bonus)
   prove every at in 0..readings.size {
     picks.comes_from_a_feeder(@results.bracket, readings, at)
   } by {

@@ -133,3 +133,11 @@ pub fn Results.is_still_in(self, entrant: Size) -> Bool {
 
   not @is_out[entrant]
 }
+
+// Whether the entrant is on one of the two lines that feed this slot.
+pub fn Results.has_reached(self, entrant: Size, at: Size) -> Bool {
+  require at < @winners.size
+
+  feeders = @bracket.slots[at].feeders else return false
+  @winners[feeders.first] == entrant or @winners[feeders.second] == entrant
+}

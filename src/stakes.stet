@@ -1,6 +1,9 @@
 // What each match is worth.
 import ./bracket { Bracket }
 
+// What a called upset earns, on top of the match's points.
+pub type Bonus = Int where it >= 0
+
 pub type StakesError = wrong_count(rounds: Int) | too_large
 
 // Returns the points for each slot, which are 0 for an entrant. With no `by_round`, they start at 1
