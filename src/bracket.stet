@@ -79,6 +79,8 @@ pub fn Bracket.add_match(edit self, feeders: Feeders, take winner: Label) -> Siz
 
 pub fn Bracket.name(self, entrant: Size) -> Str { @slots[entrant].label.text }
 
+pub fn Bracket.match_count(self) -> Int { @slots.count(slot => slot.feeders is not none) }
+
 // Returns each slot's round, which is 0 for an entrant. Rounds are counted back from the final, so
 // both of the matches that feed it are semifinals, whatever byes led to them.
 pub fn Bracket.rounds(self) -> List<Int> {

@@ -28,11 +28,9 @@ pub fn Contest.new(
     result.stakes == stakes.for_slots(results.bracket, points_by_round)
   }
 
-  Contest {
-    stakes: stakes.for_slots(results.bracket, points_by_round),
-    bonus: bonus else 0,
-    results,
-  }
+  by_slot = stakes.for_slots(results.bracket, points_by_round)
+  if bonus is some(amount) { stakes.check_bonus(results, by_slot, amount) }
+  Contest { results, stakes: by_slot, bonus: bonus else 0 }
 }
 
 // The first place where an entry's draw differs from the results'.

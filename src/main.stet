@@ -8,6 +8,7 @@ import ./drawing
 import ./nicknames
 import ./report
 import ./results { Results }
+import ./stakes { Bonus }
 import ./standings { Entry }
 import ./unknown { Tally }
 
@@ -21,6 +22,7 @@ type Entries = List<cli.File> where it.size > 0
 
 data ScoreOptions {
   points: Text?,  // what a match is worth in each round, as in 1,2,3,5 (default: 1, then doubling)
+  upset_bonus: Text?,  // extra points for calling an upset, with both entrants right
   nicknames: cli.File?,  // other names for the entrants, in lines such as Alabama = Bama, Tide
 }
 
@@ -29,7 +31,11 @@ data NameOptions {
 }
 
 Command is cli.Cli
-ScoreOptions is cli.Cli { points as "--points LIST", nicknames as "--nicknames FILE" }
+
+ScoreOptions is cli.Cli {
+  points as "--points LIST", upset_bonus as "--upset-bonus N", nicknames as "--nicknames FILE"
+}
+
 NameOptions is cli.Cli { nicknames as "--nicknames FILE" }
 
 table Exit       | code: u8 {
@@ -76,6 +82,14 @@ fn parse_points(list: Str) -> List<Size> {
 
 fn whole_number(text: Str) -> Size? { Size.of(try text.parse_digits(10)) }
 
+fn parse_bonus(text: Str) -> Bonus {
+  if text.is_empty() or not text.bytes.all(c => c.is_digit()) {
+    fail Refusal { messages: ["--upset-bonus needs a whole number, 0 or more"] }
+  }
+
+  text.parse_digits(10) else fail Refusal { messages: [report.bad_stakes(:bonus_too_large)] }
+}
+
 fn load_results(file: cli.File, nicknames_file: cli.File?) -> Results {
   bracket = load(file, nicknames_file)
   Results(bracket) catch doubtful {
@@ -83,8 +97,8 @@ fn load_results(file: cli.File, nicknames_file: cli.File?) -> Results {
   }
 }
 
-fn set_stakes(take results: Results, points: [Size]?) -> Contest {
-  Contest(results, points) catch e { fail Refusal { messages: [report.bad_stakes(e)] } }
+fn set_stakes(take results: Results, points: [Size]?, bonus: Bonus?) -> Contest {
+  Contest(results, points, bonus) catch e { fail Refusal { messages: [report.bad_stakes(e)] } }
 }
 
 fn mark(contest: Contest, file: cli.File) -> (Bracket, Marked) {
@@ -172,7 +186,8 @@ fn exit_for(left_out: [Text]) -> Exit {
 
 fn score(results: cli.File, given: [cli.File], options: ScoreOptions) -> Exit {
   points: List<Size>? = if options.points is some(list) { parse_points(list) } else { none }
-  contest = set_stakes(load_results(results, options.nicknames), points)
+  bonus: Bonus? = if options.upset_bonus is some(text) { parse_bonus(text) } else { none }
+  contest = set_stakes(load_results(results, options.nicknames), points, bonus)
   var entries = List<Entry>(), queries = List<Text>()
   left_out = mark_entries(contest, results, options.nicknames, given, submission => {
     Submission { file, person, bracket, marked } = submission
@@ -189,7 +204,7 @@ fn list_unknown(results: cli.File, given: [cli.File], options: NameOptions) -> E
   // No points are at stake, so a bracket can't have too many rounds for them.
   official = load_results(results, options.nicknames)
   no_points = List<Size>.filled(official.bracket.rounds().max() else 0, 0)
-  contest = set_stakes(official, no_points)
+  contest = set_stakes(official, no_points, none)
   var tally = Tally(contest.results.bracket)
   left_out = mark_entries(contest, results, options.nicknames, given, submission => {
     tally.add(submission.bracket, submission.marked.picks)

@@ -42,7 +42,7 @@ pub fn leaderboard(
 }
 
 fn progress(results: Results) -> Text {
-  match_count = results.bracket.slots.count(slot => slot.feeders is not none)
+  match_count = results.bracket.match_count()
   to_come = results.winners.count(winner => winner is none)
   "{(match_count - to_come).with_commas()} of {match_count.with_noun("match", "matches")} played"
 }
@@ -171,5 +171,7 @@ pub fn bad_stakes(problem: StakesError) -> Text {
     :wrong_count(rounds) =>
       "--points needs {rounds.with_noun("number", "numbers")}, one for each round"
     :too_large => "the points are too large to add up. Choose smaller ones with --points"
+    :bonus_too_large => "--upset-bonus is too large to add up"
+    :no_seeds => "--upset-bonus needs seeds, as in 12 Yale, and no name in the results has one"
   }
 }

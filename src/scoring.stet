@@ -26,8 +26,7 @@ pub fn score(results: Results, picks: [Pick], stakes: [Size], bonus: Bonus = 0) 
     result.remaining == 0
   }
 
-  claim result.points + result.remaining
-    <= stakes.sum() + bonus * results.bracket.slots.count(slot => slot.feeders is not none)
+  claim result.points + result.remaining <= stakes.sum() + bonus * results.bracket.match_count()
 
   var total = Score {}
   for at, pick in picks {

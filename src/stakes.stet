@@ -1,10 +1,11 @@
 // What each match is worth.
 import ./bracket { Bracket }
+import ./results { Results }
 
 // What a called upset earns, on top of the match's points.
 pub type Bonus = Int where it >= 0
 
-pub type StakesError = wrong_count(rounds: Int) | too_large
+pub type StakesError = wrong_count(rounds: Int) | too_large | bonus_too_large | no_seeds
 
 // Returns the points for each slot, which are 0 for an entrant. With no `by_round`, they start at 1
 // and double in each round. Their total fits in an Int, and so every score does.
@@ -49,4 +50,18 @@ fn for_round(round: Int, by_round: [Size]?) -> Size? {
   if round == 0 { return 0 }
   if by_round is some(given) { return given[round - 1] }
   Size.of(try 2.checked_pow(round - 1))
+}
+
+// A bonus needs a seed to go by. If every match earned it, the total would still fit in an Int.
+pub fn check_bonus(results: Results, stakes: [Size], bonus: Bonus) {
+  claim succeeds
+    == (results.seeds.any(seed => seed is not none)
+      and stakes.sum() + bonus * results.bracket.match_count() <= Int.max_value())
+
+  if results.seeds.all(seed => seed is none) { fail StakesError.no_seeds }
+
+  var total = bonus.checked_mul(results.bracket.match_count()) else fail StakesError.bonus_too_large
+  for stake in stakes {
+    total = total.checked_add(stake) else fail StakesError.bonus_too_large
+  }
 }

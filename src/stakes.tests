@@ -27,3 +27,12 @@ test "points whose total would overflow are refused" {
   expect for_slots(postfix("A" + ", B, >".repeat(127)), List.filled(127, 1 << 56)) succeeds
   expect for_slots(postfix("A" + ", B, >".repeat(128)), List.filled(128, 1 << 56)) fails :too_large
 }
+
+test "a bonus is refused if the total could overflow, or nobody has a seed" {
+  results = Results(postfix("1 A, B, >, C, >"))
+  largest = (Int.max_value() - 3) / 2
+  expect check_bonus(results, [0, 0, 1, 0, 2], largest) succeeds
+  expect check_bonus(results, [0, 0, 2, 0, 2], largest) fails :bonus_too_large
+  expect check_bonus(results, [0, 0, 0, 0, 0], Int.max_value()) fails :bonus_too_large
+  expect check_bonus(Results(postfix("A, B, >1 A")), [0, 0, 1], 0) fails :no_seeds
+}
