@@ -1,7 +1,7 @@
 #!/usr/bin/env python3
 # Scores a large two-sided contest with the built program, $PROGRAM, and compares the standings with
-# ones that are worked out here. It does that again with nicknames, and lists the unknown names.
-# The arguments are the number of rounds and the number of people.
+# ones that are worked out here. It does that again with an upset bonus, and with nicknames, and lists
+# the unknown names. The arguments are the number of rounds and the number of people.
 import os
 import random
 import subprocess
@@ -9,6 +9,7 @@ import sys
 
 ROUNDS, PEOPLE = map(int, sys.argv[1:]) if sys.argv[1:] else (10, 30)
 WIDTH = 14
+BONUS = 7
 rng = random.Random(1)
 
 
@@ -23,10 +24,11 @@ def play(rounds_filled, favorite):
     return rounds
 
 
-def draw(rounds, is_bare, is_seeded, nicknamed):
+def draw(rounds, is_bare, is_seeded, nicknamed, seeds):
     """Draws with dashes and pluses, or with underscores, bare corners and a short stem. If there are
     seeds, they're in the margins, and the entrants' names are above their lines. Winners who
-    are in `nicknamed` are written by their nicknames."""
+    are in `nicknamed` are written by their nicknames. Entrants who are in `seeds` have theirs in
+    their names."""
 
     def winner(entrant):
         return "" if entrant is None else f"Club {entrant}" if entrant in nicknamed else f"T{entrant}"
@@ -39,6 +41,8 @@ def draw(rounds, is_bare, is_seeded, nicknamed):
         for at, entrant in enumerate(entrants):
             row = 1 + 2**number + (at % half) * 2 ** (number + 1)
             name = winner(entrant) if number else f"Team {entrant}"
+            if number == 0 and entrant in seeds:
+                name = f"{seeds[entrant]} {name}"
             is_left = at < half
             start = number * WIDTH + 1 if is_left else 2 * middle - (number + 1) * WIDTH + 1
             canvas[row][start : start + WIDTH - 1] = name.center(WIDTH - 1, "_" if is_bare else "-")
@@ -61,9 +65,9 @@ def draw(rounds, is_bare, is_seeded, nicknamed):
     return "".join("".join(row).rstrip() + "\n" for row in canvas)
 
 
-def save(name, rounds, is_bare, is_seeded=False, nicknamed=()):
+def save(name, rounds, is_bare, is_seeded=False, nicknamed=(), seeds=()):
     with open(name, "w") as file:
-        file.write(draw(rounds, is_bare, is_seeded, nicknamed))
+        file.write(draw(rounds, is_bare, is_seeded, nicknamed, seeds))
 
 
 def run(*arguments):
@@ -82,12 +86,40 @@ def unknown_lines(rounds, nicknamed, number, at):
         yield rounds[number][at], pair
 
 
+def bonuses(picks):
+    """Returns the number of called upsets that have happened, and the number that still can."""
+    happened = possible = 0
+    for number in range(1, ROUNDS + 1):
+        for at, pick in enumerate(picks[number]):
+            pair = set(picks[number - 1][2 * at : 2 * at + 2])
+            (opponent,) = pair - {pick}
+            if seeds.get(pick, 100) <= seeds.get(opponent, 100):
+                continue
+            if number > played:
+                possible += pair <= still_in
+            elif pick == results[number][at]:
+                happened += pair == set(results[number - 1][2 * at : 2 * at + 2])
+    return happened, possible
+
+
+def check_standings(output, scores):
+    rows = []
+    for name, (points, remaining) in scores.items():
+        rank = 1 + sum(other > points for other, _ in scores.values())
+        rows.append((rank, name, points, remaining, points + remaining))
+    rows.sort(key=lambda row: (row[0], -row[3], row[1]))
+    assert [line.split() for line in output.splitlines()[3:]] == [list(map(str, row)) for row in rows], output
+
+
 played = ROUNDS // 2
 results = play(played, 0.9)
 save("results.txt", results, is_bare=True)
+still_in = set(results[played])
+seeds = {entrant: 1 + entrant * 7 % 12 for entrant in results[0] if entrant % 5}
+save("seeded.txt", results, is_bare=True, seeds=seeds)
 
 os.mkdir("nicknamed")
-expected, unknown = {}, {}
+expected, with_bonus, unknown = {}, {}, {}
 for person in range(PEOPLE):
     picks = play(ROUNDS, 0.8)
     save(f"p{person}.txt", picks, is_bare=person % 2 == 1, is_seeded=person % 3 == 2)
@@ -102,17 +134,16 @@ for person in range(PEOPLE):
         for pick, winner in zip(picks[number], results[number]):
             if pick == winner:
                 points += 2 ** (number - 1)
-            elif winner is None and pick in results[played]:
+            elif winner is None and pick in still_in:
                 remaining += 2 ** (number - 1)
     expected[f"p{person}"] = (points, remaining)
+    happened, possible = bonuses(picks)
+    with_bonus[f"p{person}"] = (points + BONUS * happened, remaining + BONUS * possible)
 
-output = run("score", "results.txt", *(f"{name}.txt" for name in expected))
-rows = []
-for name, (points, remaining) in expected.items():
-    rank = 1 + sum(other > points for other, _ in expected.values())
-    rows.append((rank, name, points, remaining, points + remaining))
-rows.sort(key=lambda row: (row[0], -row[3], row[1]))
-assert [line.split() for line in output.splitlines()[3:]] == [list(map(str, row)) for row in rows], output
+entries = [f"{name}.txt" for name in expected]
+output = run("score", "results.txt", *entries)
+check_standings(output, expected)
+check_standings(run("score", "seeded.txt", *entries, "--upset-bonus", str(BONUS)), with_bonus)
 
 # Everyone has a nickname of their own and a shared one, and half of the lines are for other years.
 with open("nicknames.txt", "w") as file:
