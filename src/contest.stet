@@ -28,6 +28,12 @@ pub fn Contest.new(
     result.stakes == stakes.for_slots(results.bracket, points_by_round)
   }
 
+  // A bonus is taken only if there's a seed to go by, and room to add it to every match.
+  claim if succeeds and bonus is some(amount) {
+    results.seeds.any(seed => seed is not none)
+      and result.stakes.sum() + amount * results.bracket.match_count() <= Int.max_value()
+  }
+
   by_slot = stakes.for_slots(results.bracket, points_by_round)
   if bonus is some(amount) { stakes.check_bonus(results, by_slot, amount) }
   Contest { results, stakes: by_slot, bonus: bonus else 0 }
@@ -65,11 +71,27 @@ pub fn Contest.mark(self, entry: Bracket) -> Marked {
       <= lines.sum(at => if result.picks[at] is :clear(_) { @stakes[at] + @bonus } else { 0 })
   }
 
+  // Nobody earns anything, even a bonus, for a match whose winner they didn't pick.
+  claim if succeeds {
+    result.score.points <= lines.sum(at => {
+      is_picked = @results.winners[at] is some(winner) and result.picks[at] == :clear(winner)
+      if is_picked { @stakes[at] + @bonus } else { 0 }
+    })
+  }
+
+  // With no bonus, only the matches' points count.
+  claim if succeeds and @bonus == 0 {
+    result.score.points == lines.sum(at => scoring.won(@results, at, result.picks[at], @stakes[at]))
+      and result.score.remaining
+        == lines.sum(at => scoring.open(@results, at, result.picks[at], @stakes[at]))
+  }
+
   // Some ending of the tournament gives the whole remaining score, and none gives more.
   claim if succeeds {
     ending = endings.best_ending(@results, result.picks)
     endings.is_ending(@results, ending)
       and endings.final_points(ending, result.picks, @stakes)
+          + endings.final_bonuses(@results, ending, result.picks, @bonus)
         == result.score.points + result.score.remaining
   }
 
@@ -77,6 +99,7 @@ pub fn Contest.mark(self, entry: Bracket) -> Marked {
     every ending: List<Int> {
       if endings.is_ending(@results, ending) {
         endings.final_points(ending, result.picks, @stakes)
+            + endings.final_bonuses(@results, ending, result.picks, @bonus)
           <= result.score.points + result.score.remaining
       }
     }
@@ -98,12 +121,16 @@ pub fn Contest.mark(self, entry: Bracket) -> Marked {
   }
 
   proof endings.all_can_be_won(@results, readings, @stakes)
+  proof endings.all_bonuses_can_be_won(@results, readings, @bonus)
   prove every ending: List<Int> {
     if endings.is_ending(@results, ending) {
-      endings.final_points(ending, readings, @stakes) <= score.points + score.remaining
+      endings.final_points(ending, readings, @stakes)
+          + endings.final_bonuses(@results, ending, readings, @bonus)
+        <= score.points + score.remaining
     }
   } by {
     endings.no_more_can_be_won(@results, readings, @stakes, ending)
+    endings.no_more_bonuses_can_be_won(@results, readings, @bonus, ending)
   }
 
   Marked { score, picks: readings }

@@ -3,6 +3,8 @@ import ./bracket { Bracket }
 import ./picks { Pick }
 import ./results { Results }
 import ./scoring
+import ./stakes { Bonus }
+import ./upsets
 
 // An ending is a way for the tournament to finish. It gives the entrant in every slot.
 pub spec fn is_ending(results: Results, ending: [Int]) -> Bool {
@@ -23,6 +25,25 @@ pub spec fn final_points(ending: [Int], readings: [Pick], stakes: [Size]) -> Int
 }
 
 spec fn is_right(pick: Pick, winner: Int) -> Bool { pick is :clear(entrant) and entrant == winner }
+
+pub spec fn final_bonuses(results: Results, ending: [Int], readings: [Pick], bonus: Int) -> Int {
+  range_list(0, readings.size)
+    .sum(at => if upset_happens(results, ending, readings, at) { bonus } else { 0 })
+}
+
+// The entry calls an upset in this match, the favorite reaches it, and the underdog wins it.
+spec fn upset_happens(results: Results, ending: [Int], readings: [Pick], at: Int) -> Bool {
+  feeders = results.bracket.slots[at].feeders else return false
+  is_right(readings[at], ending[at]) and any favorite: Size {
+    upsets.calls_upset(results, readings, at, favorite)
+      and (ending[feeders.first] == favorite or ending[feeders.second] == favorite)
+  }
+}
+
+spec fn bonuses_won_and_open(results: Results, readings: [Pick], bonus: Int) -> Int {
+  range_list(0, readings.size).sum(at => scoring.bonus_won(results, at, readings, bonus))
+    + range_list(0, readings.size).sum(at => scoring.bonus_open(results, at, readings, bonus))
+}
 
 spec fn points_and_remaining(results: Results, readings: [Pick], stakes: [Size]) -> Int {
   range_list(0, readings.size).sum(at => scoring.won(results, at, readings[at], stakes[at]))
@@ -101,6 +122,97 @@ pub proof fn no_more_can_be_won(results: Results, readings: [Pick], stakes: [Siz
   }
 }
 
+// The same ending gives all of the bonuses too, since each favorite is a pick on a feeding line.
+pub proof fn all_bonuses_can_be_won(results: Results, readings: [Pick], bonus: Bonus) {
+  require readings.size == results.winners.size
+  require every at in 0..readings.size { picks.comes_from_a_feeder(results.bracket, readings, at) }
+
+  spec ending = best_ending(results, readings)
+
+  require is_ending(results, ending)
+
+  claim final_bonuses(results, ending, readings, bonus)
+    == bonuses_won_and_open(results, readings, bonus)
+
+  prove every at in 0..readings.size {
+    (if upset_happens(results, ending, readings, at) { bonus } else { 0 })
+      == scoring.bonus_won(results, at, readings, bonus)
+        + scoring.bonus_open(results, at, readings, bonus)
+  } by {
+    happened_or_can_happen(results, readings, bonus, ending, at)
+    if results.winners[at] is none and results.bracket.slots[at].feeders is some(feeders) {
+      pick_comes_true(results, readings, at)
+      pick_comes_true(results, readings, feeders.first)
+      pick_comes_true(results, readings, feeders.second)
+    }
+  }
+}
+
+pub proof fn no_more_bonuses_can_be_won(
+  results: Results,
+  readings: [Pick],
+  bonus: Bonus,
+  ending: [Int],
+) {
+  require readings.size == results.winners.size and is_ending(results, ending)
+
+  claim final_bonuses(results, ending, readings, bonus)
+    <= bonuses_won_and_open(results, readings, bonus)
+
+  prove every at in 0..readings.size {
+    (if upset_happens(results, ending, readings, at) { bonus } else { 0 })
+      <= scoring.bonus_won(results, at, readings, bonus)
+        + scoring.bonus_open(results, at, readings, bonus)
+  } by {
+    happened_or_can_happen(results, readings, bonus, ending, at)
+  }
+}
+
+// A played match's bonus is settled. One to come can be earned only if it's still open.
+proof fn happened_or_can_happen(
+  results: Results,
+  readings: [Pick],
+  bonus: Bonus,
+  ending: [Int],
+  at: Size,
+) {
+  require readings.size == results.winners.size and at < readings.size
+  require is_ending(results, ending)
+
+  spec earned = if upset_happens(results, ending, readings, at) { bonus } else { 0 }
+  claim if results.winners[at] is none {
+    earned <= scoring.bonus_open(results, at, readings, bonus)
+  } else {
+    earned == scoring.bonus_won(results, at, readings, bonus)
+  }
+
+  if results.winners[at] is none and results.bracket.slots[at].feeders is some(feeders) {
+    prove every entrant: Size {
+      if results.has_lost(entrant) {
+        ending[feeders.first] != entrant and ending[feeders.second] != entrant
+      }
+    } by {
+      loser_reaches_nothing(results, ending, entrant, feeders.first, at)
+      loser_reaches_nothing(results, ending, entrant, feeders.second, at)
+    }
+  }
+}
+
+proof fn pick_comes_true(results: Results, readings: [Pick], at: Size) {
+  require at < readings.size and readings.size == results.winners.size
+  require every line in 0..readings.size {
+    picks.comes_from_a_feeder(results.bracket, readings, line)
+  }
+
+  claim if readings[at] is :clear(entrant) and not results.has_lost(entrant) {
+    best_ending(results, readings)[at] == entrant
+  }
+
+  if readings[at] is :clear(entrant) and not results.has_lost(entrant) {
+    wanted_entrant_wins(results, readings, entrant, at)
+  }
+}
+
 // A pick comes from a feeder, so an entrant who hasn't lost can win every match on the way to it.
 proof fn wanted_entrant_wins(results: Results, readings: [Pick], entrant: Size, at: Size) {
   require at < readings.size and readings.size == results.winners.size
@@ -156,6 +268,32 @@ proof fn loser_wins_nothing(results: Results, ending: [Int], entrant: Size, at: 
       } else {
         goes_on(results, ending, from, at)
       }
+    }
+  }
+}
+
+// Nor can an entrant who has lost be on a line that feeds a match to come.
+proof fn loser_reaches_nothing(
+  results: Results,
+  ending: [Int],
+  entrant: Size,
+  line: Size,
+  at: Size,
+) {
+  require is_ending(results, ending) and line < ending.size and results.bracket.next[line] == at
+  require results.has_lost(entrant) and results.winners[at] is none
+
+  claim ending[line] != entrant
+
+  loser_wins_nothing(results, ending, entrant, at)
+  if ending[line] == entrant {
+    prove every from in 0..ending.size {
+      if results.winners[from] == entrant and from != line {
+        results.bracket.next[from] is some(later) and ending[later] == entrant
+      }
+    } by {
+      if line < from { goes_on(results, ending, line, from) }
+      if from < line { goes_on(results, ending, from, line) }
     }
   }
 }

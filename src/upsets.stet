@@ -21,6 +21,7 @@ pub fn favorite_called_against(results: Results, picks: [Pick], at: Size) -> Siz
 
 // The underdog is on the match's line, and it and the favorite are on the two lines that feed it.
 pub spec fn calls_upset(results: Results, picks: [Pick], at: Int, favorite: Size) -> Bool {
+  if not 0 <= at < min(picks.size, results.bracket.slots.size) { return false }
   feeders = results.bracket.slots[at].feeders else return false
   :clear(underdog) = picks[at] else return false
   (first, second) = (picks[feeders.first], picks[feeders.second])
