@@ -141,7 +141,6 @@ pub proof fn all_bonuses_can_be_won(results: Results, readings: [Pick], bonus: B
   } by {
     happened_or_can_happen(results, readings, bonus, ending, at)
     if results.winners[at] is none and results.bracket.slots[at].feeders is some(feeders) {
-      pick_comes_true(results, readings, at)
       pick_comes_true(results, readings, feeders.first)
       pick_comes_true(results, readings, feeders.second)
     }
