@@ -135,10 +135,55 @@ file is refused, with the row, if a line lacks its `=`, name or nickname, if the
 entrants', or if a nickname is another entrant's full name. If `*.txt` puts it among the entries, it's
 skipped, as the results are.
 
+## A bonus for calling an upset
+To reward a bold pick, give `score` the option `--upset-bonus N`. A match is an *upset* if its winner has a
+larger seed number than its loser. An entrant with no seed ranks below every seeded one. Equal seeds, or
+two entrants with none, make no upset.
+
+An entry *calls* an upset if it has the underdog on a match's line, and the underdog and the favorite on
+the two lines that feed it, with none of the three queried or blank. This is examples/seeded/cy.txt, which
+calls Yale over Auburn, and Yale over Duke:
+
+```
+5 Auburn ---+
+            +- Yale ----+
+12 Yale ----+           |
+                        +- Yale ----
+4 Duke -----+           |
+            +- Duke ----+
+13 Vermont -+
+```
+
+- If those two meet and the underdog wins, the entry earns N on top of the match's points, in any round.
+  If the underdog beats somebody else there, it earns only the match's points.
+- *Remaining* gains N for each called upset in a match still to come, as long as the two can still meet.
+  Once **either the underdog or the favorite** is out, that bonus can't be won, and isn't counted.
+- Bonuses go into *Points*, *Remaining* and *Best*, and count for rank.
+
+So once Yale and Duke have reached the final, cy has 1 + 3 and 1, and can still win 2 + 3:
+
+```
+$ tmp/bracket score examples/seeded/results.txt examples/seeded/*.txt --upset-bonus 3
+2 of 3 matches played
+
+Rank  Name  Points  Remaining  Best
+   1  cy         5          5    10
+   2  bo         4          2     6
+   3  ann        1          2     3
+```
+
+The seeds are those in the names on the results' starting lines: one or two digits, as in `12 Yale` or
+`Yale (12)`. A number in the margin isn't in the name, and nor is one that's three blanks or more away from
+it. A name that starts with such a number, as 21 Jump Street does, is taken to have that seed. **Run `show`
+on the results, and check that each name has its seed.**
+
+N is a whole number, 0 or more. Anything else is refused with exit code 2, as is a bonus that's too large
+to add up, or the option on a draw in which nobody has a seed.
+
 ## What's proved, and what's tested
 The proofs start once a drawing has been read, and stop before anything is printed. They take as given
-how well a name fits an entrant's, which part of it is a seed, which nicknames each entrant has and
-whether a name is one of them. They cover the runs that don't crash.
+how well a name fits an entrant's, which part of it is a seed and what number that is, which nicknames
+each entrant has and whether a name is one of them. They cover the runs that don't crash.
 
 Proved:
 - A predicted winner comes from one of the two lines that feed the match, whatever the nicknames. A line
@@ -155,12 +200,17 @@ Proved:
 - An entry is scored just when it has the results' matches, each entrant's name is there in full, and
   no exact name, with its seed or without, has moved to another entrant's line. Two names that differ
   only in accents or punctuation can still change places if both are misspelled.
-- Its score is the sum of the points for the matches whose winner it clearly picked. So a queried or
-  blank pick earns nothing, now or later.
+- Its score is the sum of the points for the matches whose winner it clearly picked, and a bonus for
+  each upset that it called, by the results' seeds, and that happened between those two. So a queried or
+  blank pick earns nothing, now or later, and nobody earns a bonus for a match whose winner they didn't
+  pick.
 - The remaining score is the sum for the unplayed matches whose pick hasn't lost a match in the
-  results. So it never includes an entrant who has lost.
-- There's always a way for the tournament to end that gives a person the whole remaining score, and
-  none gives more.
+  results, and a bonus for each of those that's a called upset whose favorite hasn't lost either. So it
+  never includes an entrant who has lost.
+- With no bonus, or one of 0, both scores are just the matches' points.
+- A bonus is accepted only if an entrant has a seed, and the total can't overflow.
+- There's always a way for the tournament to end that gives a person the whole remaining score, with
+  its bonuses, and none gives more.
 - A match is worth the points for its round, which is one before that of the match that it feeds.
 - Every score that's passed to the ranking is ranked once, and nobody is listed below someone with
   fewer points.
@@ -182,10 +232,10 @@ Only tested:
   get each kind of seed, and punctuation at every position.
 - Reading the nicknames file, giving each entrant its own, and telling that one is written whole.
 - All that `unknown` lists, by examples, and against a separate count for the contest of 1,024.
-- Reading the files and `--points`, scoring each file once, putting each score and query beside the
-  right person, the printed text and the exit codes.
+- Reading the files, `--points`, `--upset-bonus` and the number in a seed, scoring each file once, putting
+  each score and query beside the right person, the printed text and the exit codes.
 - Whole contests. Generated ones of up to eight entrants are compared with a model that plays out every
-  ending, and one of 1,024 with a separate scorer. Both have nicknames.
+  ending, and one of 1,024 with a separate scorer. Both have nicknames, and an upset bonus.
 
 ## Damage that isn't refused
 A broken drawing is refused, but some damage leaves what reads as a sound drawing of another draw. Then

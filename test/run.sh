@@ -33,6 +33,9 @@ expect_exit 0 "$PROGRAM" score "$examples/results.txt" "$examples/di.txt" \
   --nicknames "$examples/nicknames.txt"
 expect_text out '1  di         2          8    10'
 
+expect_exit 0 "$PROGRAM" score "$examples/seeded/results.txt" "$examples"/seeded/*.txt --upset-bonus 3
+expect_text out '1  cy         5          5    10'
+
 expect_exit 1 "$PROGRAM" score "$examples/results.txt" "$examples/blank.txt" pat.txt
 expect_text out 'no pick here, or on 4 other lines'
 expect_text out 'pat.txt:1:1: the results have "Michigan" here, not "Ann"'
