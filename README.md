@@ -181,39 +181,48 @@ N is a whole number, 0 or more. Anything else is refused with exit code 2, as is
 to add up, or the option on a draw in which nobody has a seed.
 
 ## What's proved, and what's tested
-The proofs start once a drawing has been read, and stop before anything is printed. They take as given
-how well a name fits an entrant's, which part of it is a seed and what number that is, which nicknames
-each entrant has and whether a name is one of them. They cover the runs that don't crash.
+The proofs start once a drawing has been read, and stop before anything is printed. So **a name that's
+missed or misread can still give a wrong score.** Below, a line's name is the one that was read there, and
+a line is blank if none was.
 
-Proved:
+The proofs also rely on these, which are only tested:
+- how well a name fits an entrant's, and whether two names are spelled exactly alike
+- which part of a name is its seed, and what number that is
+- which nicknames each entrant has, and whether a name is one of them
+
+They cover the runs that don't crash.
+
+Proved about picks:
 - A predicted winner comes from one of the two lines that feed the match, whatever the nicknames. A line
   with an ambiguous name counts as holding each entrant that it fits.
-- Each name is compared with everyone on those two lines, and picks the one that it fits most closely.
-  An abbreviation that fits both entrants picks neither, and a name that fits just one picks that one.
-  An entry gets as many queries about names as it has names that pick nobody or several.
-- A nickname fits just as an abbreviation does. Where each feeding line holds one entrant, a nickname
-  that fits just one of them picks that one, and a name that fits both, by nickname or by shortening,
-  picks neither. No nickname breaks a tie between their names, or takes a pick from a name in full.
-- Each winner in the results is the one that the name on that line picks, and a match is still to come
-  only if its line is blank. Results are refused just when a name is unclear, or wins before both
-  entrants are known.
-- An entry is scored just when it has the results' matches, each entrant's name is there in full, and
-  no exact name, with its seed or without, has moved to another entrant's line. Two names that differ
-  only in accents or punctuation can still change places if both are misspelled.
-- Its score is the sum of the points for the matches whose winner it clearly picked, and a bonus for
-  each upset that it called, by the results' seeds, and that happened between those two. So a queried or
-  blank pick earns nothing, now or later, and nobody earns a bonus for a match whose winner they didn't
-  pick.
-- The remaining score is the sum for the unplayed matches whose pick hasn't lost a match in the
-  results, and a bonus for each of those that's a called upset whose favorite hasn't lost either. So it
-  never includes an entrant who has lost.
+- A name picks whoever it fits most closely on those two lines. An abbreviation that fits both entrants
+  picks neither, and a name that fits just one picks that one.
+- An entry gets as many queries about names as it has names that pick nobody or several.
+- A nickname counts as an abbreviation. Between two entrants, one that fits just one of them picks that
+  one, and a name that's short for both, or a nickname of both, or one of each, picks neither. A nickname
+  never breaks a tie between their names, or takes a pick from a name in full.
+
+Proved about the results and the entries:
+- Each winner in the results is the one that the name on that line picks. A match is still to come only if
+  its line is blank.
+- Results that have been read are refused just when a name is unclear, or a match is won before both of
+  its entrants are known.
+- An entry that has been read is scored just when it has the results' matches, with each entrant's name in
+  full, and no entrant's exact spelling is moved to another's line. So Peña and Pena can't change places,
+  even with their seeds left out, unless both are misspelled.
+
+Proved about scores:
+- A match is worth the points for its round. Rounds are counted back from the final.
+- *Points* is the sum for the matches whose winner the entry clearly picked, and a bonus for each upset
+  that it called and that happened between those two. Upsets go by the results' seeds.
+- *Remaining* is the sum for the unplayed matches whose pick hasn't lost, and a bonus for each of those
+  that's a called upset whose favorite hasn't lost either. So it never includes an entrant who has lost.
+- Some ending of the tournament gives a person all of their *Remaining*, and none gives more.
+- A line that's queried or blank adds nothing to either score.
+- Nobody earns a bonus for a match whose winner they didn't pick.
 - With no bonus, or one of 0, both scores are just the matches' points.
-- A bonus is accepted only if an entrant has a seed, and the total can't overflow.
-- There's always a way for the tournament to end that gives a person the whole remaining score, with
-  its bonuses, and none gives more.
-- A match is worth the points for its round, which is one before that of the match that it feeds.
-- Every score that's passed to the ranking is ranked once, and nobody is listed below someone with
-  fewer points.
+- A bonus is accepted only if an entrant has a seed, and the total isn't too large to add up.
+- The ranking lists each score that it's given once, and nobody is below someone with fewer points.
 
 Checked on every run: no line feeds two matches.
 
