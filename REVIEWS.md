@@ -113,3 +113,123 @@ after Florida International. NOTES.md has the rule, but README.md says only that
 **Blanks that read as another draw.** A deleted row loses its entrant, and a misspelled `BYE` adds one. A
 seed replaces its entrant if just half of the names are above their lines, and times above most lines
 replace the names beside them. Only `show` reveals these, if every file has the same fault.
+
+## 2027-01-07, a second review, at add4923
+The code is as it was for the review above, so its bugs are still open. This one looked at where a name is
+put, and at the files and options around a drawing. Tried, with the built program:
+- 20,000 generated drawings in nine styles, on one side and two, with names on their lines, above them or
+  mixed, and at any place along them. The smallest failures of each kind were read, and not all of them.
+- Stems that go up and down, lines in three parts, and other text in a name's own row.
+- About 45 odd pairs of names and picks, odd nicknames files, odd file names, and repeated options.
+- 20,000 entries, 50,000 lines of nicknames, 499 rounds, and megabytes of other text under a drawing. Each
+  took under a second, and nothing crashed.
+
+There are five more bugs, all in reading a drawing. The first four give a wrong answer with exit code 0.
+
+### Bugs, worst first
+**5. A champion above its line is lost if the stem goes down.** README.md says that a stem "goes up or down
+to the champion", and that a name goes "on its line, or just above it". With these results, and entries that
+differ only in that `ann` has `--Duke--` for the champion and `bo` has `--Iowa--`:
+
+```
+Duke -+           +- Iowa
+      +-Duke-+-Io-+
+Yale -+      |    +- Utah
+           Duke
+         --------
+```
+
+- Right: `3 of 3 matches played`, and ann wins by 4 to 2. Duke is read if the stem goes up, or if the line
+  under the name is erased.
+- Got: `2 of 3 matches played`, and a tie at rank 1, with 2 remaining for bo, whose pick has lost. There's no
+  query. An entry that's drawn this way loses the final's points, with "no pick here".
+
+A champion on its line is lost too, if a wide gap lies between the name and the stem, as in `____   Duke__`
+with the stem under the gap. That line reads as Duke in a one-sided bracket (rule 7).
+
+**6. If two texts are above one line, the left one is taken, whichever is the name.** On the right side of
+a bracket, that's the one furthest from where the line starts.
+
+```
+          Fri 7pm     Duke
+      +-------------------
+------+   Sat 2pm     Yale
+      +-------------------
+```
+
+- Right: `Duke v Yale`, as its mirror image gives (rule 7). README.md asks only for three blanks between a
+  name and a note in its row, and NOTES.md says that the name nearest to where a line starts counts.
+- Got: `Fri 7pm v Sat 2pm`, with no warning.
+
+It happens in other ways, each with three blanks or more between the two texts:
+- An entry has `Gonz        Gonzaga` above a bye's long line on the right side, to carry the name on. It
+  isn't scored: `the results have "Gonzaga" here, not "Gonz"`. On the left side it reads as Gonzaga.
+- `1   Duke` and `16  Yale` above their lines give `1 v 16 Yale`, and a pick of Duke then earns nothing.
+  README.md says that such a number isn't in the name, so the entrant is Duke.
+- `Champion:   Duke` above the champion's line is blank, though a heading is to be ignored. As the results,
+  that gives `0 of 1 match played`, with no query. With two blanks, Duke wins.
+
+**7. A corner of `.`, `'` or a slash becomes part of a name that reaches it, and can turn the bonus around.**
+With these results and `--upset-bonus 10`:
+
+```
+-- Gonzaga (1) .
+               |
+               +-- Gonzaga
+               |
+-- Yale (16) --'
+```
+
+- Right: 1 point for picking Gonzaga, the favorite. If Yale wins, picking Yale earns 11. That's what `+`
+  corners give, and README.md allows both.
+- Got: 11 for Gonzaga, and only 1 for Yale if it wins, with no warning. `show` prints `Gonzaga (1) .`, so the
+  seed seems to be there. `\` and `/` do the same. Unlike the gap above, the seed is written as README.md says.
+
+If the name covers its whole line, or the bar is shorter, the drawing is refused with "no match was found".
+This is Gonzaga v Yale with `+` corners:
+
+```
+Gonzaga .
+        +-- Yale
+Yale ---'
+```
+
+**8. On a line in three parts, a finalist who covers every stroke of its part erases the names above the
+other two.**
+
+```
+Duke -+                            +- Iowa
+      |  Duke    Duke              |
+      +-------   ------   Marquette+
+Yale -+                            +- Marquette
+```
+
+- Right: Duke beats Yale, and then Marquette, as it does with `Marq-----` there.
+- Got: both of Duke's lines are `(blank)`. As the results, that gives `1 of 3 matches played`, with no query.
+  As an entry, it earns 1 and not 4, with "no pick here".
+
+**9. A wide gap inside one part of a line in three parts gets the drawing refused.** Such a gap is left when
+a long pick is changed to a short one, with blanks to keep the uprights in line.
+
+```
+Duke -+                                   +- Iowa
+      +-- Duke --|-- Duke    --|-- Iowa --+
+Yale -+                                   +- Utah
+```
+
+- Right: Duke wins. The ticks mark the three parts, and such a gap does no harm on a finalist's line at a
+  stem, or on a one-sided bracket's line (rule 7).
+- Got: exit code 2, with `2:11: this match doesn't lead on to a champion's line`. A gap in a finalist's part
+  does the same. An entry like that isn't scored.
+
+### Known gaps that could hurt, for the owner to decide
+Each was tried, and gives exit code 0.
+- **A seed column inside the strokes replaces the name.** `_1   Duke___` over `_16  Yale___|` is
+  `1 v 16 Yale`. That follows NOTES.md's rule for a line with several names.
+- **A name just under its line is ignored.** In the results, that match counts as unplayed, with no query. So
+  it does if `Champion:` is at the end of a stem, and the name is in the row beyond it.
+- **A line of nicknames that's commented out with `#` still counts.** `# Duke = Devils` gives Duke that
+  nickname, since only `//` starts a comment, and `#` is punctuation.
+- **A second `--nicknames` replaces the first,** with no warning. The first file's nicknames are then queried.
+- **Two people can have one name in the standings.** With `ann.txt`, `ann.md` and `ann.txt.bak`, two rows are
+  called `ann.txt`. And a file with a dot but no extension loses its end, so `Dr. Who` is `Dr`.
