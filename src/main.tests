@@ -813,3 +813,27 @@ test "--upset-bonus takes any whole number that can be added up" with scenarios 
     }
   })
 }
+
+test "a winner with a hyphen beside a dot is scored from above its line" with scenarios {
+  struff = """
+    J.-L. Struff --+
+                   |  J.-L. Struff
+                   +----------------
+    Nadal ---------+
+    """
+
+  stdout = """
+    1 of 1 match played
+
+    Rank  Name  Points  Remaining  Best
+       1  ann        1          0     1
+       2  bo         0          0     0
+
+    """
+
+  with_tool(() => {
+    for file in ["results.txt", "ann.txt"] { write_file(file, struff) }
+    write_file("bo.txt", struff.replace("|  J.-L. Struff", "|  Nadal"))
+    expect run_command("score results.txt ann.txt bo.txt") == CommandResult { stdout }
+  })
+}
