@@ -516,3 +516,44 @@ test "seeds in the margins don't let a slip of the keyboard go unnoticed" {
   text = drawn.with_margins(each(1, 2), at => "{at + 1}")
   check_slips(text.lines().map(line => line.trim_prefix(" ".repeat(11))).join("\n"))
 }
+
+// Each of these is as long as the "St. N-" that it stands in for, so nothing moves.
+const punctuated: List<Text> = [
+  "J.-L. ",
+  "St.-Et",
+  "Ab - C",
+  "Ab -Cd",
+  "Ab- Cd",
+  "A -- B",
+  "Ab--Cd",
+  "Ab – C",
+  "E = mc",
+  "Ka'-u ",
+  "A,-B/C",
+  "A - B-",
+]
+
+fn Sketch.with_names(self, start: Str) -> Sketch {
+  Sketch {
+    ..self,
+    text: @text.replace("St. N-", start),
+    expected: @expected.replace("St. N-", start),
+  }
+}
+
+test "a name reads the same on its line and above it, however it's punctuated" {
+  drawn = sketch(five, each(Style.all), each(Plan.all), each(Typing.all))
+  for start in punctuated {
+    renamed = drawn.with_names(start)
+    expect to_postfix(drawing.parse(renamed.text)) == renamed.expected
+  }
+}
+
+test "seeds in the margins don't replace names above the lines, however they're punctuated" {
+  drawn = sketch(five, each(captioned_styles), each(Plan.all), each(Typing.all))
+  for start in punctuated {
+    renamed = drawn.with_names(start)
+    text = renamed.with_margins(1, at => "{at + 1}")
+    expect to_postfix(drawing.parse(text)) == renamed.expected
+  }
+}
