@@ -31,6 +31,7 @@
 11. A nickname never picks someone who isn't on one of the two lines that feed the match.
 12. A name that fits both entrants is still queried and earns nothing, whatever nicknames are listed.
 13. Nobody earns a bonus for a match whose winner they didn't pick.
+14. A name reads the same just above its line as on it.
 
 ## Other rules
 - On a line that only Michigan State could have reached, "Michigan" stands for Michigan State.
@@ -74,6 +75,8 @@
   name if a word of it fits an entrant who is listed before that match, or no letter follows. So it is
   if the heading, or all that's on the line, is such an entrant's nickname.
 - Names with fewer than three blanks between them, and no stroke, are one name.
+- Just above a line, one or two strokes between words are part of a name, as in `Loyola - Chicago`. Text
+  with three strokes together, or one at either end, as in `- 7pm -`, is a line of its own.
 - Each side of a two-sided bracket needs a match of its own, even if that's against `BYE`.
 - A number is never shortened, even inside a word, so "Team1" doesn't fit Team12.
 - A seed is one or two digits before a name, or in parentheses after it. A name with another seed than

@@ -125,6 +125,19 @@ fn Grid.is_end_of_bar(self, row: Int, column: Int) -> Bool {
   })
 }
 
+// One or two level strokes between words, as in "Loyola - Chicago", may be part of a name.
+pub fn Grid.is_between_words(self, row: Int, column: Int) -> Bool {
+  (left, right) = (@mark(row, column - 1).is_level(), @mark(row, column + 1).is_level())
+  (first, last) = (if left { column - 1 } else { column }, if right { column + 1 } else { column })
+  last - first < 2 and @has_text_beside(row, first, -1) and @has_text_beside(row, last, 1)
+}
+
+// Whether there's text next to a cell, or one blank away. `step` is -1 for the left, or 1.
+fn Grid.has_text_beside(self, row: Int, column: Int, step: Int) -> Bool {
+  next = @mark(row, column + step)
+  (if next == :blank { @mark(row, column + 2 * step) } else { next }) == :text
+}
+
 pub fn Grid.height(self) -> Int { @rows.size }
 pub fn Grid.width(self, row: Int) -> Int { @rows.get(row)?.cells.size else 0 }
 

@@ -14,7 +14,8 @@ pub fn Side.opposite(self) -> Side {
   if self == :left { :right } else { :left }
 }
 
-// A run of text and level strokes in one row, from column `first` to `last`, inclusive.
+// A run of text and level strokes in one row, from column `first` to `last`, inclusive. The hyphens
+// of a name that's above a line don't count as strokes.
 pub data Piece {
   row: Int,
   first: Int,
@@ -156,7 +157,26 @@ fn piece_from(grid: Grid, row: Int, first: Int, limit: Int) -> Piece {
 
   label = label_in(grid, row, start, last)
     else Label { text: "", position: Position { row: row + 1, column: first + 1 } }
-  Piece { row, first, last, has_strokes, has_heading: start > first, label }
+  piece = Piece { row, first, last, has_strokes, has_heading: start > first, label }
+  if has_strokes and is_hyphenated_name(grid, piece) {
+    Piece { ..piece, has_strokes: false }
+  } else {
+    piece
+  }
+}
+
+// Just above a line, "J.-L. Struff" is a name like any other, and not a line with two names on it.
+// But where entrants have no row between them, "1__Duke" may be the upper one's line.
+fn is_hyphenated_name(grid: Grid, piece: Piece) -> Bool {
+  for column in piece.first..=piece.last {
+    if grid.mark(piece.row, column).is_level() and not grid.is_between_words(piece.row, column) {
+      return false
+    }
+  }
+
+  below = Piece { ..piece, row: piece.row + 1 }
+  (below.has_mark(grid, :dash) or below.has_mark(grid, :underscore))
+    and not (below.has_mark(grid, :text) and Side.all.any(side => corners.stops(grid, piece, side)))
 }
 
 fn label_in(grid: Grid, row: Int, first: Int, last: Int) -> Label? {
