@@ -837,3 +837,30 @@ test "a winner with a hyphen beside a dot is scored from above its line" with sc
     expect run_command("score results.txt ann.txt bo.txt") == CommandResult { stdout }
   })
 }
+
+test "the final is paid for when the stem goes down to the champion" with scenarios {
+  semifinals = """
+    Duke -+           +- Iowa
+          +-Duke-+-Io-+
+    Yale -+      |    +- Utah
+
+    """
+
+  stdout = """
+    3 of 3 matches played
+
+    Rank  Name  Points  Remaining  Best
+       1  ann        4          0     4
+       1  cy         4          0     4
+       3  bo         2          0     2
+
+    """
+
+  with_tool(() => {
+    write_file("results.txt", semifinals + "           Duke\n         --------\n")
+    write_file("ann.txt", semifinals + "         --Duke--\n")
+    write_file("bo.txt", semifinals + "           Iowa\n         --------\n")
+    write_file("cy.txt", semifinals + "        ____   Duke__\n")
+    expect run_command("score results.txt ann.txt bo.txt cy.txt") == CommandResult { stdout }
+  })
+}
