@@ -122,3 +122,57 @@ test "a stem with two champions is refused" {
 
   expect drawing.parse(text) fails drawing.Unreadable { problem: :broken_upright, .. }
 }
+
+const stem_column = 30
+
+// Draws these rows just past the end of a stem, starting in this column.
+fn at_stem_end(rows: [Str], column: Int, is_up: Bool, is_ticked: Bool = false) -> Text {
+  (upper, lower) = if is_up { ("|", " ") } else { (" ", "|") }
+  semifinals = """
+    Ann --+                       {upper}                       +-- Cy
+          +--- A {if is_ticked { "|" } else { "-" }}----------------+----------------- D ---+
+    Bo ---+                       {lower}                       +-- Di
+    """
+
+  cap = rows.map(row => " ".repeat(column) + row).join("\n")
+  if is_up { "{cap}\n{semifinals}" } else { "{semifinals}\n{cap}" }
+}
+
+const champions: List<Text> = ["Di", "Di Lee", "J.-L. Di", "Di - Lee", "Di-- Lee", "Di Jr. II"]
+
+test "the champion is read wherever the stem meets its line, from above or below" {
+  (name, is_up, is_ticked) = (each(champions), each(true, false), each(true, false))
+  line = each(
+    "__{name}__",
+    "-- {name} --",
+    "____   {name}__",
+    "--{name}    ----",
+    "--   {name}   --",
+    "______   {name}",
+    "{name}   ------",
+    "Champion:   {name}__",
+  )
+
+  for column in stem_column + 1 - line.size..=stem_column {
+    expect read(at_stem_end([line], column, is_up, is_ticked)) == "Ann, Bo, >A, Cy, Di, >D, >{name}"
+
+    // Under a stem, there may be a row for a name above the line.
+    if not is_up {
+      expect read(at_stem_end(["", line], column, is_up, is_ticked)).ends_with(">D, >{name}")
+    }
+  }
+}
+
+test "the champion is read from anywhere above its line, whichever way the stem goes" {
+  (name, is_up, is_ticked) = (each(champions), each(true, false), each(true, false))
+  line = each("------------", "____________", "_____   ____")
+  for indent in 0..=line.size - name.size {
+    above = " ".repeat(indent) + name
+    if line[indent..indent + name.size].is_blank() { continue }
+
+    for column in stem_column + 1 - line.size..=stem_column {
+      expect read(at_stem_end([above, line], column, is_up, is_ticked))
+        == "Ann, Bo, >A, Cy, Di, >D, >{name}"
+    }
+  }
+}
