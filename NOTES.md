@@ -61,6 +61,10 @@
   the two meet.
 - There's no widest gap. Text in the row of a line that ends free, and has no name on it, is its name at
   any distance, as in `Duke     ---+`, unless rule 8 makes it a note. In the champion's row it never does.
+- A stem may meet the champion's line anywhere, even at a gap. Under a stem, there may be one row between
+  it and that line, for a name above the line. A name in that line's row that doesn't touch the stem counts
+  if it's no further from the stem than the two semifinals are from each other. But with such text on both
+  sides of the stem, they're titles, and the champion is blank.
 - In counting names above the lines, a line counts even if it has a name on it too. A name counts only
   if it's above the line itself, before any step or tick, and not just above the text in the margin.
 - Where entrants have no row between them, a note that's on a line with a tick across it, as in

@@ -1,6 +1,7 @@
 // A caption is a name just above a line. One line alone can't tell it from a title, so a line first
 // takes the text beside it for its name, as in "Duke   ---+". But if most entrants' lines have
 // captions, that text is a seed or a note, and the drawing has to be traced again without it.
+import ./caps
 import ./grid { Grid }
 import ./layout { Layout }
 import ./meeting
@@ -143,13 +144,13 @@ fn entrants_tips(layout: Layout, stem: Size?) -> Set<(Piece, Side)> {
 
 // Returns the pieces that the champion's line may be made of.
 fn champions_pieces(layout: Layout, stem: Size?) -> Set<Piece> {
-  var arms: List<Arm> = layout.forks.map((_, fork) => fork.winner), caps = List<Piece>()
+  var arms: List<Arm> = layout.forks.map((_, fork) => fork.winner), cap = List<Piece>()
   if stem is some(at) {
     upright = layout.figure.uprights[at]
     arms += upright.arms
-    caps = layout.figure.loose.filter(piece => meeting.is_in_line(upright, piece))
+    cap = layout.figure.loose.filter(piece => caps.is_in_line(upright, piece))
   }
 
   arms.retain(arm => layout.ends_free(arm))
-  Set.of(caps + arms.flat_map(arm => layout.figure.lines[arm.line].parts))
+  Set.of(cap + arms.flat_map(arm => layout.figure.lines[arm.line].parts))
 }

@@ -39,7 +39,18 @@ pub fn stops(grid: Grid, piece: Piece, side: Side) -> Bool {
 // Whether a blank cell is the bare corner of a line beside it, and not just a space in that line.
 pub fn is_corner(grid: Grid, row: Int, column: Int) -> Bool {
   beside = [grid.mark(row, column - 1), grid.mark(row, column + 1)]
-  beside.any(mark => mark.is_level()) and touches_open_bar(grid, row, column, beside.has(:dash))
+  beside.any(mark => mark.is_level())
+    and touches_open_bar(grid, row, column, beside.has(:dash))
+    and not is_in_name(grid, row, column)
+}
+
+// A stem may end at a blank in "Loyola - Chicago". But if a line leaves the bar in the next row,
+// the words after the blank are above that line.
+fn is_in_name(grid: Grid, row: Int, column: Int) -> Bool {
+  beside = [column - 1, column + 1]
+  beside.any(next => grid.mark(row, next).is_level() and grid.is_between_words(row, next))
+    and not (grid.mark(row + 1, column) == :bar
+      and beside.any(next => grid.mark(row + 1, next).is_level()))
 }
 
 // The two finalists may share one unbroken line, which the stem meets with no joint. Returns the

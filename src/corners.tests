@@ -236,3 +236,7 @@ test "a slash that has lost the rest of its upright isn't taken for a note" {
   expect read(text) == "Ann, Bo, >A, Eve, >E, Cy, Di, >D, Flo, >D, >Di"
   expect problem_in(text.lines()[..3].join("\n")) == refusal(:broken_upright, 3, 12)
 }
+
+test "one stroke before a bare corner doesn't join a name to the one above the next line" {
+  expect read("Annie - Ann\n       |-----\nBo ----") == "Annie, Bo, >Ann"
+}

@@ -74,7 +74,8 @@ fn check_for_damage(grid: Grid, layout: Layout, middle: Meeting?) {
     }
   }
 
-  inside = layout.figure.loose.filter(piece => top <= piece.row <= bottom and piece != middle?.cap)
+  cap = Set.of(middle?.cap else [])
+  inside = layout.figure.loose.filter(piece => top <= piece.row <= bottom and not cap.has(piece))
   if remnants.find(grid, layout, inside) is some(piece) {
     fail Unreadable { problem: :loose_line, position: piece.label.position }
   }
@@ -90,7 +91,7 @@ fn check_for_damage(grid: Grid, layout: Layout, middle: Meeting?) {
     is_near_step =
       Side.all.any(side => [0, 1, 2].any(n => step_columns.has(piece.end(side) + n * side.step)))
     if is_named_line(grid, piece)
-        and piece != middle?.cap
+        and not cap.has(piece)
         and (top <= piece.row <= bottom or is_near_step) {
       fail Unreadable { problem: :loose_line, position: piece.label.position }
     }

@@ -81,7 +81,7 @@ fn Grid.punctuation(self) -> List<(Int, Int)> {
   found
 }
 
-// Some characters look like strokes but are part of a name, as in Winston-Salem, C++ or St. John's.
+// Some characters look like strokes but are part of a name, as in Winston-Salem, C++ or St.-Denis.
 fn Grid.is_punctuation(self, row: Int, column: Int, first_byte: u8) -> Bool {
   mark = @mark(row, column)
   (left, right) = (@mark(row, column - 1), @mark(row, column + 1))
@@ -90,11 +90,12 @@ fn Grid.is_punctuation(self, row: Int, column: Int, first_byte: u8) -> Bool {
   meets_level = left.is_level() or right.is_level()
   meets_upright = (mark.joins_up and @mark(row - 1, column).joins_down)
     or (mark.joins_down and @mark(row + 1, column).joins_up)
+  is_before_hyphen = left == :text and right == :dash and @mark(row, column + 2) == :text
   match first_byte {
     '+' => not (meets_level or meets_upright)
     '/' | '\\' => not (meets_upright
       and (meets_level or @is_in_chevron(row, column) or @is_end_of_bar(row, column)))
-    '.' | ',' | '\'' | '`' => not (meets_upright and meets_level)
+    '.' | ',' | '\'' | '`' => not (meets_upright and meets_level) or is_before_hyphen
     else => false
   }
 }

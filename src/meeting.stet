@@ -1,9 +1,10 @@
 // Finds the final of a bracket that converges from both sides.
 import ./bracket { Label, Position }
+import ./caps
 import ./layout { Fork, Layout }
 import ./names
 import ./pieces { Piece, Side }
-import ./strokes { Arm, Line, Upright }
+import ./strokes { Arm, Line }
 
 // The last match of one side, and what's written on its winner's line.
 pub data Half { fork: Fork, finalist: Label }
@@ -12,8 +13,8 @@ pub data Meeting {
   left: Half,
   right: Half,
   champion: Label,
-  stem: Size? = none,  // The upright where the two sides meet.
-  cap: Piece? = none,  // The champion's name, if it's just past the end of the stem.
+  stem: Size? = none,     // The upright where the two sides meet.
+  cap: List<Piece> = [],  // The champion's line, if it's just past the end of the stem.
 }
 
 pub fn find(layout: Layout) -> Meeting? {
@@ -64,34 +65,25 @@ fn at_stem(layout: Layout, at: Size) -> Meeting? {
   has_tip = stem.top < a.row or stem.bottom > b.row
   if spurs.is_empty() and not has_tip { return none }
 
-  cap = if named.is_empty() { find_cap(layout, stem, a.row, b.row) } else { none }
+  left = try half_behind(layout, if a.side == :left { a } else { b })
+  right = try half_behind(layout, if a.side == :left { b } else { a })
+  if named is [champion] { return Meeting { left, right, champion, stem: at } }
+
+  uprights = layout.figure.uprights
+  (from, to) = (uprights[left.fork.upright].column, uprights[right.fork.upright].column)
+  var cap = caps.find(layout.figure, stem, a.row, b.row, to - from)
   blank = Label { text: "", position: Position { row: stem.top + 1, column: stem.column + 1 } }
-  (left, right) = if a.side == :left { (a, b) } else { (b, a) }
-  Meeting {
-    left: try half_behind(layout, left),
-    right: try half_behind(layout, right),
-    champion: named.first() else cap?.label else blank,
-    stem: at,
-    cap,
-  }
+  champion = caps.name(stem, cap) else blank
+
+  // What lies past a semifinal could be an entrant's line that has come away, so it's still
+  // checked.
+  cap.retain(piece => caps.is_in_line(stem, piece) or (from < piece.first and piece.last < to))
+  Meeting { left, right, champion, stem: at, cap }
 }
 
 fn half_behind(layout: Layout, arm: Arm) -> Half? {
   fork = try layout.fork_behind(arm)
   Half { fork, finalist: layout.winner_label(fork.winner) }
-}
-
-// Looks for a name past each end of the stem that sticks out beyond the finalists' rows.
-fn find_cap(layout: Layout, stem: Upright, upper_row: Int, lower_row: Int) -> Piece? {
-  layout.figure.loose.first_where(piece => {
-    is_above = stem.top < upper_row and piece.row == stem.top - 1
-    is_below = stem.bottom > lower_row and piece.row == stem.bottom + 1
-    (is_above or is_below) and is_in_line(stem, piece) and not piece.label.text.is_empty()
-  })
-}
-
-pub fn is_in_line(stem: Upright, piece: Piece) -> Bool {
-  piece.first - 1 <= stem.column <= piece.last + 1
 }
 
 // With no stem, the two sides share a line in three parts, and the middle one is the champion's.

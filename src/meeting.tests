@@ -176,3 +176,36 @@ test "the champion is read from anywhere above its line, whichever way the stem 
     }
   }
 }
+
+test "a champion whose name ends in a plus that touches a stroke isn't lost" {
+  expect read(at_stem_end(["__Disney+__"], 26, each(true, false))).ends_with(">D, >Disney")
+}
+
+test "titles on both sides of a blank champion's line aren't its name" {
+  row = each(
+    "Semis    ______    Semis",
+    "= E =    ______    = W =",
+    "Semis   Champion:   Semis",
+    "= E =              = W =",
+    "Semis",
+  )
+
+  expect read(at_stem_end([row], 18, each(true, false))) == "Ann, Bo, >A, Cy, Di, >D, >"
+}
+
+test "a note under the champion's line isn't its name" {
+  rows: List<Str> = each(["______", "-Pat-"], ["", "Enjoy"])
+  expect read(at_stem_end(rows, 28, false)) == "Ann, Bo, >A, Cy, Di, >D, >"
+}
+
+test "an entrant's line that has come away isn't taken for the champion's" {
+  text = """
+    Ann -      ______
+          +-A-+  |
+    Cy ---+   |  |         +-- Ed
+              +--+--- E ---+
+    Di -------+            +-- Flo
+    """
+
+  expect drawing.parse(text) fails drawing.Unreadable { problem: :loose_line, .. }
+}
