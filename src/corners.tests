@@ -240,3 +240,7 @@ test "a slash that has lost the rest of its upright isn't taken for a note" {
 test "one stroke before a bare corner doesn't join a name to the one above the next line" {
   expect read("Annie - Ann\n       |-----\nBo ----") == "Annie, Bo, >Ann"
 }
+
+test "a name can cover its whole line, up to a corner that's a dot" {
+  expect read("Gonzaga .\n        +-- Yale\nYale ---'") == "Gonzaga, Yale, >Yale"
+}

@@ -864,3 +864,34 @@ test "the final is paid for when the stem goes down to the champion" with scenar
     expect run_command("score results.txt ann.txt bo.txt cy.txt") == CommandResult { stdout }
   })
 }
+
+test "a seed that reaches a dot or a quote at a corner counts for the bonus" with scenarios {
+  stdout = """
+    2 of 3 matches played
+
+    Rank  Name  Points  Remaining  Best
+       1  bo        11          2    13
+       2  ann        1          2     3
+
+    """
+
+  with_tool(() => {
+    write_file("results.txt", dotted("Gonzaga", "Iona", "---------"))
+    write_file("ann.txt", dotted("Gonzaga", "Indiana", " Gonzaga"))
+    write_file("bo.txt", dotted("Yale", "Iona", " Iona"))
+    expect run_command("score results.txt ann.txt bo.txt --upset-bonus 10")
+      == CommandResult { stdout }
+  })
+}
+
+fn dotted(top: Str, bottom: Str, champion: Str) -> Text {
+  """
+    -- Gonzaga (1) .
+                   |-- {"{top} ".pad_end(9, '-')}.
+    -- Yale (16) --'            |
+                                |--{champion}
+    -- Iona (12) --.            |
+                   |-- {"{bottom} ".pad_end(9, '-')}'
+    -- Indiana (5) '
+    """
+}
