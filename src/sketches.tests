@@ -48,7 +48,11 @@ data Canvas {
   next_row: Int = 0,
   name_count: Int = 0,
   starts: List<Start> = [],
+  corners: List<Corner> = [],
 }
+
+// The top or the foot of a match's upright, and the side that its feeder is on.
+data Corner { row: Int, column: Int, is_top: Bool, side: Side }
 
 // The outermost stroke of a line on which an entrant or a bye starts, and the side that it's on.
 data Start { row: Int, column: Int, side: Side }
@@ -96,6 +100,11 @@ fn Canvas.draw_fork(edit self, column: Int, top: Int, winner: Int, foot: Int) {
   @draw_upright(column, top, foot, [winner])
   @cells[(top, column)] = @style.top
   @cells[(foot, column)] = @style.foot
+  side: Side = if @direction == 1 { :left } else { :right }
+  for row in [top, foot] {
+    @corners.push(Corner { row, column, is_top: row == top, side })
+  }
+
   if @style == :slashed {
     (upper, lower) = if @direction == 1 { ('\\', '/') } else { ('/', '\\') }
     @cells[(top + 1, column)] = upper
@@ -157,7 +166,7 @@ fn Canvas.text(self) -> Text {
   rows.map(row => row.map(c => "{c}").join("")).join("\n")
 }
 
-data Sketch { text: Text, expected: Text, starts: List<Start> }
+data Sketch { text: Text, expected: Text, starts: List<Start>, corners: List<Corner> }
 
 // Returns the row of a shape's winner, if it's drawn from the top.
 fn winner_row(shape: Shape, style: Style) -> Int {
@@ -182,7 +191,12 @@ fn sketch(
     canvas.direction = if plan == :rightward { 1 } else { -1 }
     final = canvas.draw(whole, if plan == :rightward { 0 } else { middle + round_width })
     canvas.draw_line(final, final.start + canvas.direction * round_width)
-    return Sketch { text: canvas.text(), expected: final.expected, starts: canvas.starts }
+    return Sketch {
+      text: canvas.text(),
+      expected: final.expected,
+      starts: canvas.starts,
+      corners: canvas.corners,
+    }
   }
 
   // The finalists are level with each other, except at a tall stem. That takes lowering one side.
@@ -200,6 +214,7 @@ fn sketch(
     text: canvas.text(),
     expected: joined(left.expected, right.expected, champion),
     starts: canvas.starts,
+    corners: canvas.corners,
   }
 }
 
@@ -556,4 +571,69 @@ test "seeds in the margins don't replace names above the lines, however they're 
     text = renamed.with_margins(1, at => "{at + 1}")
     expect to_postfix(drawing.parse(text)) == renamed.expected
   }
+}
+
+// The marks for the corners of a match on the left side. A slash leans the other way on the right.
+table Marks | top: Char | foot: Char {
+  pluses    | '+'       | '+'
+  dots      | '.'       | '\''
+  commas    | ','       | '`'
+  slashes   | '\\'      | '/'
+  mixed     | '.'       | '+'
+}
+
+// Redraws the corners. With `is_spaced`, a name's padding or a stroke before each is erased.
+fn Sketch.with_corners(self, marks: Marks, is_spaced: Bool) -> Text {
+  var canvas = Canvas { style: :plain }
+  for row, line in @text.lines() { canvas.write(row, 0, line) }
+  for corner in @corners {
+    is_mirrored = marks == :slashes and corner.side == :right
+    canvas.cells[(corner.row, corner.column)] = if corner.is_top != is_mirrored {
+      marks.top
+    } else {
+      marks.foot
+    }
+
+    beside = (corner.row, corner.column + corner.side.step)
+    if is_spaced and canvas.cells.get(beside) is some('x' | '-' | '_') {
+      canvas.cells[beside] = ' '
+    }
+  }
+
+  canvas.text()
+}
+
+const cornered_styles: List<Style> = [
+  :plain,
+  :captioned,
+  :dashed,
+  :cornered,
+  :tight_captions,
+  :compact,
+]
+
+fn check_corners(drawn: Sketch, is_spaced: Bool) {
+  expected = to_postfix(drawing.parse(drawn.with_corners(:pluses, is_spaced)))
+  if not is_spaced { expect expected == drawn.expected }
+  for marks in Marks.all {
+    expect to_postfix(drawing.parse(drawn.with_corners(marks, is_spaced))) == expected
+  }
+}
+
+test "every kind of corner reads as a plus does, however near the names come" {
+  drawn = sketch(five, each(cornered_styles), each(Plan.all), each(Typing.all))
+  for start in ["St. N-", "J.-L. ", "O'Neil", "AC/DC "] {
+    for is_spaced in [false, true] { check_corners(drawn.with_names(start), is_spaced) }
+  }
+}
+
+test "any bracket reads the same with every kind of corner" (
+  halves: [Shape; 4],
+  style: u8,
+  plan: Plan,
+  typing: Typing,
+  is_spaced: Bool,
+) {
+  drawn = sketch(halves, cornered_styles[Int(style) % cornered_styles.size], plan, typing)
+  if drawn.expected.contains(">") { check_corners(drawn, is_spaced) }
 }
