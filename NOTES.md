@@ -32,6 +32,7 @@
 12. A name that fits both entrants is still queried and earns nothing, whatever nicknames are listed.
 13. Nobody earns a bonus for a match whose winner they didn't pick.
 14. A name reads the same just above its line as on it.
+15. A sound drawing gives the same entrants, seeds and picks whatever its corners are, and on either side.
 
 ## Other rules
 - On a line that only Michigan State could have reached, "Michigan" stands for Michigan State.
@@ -69,6 +70,8 @@
   if it's above the line itself, before any step or tick, and not just above the text in the margin.
 - Where entrants have no row between them, a note that's on a line with a tick across it, as in
   `__Round 1__|__Final__`, needs a blank row between it and the bracket. Otherwise it's refused.
+- A dot, a quote or a slash that ends a name in a corner's cell is the corner, if the match or step needs a
+  line there. So `Acme Inc.` loses its dot if that's typed over a corner.
 - A lone slash that leads down from the end of a line is a broken upright, and not a note.
 - At a bare corner, a line has to end in the corner's cell or the one beside it. A line of dashes can
   be above or below the bar. One of underscores can only be above it, so the bar goes down to the

@@ -230,3 +230,14 @@ test "a seed in the margin doesn't replace a name with a hyphen beside a dot or 
 
   expect read(text) == "Loyola - Chicago, St.-Etienne, >Loyola - Chicago, Duke, >"
 }
+
+test "a name that sticks out past its line isn't taken by a blank line in its row" {
+  text = """
+     Ann        _______     Cynthia
+    -----+         |         +------
+     Bo  +--- A ---+--- D ---+ Di
+    -----+                   +------
+    """
+
+  expect read(text) == "Ann, Bo, >A, Cynthia, Di, >D, >"
+}

@@ -64,7 +64,10 @@ pub fn joint_in(grid: Grid, piece: Piece) -> Int? {
 
   for column in piece.first + 1..piece.last {
     mark = grid.mark(piece.row, column)
-    if mark != :text and touches_open_bar(grid, piece.row, column, mark == :dash) { return column }
+
+    // A slash is the corner of a match, and never a stem.
+    if mark == :text or [-1, 1].any(step => grid.is_slash(piece.row + step, column)) { continue }
+    if touches_open_bar(grid, piece.row, column, mark == :dash) { return column }
   }
 
   none

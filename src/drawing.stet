@@ -2,6 +2,7 @@
 import unicode
 import ./bracket { Bracket, Feeders, Label, Position }
 import ./captions
+import ./dots
 import ./grid { Grid }
 import ./layout { Fork, Layout }
 import ./margins
@@ -28,6 +29,16 @@ pub data Unreadable { problem: Problem, position: Position? }
 // If there are `nicknames`, they're for each slot of the draw that's expected.
 pub fn parse(drawing: Str, nicknames: [List<Text>] = []) -> Bracket {
   grid = Grid(drawing)
+  cornered = dots.as_corners(grid) else return read_grid(grid, nicknames)
+
+  // Punctuation can make a match by chance, as where "Inc." is over "O'Neil". That one leads
+  // nowhere.
+  read_grid(cornered, nicknames) catch problem {
+    read_grid(grid, nicknames) catch _ { fail problem }
+  }
+}
+
+fn read_grid(grid: Grid, nicknames: [List<Text>]) -> Bracket {
   layout = Layout(steps.straighten(grid, find_figure(grid)))
   middle = meeting.find(layout)
   check_for_damage(grid, layout, middle)

@@ -45,12 +45,27 @@ data Cell { mark: Mark, offset: Size }
 data Row { text: Text, cells: List<Cell> }
 
 // Rows and columns count from 0. Everything outside the drawing is blank.
-pub type Grid { rows: List<Row> }
+pub type Grid {
+  rows: List<Row>,
+  pub readonly possible_corners: List<(Int, Int)> = [],  // Punctuation that joins an upright.
+}
 
 pub fn Grid.new(drawing: Str) -> Grid {
   var grid = Grid { rows: drawing.lines().map(line => lay_out(line)) }
-  for (row, column) in grid.punctuation() { grid.rows[row].cells[column].mark = :text }
+  punctuation = grid.punctuation()
+  grid.possible_corners = punctuation.filter(((row, column)) => grid.meets_upright(row, column))
+  for (row, column) in punctuation { grid.rows[row].cells[column].mark = :text }
   grid
+}
+
+// Takes the punctuation in these cells for the strokes that it looks like.
+pub fn Grid.with_corners(take self, cells: [(Int, Int)]) -> Grid {
+  for (row, column) in cells {
+    (c, _) = @text(row, column, column).decode_char(0) else panic("punctuation isn't empty")
+    @rows[row].cells[column].mark = mark_of(c)
+  }
+
+  self
 }
 
 fn lay_out(line: Str) -> Row {
@@ -88,8 +103,7 @@ fn Grid.is_punctuation(self, row: Int, column: Int, first_byte: u8) -> Bool {
   if mark.is_level() { return left == :text and right == :text }
 
   meets_level = left.is_level() or right.is_level()
-  meets_upright = (mark.joins_up and @mark(row - 1, column).joins_down)
-    or (mark.joins_down and @mark(row + 1, column).joins_up)
+  meets_upright = @meets_upright(row, column)
   is_before_hyphen = left == :text and right == :dash and @mark(row, column + 2) == :text
   match first_byte {
     '+' => not (meets_level or meets_upright)
@@ -98,6 +112,12 @@ fn Grid.is_punctuation(self, row: Int, column: Int, first_byte: u8) -> Bool {
     '.' | ',' | '\'' | '`' => not (meets_upright and meets_level) or is_before_hyphen
     else => false
   }
+}
+
+fn Grid.meets_upright(self, row: Int, column: Int) -> Bool {
+  mark = @mark(row, column)
+  (mark.joins_up and @mark(row - 1, column).joins_down)
+    or (mark.joins_down and @mark(row + 1, column).joins_up)
 }
 
 // Two slashes that lean opposite ways, one above the other, are strokes even with names up against
@@ -124,6 +144,11 @@ fn Grid.is_end_of_bar(self, row: Int, column: Int) -> Bool {
       and @text(row + inward, column, column) == "|"
       and (has_name or is_under_line)
   })
+}
+
+// Whether a cell is a slash that's read as a stroke.
+pub fn Grid.is_slash(self, row: Int, column: Int) -> Bool {
+  @mark(row, column) == :bar and @text(row, column, column) is "/" | "\\"
 }
 
 // One or two level strokes between words, as in "Loyola - Chicago", may be part of a name.

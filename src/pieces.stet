@@ -255,13 +255,11 @@ fn is_final_line(grid: Grid, span: [Piece]) -> Bool {
   })
 }
 
-// Such text is the name of the line under it, and not of one beside it.
+// Such text is the name of the line under it, and not of one beside it. It may stick out a little.
 fn is_over_blank_line(grid: Grid, piece: Piece) -> Bool {
-  for column in piece.first..=piece.last {
-    if not grid.mark(piece.row + 1, column).is_level() { return false }
-  }
-
-  true
+  below =
+    List.filled_by(piece.last + 1 - piece.first, at => grid.mark(piece.row + 1, piece.first + at))
+  not below.has(:text) and 2 * below.count(mark => mark.is_level()) > below.size
 }
 
 // A name may cover every stroke of its line. Unlike a note, it's then right against an upright, or
@@ -271,6 +269,7 @@ fn is_overwritten_line(grid: Grid, piece: Piece) -> Bool {
     column = column_beside(grid, piece, side)
     mark = grid.mark(piece.row, column)
     passes_by = mark == :bar
+      and not grid.is_slash(piece.row, column)
       and grid.mark(piece.row - 1, column).joins_down
       and grid.mark(piece.row + 1, column).joins_up
     mark.is_upright() and (column == piece.end(side) + side.step or not passes_by)

@@ -41,7 +41,7 @@ fn line_after(figure: Figure, at: Size?) -> Size? {
 
 // A step turns a corner, marked or bare, at each end, unless it's just a tick across a straight
 // line. An upright that sticks out past its two lines, or ends in a bar, has probably lost a third.
-fn is_step(grid: Grid, upright: Upright) -> Bool {
+pub fn is_step(grid: Grid, upright: Upright) -> Bool {
   [upper, lower] = upright.arms else return false
   if upper.side == lower.side or upper.row > upright.top or lower.row < upright.bottom {
     return false
