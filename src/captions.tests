@@ -241,3 +241,25 @@ test "a name that sticks out past its line isn't taken by a blank line in its ro
 
   expect read(text) == "Ann, Bo, >A, Cynthia, Di, >D, >"
 }
+
+test "of two texts above a line on the right side, the one at its start is the name" {
+  text = """
+              Fri 7pm     Duke
+          +-------------------
+    ------+   Sat 2pm     Yale
+          +-------------------
+    """
+
+  expect read(text) == "Duke, Yale, >"
+}
+
+test "a lone number or a heading above a line gives way to the name" {
+  text = """
+    1   Duke
+    -----------+  Champion:   Duke
+    16  Yale   +-------------------
+    -----------+
+    """
+
+  expect read(text) == "Duke, 16 Yale, >Duke"
+}

@@ -289,3 +289,7 @@ test "no lost or overtyped stroke changes the matches of a drawing with steps" {
     expect bracket.slots.map(slot => slot.feeders) == expected
   }
 }
+
+test "a lone number on a line gives way to the name" {
+  expect read("_1   Duke___\n_16  Yale___|_Duke__") == "Duke, 16 Yale, >Duke"
+}
