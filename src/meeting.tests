@@ -209,3 +209,11 @@ test "an entrant's line that has come away isn't taken for the champion's" {
 
   expect drawing.parse(text) fails drawing.Unreadable { problem: :loose_line, .. }
 }
+
+test "a lone number or a heading gives way to the champion, wherever the stem is" {
+  (text, is_up) = (each("1   Di", "Di   16", "Champion:   Di"), each(true, false))
+  rows: List<Text> = each([text], ["_{text}_"], [text, "_".repeat(text.size)])
+  for column in stem_column + 1 - text.size..=stem_column {
+    expect read(at_stem_end(rows, column, is_up)) == two_sided
+  }
+}
