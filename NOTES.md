@@ -49,9 +49,12 @@
   blank.
 - Whatever is written on the winner's line of a match against `BYE` is ignored. No entrant can be
   called Bye.
-- A line may step up or down by two corners. If it has several names with steps or wide gaps between
-  them, the one nearest to where it starts counts. But one that's across a gap, and further out than
-  every name that has a line to itself, is a note.
+- A line may step up or down by two corners. Names with steps or ticks between them go by README.md's rule
+  for several texts. But one that's across a gap, and further out than every name that has a line to
+  itself, is a note. A lone number still gives way to it, unless one of those names is a lone number too.
+- A lone number may have punctuation around it, as `(8)` and `#2` have. It gives way even to text beyond
+  the line's strokes, but not to text in another row.
+- The champion's line starts at the stem. In a line in three parts, it starts on the left.
 - A name that's against a step up, as `Duke +--` over `1 ---+`, is Duke v 1, and an exception to rule 8.
 - A step is neither refused nor pointed out by `show`.
 - A bye in underscores can't step down, as `_Ann_` over `|_Ann_` with no opponent. That's refused, like a
@@ -76,8 +79,8 @@
 - At a bare corner, a line has to end in the corner's cell or the one beside it. A line of dashes can
   be above or below the bar. One of underscores can only be above it, so the bar goes down to the
   lower line's row.
-- A name with a heading, as in `Name: __Pat__`, gives way to any other name on its line. But in the
-  row of a blank champion's line that ends free, it's taken for the champion.
+- A name with a heading, as in `Name: __Pat__`, gives way to any other name on its line but a lone
+  number. In the row of a blank champion's line that ends free, it's taken for the champion.
 - On a winner's line, what's before a colon is a heading, as in `Champion: Ann`. But it's part of the
   name if a word of it fits an entrant who is listed before that match, or no letter follows. So it is
   if the heading, or all that's on the line, is such an entrant's nickname.

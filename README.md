@@ -78,8 +78,23 @@ with half or fewer, text beside a blank line is its name at any distance.
 The rule's limit is that it only counts:
 - If just half of the lines or fewer have a name above them, a seed or a note beside one replaces it.
 - If titles or times are just above more than half, they replace the names that are beside the lines.
-- It doesn't cover a note in the name's own row, which needs three blanks between it and the name.
+- It doesn't cover a note in the name's own row, which goes by the next rule.
 - Where a seeded line steps up, a name against the step looks like an opponent. Leave two blanks there.
+
+### Several texts on one line
+Texts that are three blanks or more apart are separate. One rule says which is the name, on a line or above
+it, on either side:
+- A heading such as `Champion:`, or a lone number of one or two digits, gives way to any other text there.
+  A number that gives way isn't a seed, so `1   Duke` is just Duke.
+- Of the rest, the one nearest to where the line starts is the name. An entrant's line starts at its free
+  end, and a winner's at the match that was won.
+
+The rule's limit is that it can't tell a note from a name:
+- A note that's nearer to the start replaces the name, with no warning. `Fri 7pm     Duke` is Duke on a
+  bracket's right side, but `Fri 7pm` on its left. So put notes after the name, going inward.
+- An entrant or a pick that's just a number, such as `76`, gives way to any note.
+- Wide gaps also divide a line in three parts. So unless that has ticks, a gap inside one of its parts gets
+  the drawing refused, and so can two gaps in a finalist's line to a stem.
 
 ## Shortening a name
 A name only has to tell apart the two entrants on the lines that feed it. Words can be cut short

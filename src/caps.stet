@@ -2,7 +2,7 @@
 // may meet it anywhere, even at a gap.
 import ./bracket { Label }
 import ./pieces { Piece }
-import ./strokes { Figure, Upright }
+import ./strokes { Figure, Line, Upright }
 
 // Looks past each end of the stem that sticks out beyond the finalists' rows. Returns the pieces of
 // a cap that has a name, or none. Text that's further from the stem than `reach` is a note.
@@ -13,48 +13,60 @@ pub fn find(
   lower_row: Int,
   reach: Int,
 ) -> List<Piece> {
-  near = candidates(figure, stem).filter(piece => distance(stem, piece) <= reach)
-  above = near.filter(piece => piece.row == stem.top - 1)
-  if stem.top < upper_row and is_named_cap(stem, above) { return above }
+  above = pieces_in_row(figure, stem, stem.top - 1, reach)
+  if stem.top < upper_row and name(stem, above) is not none { return above }
 
   // The row under the stem may be for a name above the line.
-  var below = near.filter(piece => piece.row == stem.bottom + 1)
-  further = near.filter(piece => piece.row == stem.bottom + 2)
+  var below = pieces_in_row(figure, stem, stem.bottom + 1, reach)
+  further = pieces_in_row(figure, stem, stem.bottom + 2, reach)
   if not below.any(piece => piece.has_strokes) and further.any(piece => piece.has_strokes) {
     below += further
   }
 
-  if stem.bottom > lower_row and is_named_cap(stem, below) { below } else { [] }
+  if stem.bottom > lower_row and name(stem, below) is not none { below } else { [] }
+}
+
+// Returns what's in one row near the stem, with no part of the bracket in between.
+fn pieces_in_row(figure: Figure, stem: Upright, row: Int, reach: Int) -> List<Piece> {
+  var found = figure.loose.filter(piece => piece.row == row)
+    + figure.captions.filter(piece => piece.row == row and is_in_line(stem, piece))
+  var walls = figure.uprights
+    .filter(upright => not upright.is_step and upright.top <= row <= upright.bottom)
+    .map(upright => upright.column)
+  for at, line in figure.lines {
+    parts = line.parts.filter(part => part.row == row)
+    if may_be_cap(stem, at, line) { found += parts } else { walls += parts.map(part => part.first) }
+  }
+
+  left = walls.filter(column => column < stem.column).max() else -1
+  right = walls.filter(column => column > stem.column).min() else Int.max_value()
+  found.filter(piece => distance(stem, piece) <= reach and left < piece.first < right)
 }
 
 // Besides what's loose, a part of a cap may meet the stem at a bare corner, or have a tick across
 // it, as "__Disney+__" has.
-fn candidates(figure: Figure, stem: Upright) -> List<Piece> {
-  arms = stem.arms.map(arm => figure.lines[arm.line])
-  spurs = arms.filter(line => line.left is none or line.right is none)
-  ticked = figure.lines.filter(line => line.left is none and line.right is none)
-  figure.loose
-    + figure.captions.filter(piece => is_in_line(stem, piece))
-    + (spurs + ticked).flat_map(line => line.parts)
+fn may_be_cap(stem: Upright, at: Size, line: Line) -> Bool {
+  match (line.left, line.right) {
+    (none, none) => true
+    (some(_), some(_)) => false
+    else => stem.arms.any(arm => arm.line == at)
+  }
 }
 
-// A name that isn't at the stem needs a line or a heading that leads to it. With names on both
-// sides, they're titles.
-fn is_named_cap(stem: Upright, cap: [Piece]) -> Bool {
-  named = cap.filter(piece => not piece.label.text.is_empty())
-  if named.any(piece => is_in_line(stem, piece)) { return true }
-
-  unnamed = cap.filter(piece => piece.label.text.is_empty())
-  is_left = named.any(piece => piece.last < stem.column)
-  is_right = named.any(piece => piece.first > stem.column)
-  is_left != is_right
-    and unnamed.any(piece => is_in_line(stem, piece) or (piece.first > stem.column) == is_left)
-}
-
-// Returns the name that's nearest to the stem.
+// A cap's line starts at the stem, so it has to touch the stem or lie across it.
 pub fn name(stem: Upright, cap: [Piece]) -> Label? {
-  named = cap.filter(piece => not piece.label.text.is_empty())
-  named.min_by(piece => (distance(stem, piece), piece.row))?.label
+  touching = cap.filter(piece => is_in_line(stem, piece))
+  aside = cap.filter(piece => not is_in_line(stem, piece))
+  if touching.is_empty() and not is_on_both_sides(stem, aside) { return none }
+
+  // With names on both sides of the stem, they're titles.
+  are_titles = is_on_both_sides(stem, pieces.likeliest_names(aside))
+  texts = pieces.texts_of(if are_titles { touching } else { cap })
+  pieces.likeliest_names(texts).min_by(text => (distance(stem, text), text.row))?.label
+}
+
+fn is_on_both_sides(stem: Upright, aside: [Piece]) -> Bool {
+  aside.any(piece => piece.last < stem.column) and aside.any(piece => piece.first > stem.column)
 }
 
 fn distance(stem: Upright, piece: Piece) -> Int {

@@ -293,3 +293,18 @@ test "no lost or overtyped stroke changes the matches of a drawing with steps" {
 test "a lone number on a line gives way to the name" {
   expect read("_1   Duke___\n_16  Yale___|_Duke__") == "Duke, 16 Yale, >Duke"
 }
+
+test "a lone number gives way to a name beyond the strokes, on either side" {
+  (seeded, other) =
+    (each("1   Duke", "Duke   1", "1   Duke   ", "Duke   1   "), each("4   Bo", "Bo"))
+  expect read("{seeded.pad_start(12)} --+\n               +--\n{other.pad_start(12)} --+")
+    == "Duke, Bo, >"
+  expect read("  +-- {seeded.trim()}\n--+\n  +-- {other}") == "Duke, Bo, >"
+  expect read("Duke -+\n      +--{each(" ", "   ")}{each("1", "Champion:")}   Duke\nBo ---+")
+    == "Duke, Bo, >Duke"
+}
+
+test "a number is a name if it's alone on its line, and then a note further out stays a note" {
+  expect read("        1 --+\n            +-- 2\n{each("EAST   ", "-E-    ", "       ")} 2 --+")
+    == "1, 2, >2"
+}

@@ -45,13 +45,9 @@ pub fn Layout.is_compact(self) -> Bool {
   })
 }
 
-// Returns a line's first name, going from the end where its entrant comes in. One with a heading,
-// as in "Name: __Pat__", counts only if there's no other.
+// Returns a line's name. `from` is the end where its entrant comes in.
 pub fn Layout.label(self, line: Size, from: Side) -> Label {
-  parts = @figure.lines[line].parts
-  ordered = if from == :left { parts } else { parts.reversed() }
-  named = ordered.filter(part => not part.label.text.is_empty())
-  (named.first_where(part => not part.has_heading) else named.first() else ordered[0]).label
+  pieces.name_on(@figure.lines[line].parts, from)
 }
 
 pub fn Layout.winner_label(self, arm: Arm) -> Label { @label(arm.line, arm.side.opposite()) }

@@ -6,9 +6,17 @@ import ./strokes { Figure, Line }
 // Takes such notes off their lines. A note is further out than any name that has a line to itself.
 pub fn set_notes_aside(take figure: Figure) -> Figure {
   for side in Side.all {
-    edge = find_edge(figure, side) else continue
+    alone = names_alone(figure, side)
+    ends = alone.map(name => name.end(side))
+    edge = (if side == :left { ends.min() } else { ends.max() }) else continue
+
+    // A lone number gives way to what's further out, unless the entrants go by numbers.
+    are_numbered = alone.any(name => name.is_lone_number())
     for edit line in figure.lines {
-      is_named_inside = named_parts(line).any(part => not is_beyond(part, side, edge))
+      is_named_inside = named_parts(line).any(part => {
+        not is_beyond(part, side, edge) and (are_numbered or not part.is_lone_number())
+      })
+
       if line.end(side) is none and is_named_inside {
         figure.loose += line.parts.filter(part => is_beyond(part, side, edge))
         line.parts.retain(part => not is_beyond(part, side, edge))
@@ -19,14 +27,14 @@ pub fn set_notes_aside(take figure: Figure) -> Figure {
   figure
 }
 
-// Returns the last column before one side's margin.
-fn find_edge(figure: Figure, side: Side) -> Int? {
-  var ends = List<Int>()
+// Returns the names that have a line to themselves, where that ends free on this side.
+fn names_alone(figure: Figure, side: Side) -> List<Piece> {
+  var names = List<Piece>()
   for line in figure.lines {
-    if line.end(side) is none and named_parts(line) is [only] { ends.push(only.end(side)) }
+    if line.end(side) is none and named_parts(line) is [only] { names.push(only) }
   }
 
-  if side == :left { ends.min() } else { ends.max() }
+  names
 }
 
 fn named_parts(line: Line) -> List<Piece> {

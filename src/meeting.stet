@@ -38,9 +38,10 @@ pub fn find(layout: Layout) -> Meeting? {
 
 // Whether a line has the places for both finalists and the champion. One name with gaps around it,
 // or at both ends, is only one finalist's.
-fn holds_final(line: Line) -> Bool {
+fn holds_final(layout: Layout, line: Line) -> Bool {
   if line.parts.any(part => part.row != line.parts[0].row) { return false }
-  [left, middle, right] = line.parts.map(part => part.label.text) else return false
+  [left, middle, right] =
+    places_on(layout, line).map(parts => pieces.name_on(parts, :left).text) else return false
   if left.is_empty() and right.is_empty() {
     middle.is_empty()
   } else {
@@ -52,7 +53,7 @@ fn holds_final(line: Line) -> Bool {
 fn at_stem(layout: Layout, at: Size) -> Meeting? {
   stem = layout.figure.uprights[at]
   [a, b] = stem.arms.filter(arm => not layout.ends_free(arm)) else return none
-  if a.side == b.side or [a, b].any(arm => holds_final(layout.figure.lines[arm.line])) {
+  if a.side == b.side or [a, b].any(arm => holds_final(layout, layout.figure.lines[arm.line])) {
     return none
   }
 
@@ -67,11 +68,15 @@ fn at_stem(layout: Layout, at: Size) -> Meeting? {
 
   left = try half_behind(layout, if a.side == :left { a } else { b })
   right = try half_behind(layout, if a.side == :left { b } else { a })
-  if named is [champion] { return Meeting { left, right, champion, stem: at } }
-
   uprights = layout.figure.uprights
   (from, to) = (uprights[left.fork.upright].column, uprights[right.fork.upright].column)
   var cap = caps.find(layout.figure, stem, a.row, b.row, to - from)
+
+  // A spur at a bare corner may be just one part of the cap.
+  if named is [champion] and not cap.any(piece => piece.row == spurs[0].row) {
+    return Meeting { left, right, champion, stem: at }
+  }
+
   blank = Label { text: "", position: Position { row: stem.top + 1, column: stem.column + 1 } }
   champion = caps.name(stem, cap) else blank
 
@@ -91,13 +96,24 @@ fn in_line(layout: Layout) -> Meeting? {
   for at, line in layout.figure.lines {
     left = layout.forks.get((at, Side.right)) else continue
     right = layout.forks.get((at, Side.left)) else continue
-    [left_name, champion, right_name] = line.parts.map(part => part.label) else continue
+    [left_parts, middle, right_parts] = places_on(layout, line) else continue
     return Meeting {
-      left: Half { fork: left, finalist: left_name },
-      right: Half { fork: right, finalist: right_name },
-      champion,
+      left: Half { fork: left, finalist: pieces.name_on(left_parts, :left) },
+      right: Half { fork: right, finalist: pieces.name_on(right_parts, :right) },
+      champion: pieces.name_on(middle, :left),
     }
   }
 
   none
+}
+
+// Each part of a line is a place for a name. If there are more than three, only the ticks count.
+fn places_on(layout: Layout, line: Line) -> List<List<Piece>> {
+  if line.parts.size <= 3 { return line.parts.map(part => List.filled(1, part)) }
+
+  row = line.parts[0].row
+  ticks = layout.figure.uprights.filter(tick => tick.is_step and tick.top <= row <= tick.bottom)
+  line.parts
+    .chunks_by(part => ticks.count(tick => tick.column < part.first))
+    .map(parts => copy parts)
 }

@@ -217,3 +217,15 @@ test "a lone number or a heading gives way to the champion, wherever the stem is
     expect read(at_stem_end(rows, column, is_up)) == two_sided
   }
 }
+
+test "a seed in the margin isn't the champion" {
+  text = """
+       Ann
+    1 -----+    _____      Cy
+           |      |      +----- 2
+       Bo  +-- A -+- D --+ Di
+    4 -----+             +----- 3
+    """
+
+  expect read(text) == "Ann, Bo, >A, Cy, Di, >D, >"
+}

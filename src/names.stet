@@ -132,6 +132,11 @@ pub fn without_seed(text: Str) -> Str { split_seed(text)?.name else text }
 
 pub fn seed_of(name: Str) -> Int? { (try split_seed(name)).seed.parse_digits(10) }
 
+// Whether a text is only what could be a seed, as "16" and "(8)" are.
+pub fn is_lone_number(text: Str) -> Bool {
+  split_number(text) is some((_, after)) and after.chars.all(is_separator)
+}
+
 data Seeded { seed: Str, name: Str }
 
 // A seed has one or two digits, and is first, as in "8 Iowa", or last, as in "Iowa (8)".

@@ -23,6 +23,7 @@ pub data Piece {
   has_strokes: Bool,
   has_heading: Bool,
   label: Label,
+  captions: List<Piece> = [],  // The texts above a blank line, from the left. One gives its label.
 }
 
 pub fn Piece.end(self, side: Side) -> Int {
@@ -53,6 +54,40 @@ pub fn Piece.without_text_beyond(self, grid: Grid, side: Side) -> Piece {
   }
 }
 
+// What a text on a line, or above it, is likely to be. Each kind gives way to the ones before it.
+type Kind = name | name_with_heading | lone_number
+
+// A heading alone, as in "Champion:", has no label, and so no kind.
+fn Piece.kind(self) -> Kind? {
+  if @label.text.is_empty() { return none }
+  if names.is_lone_number(@label.text) { return :lone_number }
+  if @has_heading { :name_with_heading } else { :name }
+}
+
+pub fn Piece.is_lone_number(self) -> Bool { @kind() == :lone_number }
+
+// Returns the texts that don't give way to any of the others, in the same order.
+pub fn likeliest_names(texts: [Piece]) -> List<Piece> {
+  best = texts.filter_map(text => text.kind()).min_by(kind => Int(kind)) else return []
+  texts.filter(text => text.kind() == best)
+}
+
+// Returns what's written on these parts of a line and above them, from the left.
+pub fn texts_of(parts: [Piece]) -> List<Piece> {
+  parts.flat_map(part => if part.captions.is_empty() {
+    List.filled(1, part)
+  } else {
+    part.captions
+  })
+}
+
+// Returns the name of a line that starts on this side. Of the likeliest, it's the nearest.
+pub fn name_on(parts: [Piece], start: Side) -> Label {
+  found = likeliest_names(texts_of(parts))
+  texts = if found.is_empty() { parts } else { found[..] }
+  texts[if start == :left { 0 } else { texts.size - 1 }].label
+}
+
 // For each row, the columns before which any line has to end.
 pub type Cuts = Map<Int, List<Int>>
 
@@ -76,7 +111,7 @@ pub fn find_lines(grid: Grid, cuts: Cuts) -> Writing {
       }
     }
 
-    for edit parts in stroked { captions += take_captions(edit parts, edit text_above) }
+    captions += take_captions(edit stroked, edit text_above)
     for piece in text_above {
       if is_overwritten_line(grid, piece) { lines.push([piece]) } else { notes.push(piece) }
     }
@@ -88,16 +123,28 @@ pub fn find_lines(grid: Grid, cuts: Cuts) -> Writing {
   Writing { lines, captions, notes }
 }
 
-// A name may sit just above a blank line, in place of on it. Returns those that were taken.
-fn take_captions(edit parts: List<Piece>, edit text_above: List<Piece>) -> List<Piece> {
-  if parts.any(part => not part.has_strokes) { return [] }
+// A name may sit just above a blank line, in place of on it. Which of several texts is the name
+// depends on where the line starts, so it takes them all. Returns those that were taken.
+fn take_captions(edit lines: List<List<Piece>>, edit text_above: List<Piece>) -> List<Piece> {
+  // A text may stick out over the next line, so each line gets one before any gets more.
+  for edit parts in lines {
+    if parts.any(part => not part.has_strokes) { continue }
+    for edit part in parts {
+      if not part.label.text.is_empty() { continue }
+      at = text_above.find_where(text => text.overlaps(part)) else continue
+      part.captions.push(text_above.remove(at))
+    }
+  }
 
   var taken = List<Piece>()
-  for edit part in parts {
-    if not part.label.text.is_empty() { continue }
-    at = text_above.find_where(text => text.overlaps(part)) else continue
-    part.label = text_above[at].label
-    taken.push(text_above.remove(at))
+  for edit parts in lines {
+    for edit part in parts {
+      if part.captions.is_empty() { continue }
+      part.captions += text_above.filter(text => text.overlaps(part))
+      text_above.retain(text => not text.overlaps(part))
+      part.label = name_on(part.captions, :left)
+      taken += part.captions
+    }
   }
 
   taken
@@ -235,16 +282,28 @@ fn stroked_line(grid: Grid, span: [Piece]) -> (Int, Int)? {
   var to = 1 + try span.find_last_where(piece => piece.has_strokes)
   if is_final_line(grid, span) { return (0, span.size) }
 
+  if span[from..to].any(piece => is_more_than_number(piece)) { return (from, to) }
+
+  // A lone number or a heading gives way to a name that's further out.
+  var (left, right) = (from, to)
+  while left > 0 and not is_over_blank_line(grid, span[left - 1]) {
+    left -= 1
+    if is_more_than_number(span[left]) { return (left, to) }
+  }
+
+  while right < span.size and not is_over_blank_line(grid, span[right]) {
+    right += 1
+    if is_more_than_number(span[right - 1]) { return (from, right) }
+  }
+
   if span[from..to].all(piece => piece.label.text.is_empty()) {
-    if from > 0 and not is_over_blank_line(grid, span[from - 1]) {
-      from -= 1
-    } else if to < span.size and not is_over_blank_line(grid, span[to]) {
-      to += 1
-    }
+    if left < from { from -= 1 } else if right > to { to += 1 }
   }
 
   (from, to)
 }
+
+fn is_more_than_number(piece: Piece) -> Bool { piece.kind() is some(kind) and kind != :lone_number }
 
 // On a line in three parts, a finalist's name may cover every stroke of its own part.
 fn is_final_line(grid: Grid, span: [Piece]) -> Bool {

@@ -87,7 +87,13 @@ test "one rule picks the name from several texts, on any line or above it, on ei
       rows: List<List<Str>> = [[first, second], [first, second, "Duke"], ["16", first, second]]
       for row in rows {
         if place == :entrant and name_meant(row).is_empty() { continue }
-        expect name_read(row, gap, place, side, is_above) == name_meant(row)
+
+        // This is just what's left of a line in three parts, if a semifinal is damaged.
+        if place == :at_stem and not is_above and row is [near, _, far] and near != far {
+          expect name_read(row, gap, place, side, is_above) fails drawing.Unreadable { .. }
+        } else {
+          expect name_read(row, gap, place, side, is_above) == name_meant(row)
+        }
       }
     }
   }
