@@ -229,3 +229,43 @@ test "a seed in the margin isn't the champion" {
 
   expect read(text) == "Ann, Bo, >A, Cy, Di, >D, >"
 }
+
+test "each name on a line in three parts can be on it or above it, or cover its part" {
+  var above = "", on = ""
+  for at, name in ["Annie", "Diana", "Diane"] {
+    // A middle part that's covered looks like one name with gaps around it.
+    (upper, lower) = match if at == 1 {
+      each("on", "above")
+    } else {
+      each("on", "above", "cover")
+    } {
+      "on" => (" ".repeat(7), "-{name}-")
+      "above" => (" {name} ", "-".repeat(7))
+      else => (" ".repeat(7), if at == 0 { "{name}  " } else { "  {name}" })
+    }
+
+    above += "{upper}   "
+    on += "{lower}   "
+  }
+
+  text = """
+    Ann -+{above[..27]}+- Cy
+         +{on[..27]}+
+    Bo --+{" ".repeat(27)}+- Di
+    """
+
+  expect read(text) == "Ann, Bo, >Annie, Cy, Di, >Diane, >Diana"
+}
+
+test "a heading beside the champion's line doesn't hide the name above it" {
+  expect read(at_stem_end(["              Di", "Champion:   ______"], 16, each(true, false)))
+    == two_sided
+
+  leftward = """
+                  Bo  +- Ann
+    Champion:   ------+
+                      +- Bo
+    """
+
+  expect read(leftward) == "Ann, Bo, >Bo"
+}
