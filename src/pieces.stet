@@ -111,7 +111,7 @@ pub fn find_lines(grid: Grid, cuts: Cuts) -> Writing {
       }
     }
 
-    captions += take_captions(edit stroked, edit text_above)
+    captions += take_captions(grid, edit stroked, edit text_above)
     for piece in text_above {
       if is_overwritten_line(grid, piece) { lines.push([piece]) } else { notes.push(piece) }
     }
@@ -125,12 +125,16 @@ pub fn find_lines(grid: Grid, cuts: Cuts) -> Writing {
 
 // A name may sit just above a blank line, in place of on it. Which of several texts is the name
 // depends on where the line starts, so it takes them all. Returns those that were taken.
-fn take_captions(edit lines: List<List<Piece>>, edit text_above: List<Piece>) -> List<Piece> {
+fn take_captions(
+  grid: Grid,
+  edit lines: List<List<Piece>>,
+  edit text_above: List<Piece>,
+) -> List<Piece> {
   // A text may stick out over the next line, so each line gets one before any gets more.
   for edit parts in lines {
-    if parts.any(part => not part.has_strokes) { continue }
+    if is_named_off_strokes(grid, parts) { continue }
     for edit part in parts {
-      if not part.label.text.is_empty() { continue }
+      if not part.has_strokes or not part.label.text.is_empty() { continue }
       at = text_above.find_where(text => text.overlaps(part)) else continue
       part.captions.push(text_above.remove(at))
     }
@@ -148,6 +152,12 @@ fn take_captions(edit lines: List<List<Piece>>, edit text_above: List<Piece>) ->
   }
 
   taken
+}
+
+// A name beside a line, or in a gap, is the whole line's. But a finalist's is just its own part's.
+fn is_named_off_strokes(grid: Grid, parts: [Piece]) -> Bool {
+  shared = if is_final_line(grid, parts) { parts[1..2] } else { parts }
+  shared.any(part => not part.has_strokes and not part.label.text.is_empty())
 }
 
 // Returns a row's pieces, in groups that have no upright, bare corner or cut between them.
