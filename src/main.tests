@@ -895,3 +895,22 @@ fn dotted(top: Str, bottom: Str, champion: Str) -> Text {
     -- Indiana (5) '
     """
 }
+
+test "the organizer is told of a seed that's too far from its name" with scenarios {
+  stdout = """
+    1 of 1 match played
+
+    Rank  Name  Points  Remaining  Best
+       1  ann       11          0    11
+
+    """
+
+  with_tool(() => {
+    for file in ["results.txt", "ann.txt"] {
+      write_file(file, "_1   Duke___\n_16  Yale___|_Duke__\n")
+    }
+
+    expect run_command("score results.txt ann.txt --upset-bonus 10")
+      == CommandResult { stdout, stderr: "bracket: no seed for Duke\n" }
+  })
+}
