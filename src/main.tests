@@ -914,3 +914,44 @@ test "the organizer is told of a seed that's too far from its name" with scenari
       == CommandResult { stdout, stderr: "bracket: no seed for Duke\n" }
   })
 }
+
+// Each way to write an entrant, what `show` then prints, and whether that has no seed.
+table Seeding | written: Str | shown: Str | is_unseeded: Bool {
+  before      | "5 @"        | "5 @"      | false
+  after       | "@ (12)"     | "@ (12)"   | false
+  left_out    | "@"          | "@"        | true
+  far_off     | "1   @"      | "@"        | true
+  bare        | "@ 1"        | "@ 1"      | true
+  lettered    | "11a @"      | "11a @"    | true
+  starred     | "@ (1)*"     | "@ (1)*"   | true
+  bye         | "BYE"        | "BYE"      | false
+}
+
+test "with a bonus, just the entrants who have no seed are listed, in order" with scenarios {
+  ways = [each(Seeding.all), each(Seeding.all), :after, each(:before, :lettered)]
+  teams = ["Yale", "Duke", "Iowa", "Akron"]
+  field = List.filled_by(4, at => ways[at].written.replace("@", teams[at]))
+  var unseeded = List<Text>()
+  for at, way in ways {
+    if way.is_unseeded { unseeded.push(way.shown.replace("@", teams[at])) }
+  }
+
+  stderr = if unseeded.is_empty() { "" } else { "bracket: no seed for {unseeded.join(", ")}\n" }
+  command = "score results.txt ann.txt"
+  with_tool(() => {
+    for file in ["results.txt", "ann.txt"] {
+      write_file(file, regional(field.map(name => name[..]), ["", "Iowa", ""]))
+    }
+
+    // The line is written even if an entry is left out, or the bonus is 0.
+    for entries in ["", " missing.txt"] {
+      plain = run_command(command + entries)
+      expect plain.stderr == ""
+      for bonus in [0, 10] {
+        with_bonus = run_command("{command}{entries} --upset-bonus {bonus}")
+        expect (with_bonus.stderr, with_bonus.exit_code) == (stderr, plain.exit_code)
+        if bonus == 0 { expect with_bonus.stdout == plain.stdout }
+      }
+    }
+  })
+}
