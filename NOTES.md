@@ -33,6 +33,7 @@
 13. Nobody earns a bonus for a match whose winner they didn't pick.
 14. A name reads the same just above its line as on it.
 15. A sound drawing gives the same entrants, seeds and picks whatever its corners are, and on either side.
+16. With `--upset-bonus`, nobody is scored as having no seed without the organizer being told.
 
 ## Other rules
 - On a line that only Michigan State could have reached, "Michigan" stands for Michigan State.
@@ -123,4 +124,5 @@
   after `BYE` blank. A bye is never an upset.
 - A bonus is too large if all the points, with a bonus for every match, come to more than 2^63 - 1,
   whatever the entries call.
-- `--upset-bonus 0` changes no score, but is still refused on a draw with no seeds.
+- `--upset-bonus 0` changes no score, but is still refused on a draw with no seeds, and still lists the
+  entrants who have none. Two such entrants with the same name are both listed.

@@ -189,8 +189,18 @@ Rank  Name  Points  Remaining  Best
 
 The seeds are those in the names on the results' starting lines: one or two digits, as in `12 Yale` or
 `Yale (12)`. A number in the margin isn't in the name, and nor is one that's three blanks or more away from
-it. A name that starts with such a number, as 21 Jump Street does, is taken to have that seed. **Run `show`
-on the results, and check that each name has its seed.**
+it. A name that starts with such a number, as 21 Jump Street does, is taken to have that seed.
+
+If some entrants have no seed, `score` lists them on standard error, in the order of the draw:
+
+```
+bracket: no seed for Duke, 11a Drake
+```
+
+**Read that line.** A seed that's written another way, as in `Duke 1`, `11a Drake` or `Duke (1)*`, isn't
+recognized, and then picking that favorite earns the bonus. Mend any such name in the results. The line
+changes neither the standings nor the exit code. **A wrong number gets no warning:** `50 Cent (1)` has the
+seed 50, so write it as `1 50 Cent`.
 
 N is a whole number, 0 or more. Anything else is refused with exit code 2, as is a bonus that's too large
 to add up, or the option on a draw in which nobody has a seed.
@@ -237,6 +247,9 @@ Proved about scores:
 - Nobody earns a bonus for a match whose winner they didn't pick.
 - With no bonus, or one of 0, both scores are just the matches' points.
 - A bonus is accepted only if an entrant has a seed, and the total isn't too large to add up.
+- Standings with a bonus are printed only after the check for missing seeds. That writes to standard error
+  just when an entrant has none, and the list that it makes has each such entrant once, in order. The
+  line's wording is only tested.
 - The ranking lists each score that it's given once, and nobody is below someone with fewer points.
 
 Checked on every run: no line feeds two matches.

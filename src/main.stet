@@ -185,6 +185,8 @@ fn exit_for(left_out: [Text]) -> Exit {
 }
 
 fn score(results: cli.File, given: [cli.File], options: ScoreOptions) -> Exit {
+  claim before print(_, _) { options.upset_bonus is none or warn_of_unseeded called }
+
   points: List<Size>? = if options.points is some(list) { parse_points(list) } else { none }
   bonus: Bonus? = if options.upset_bonus is some(text) { parse_bonus(text) } else { none }
   contest = set_stakes(load_results(results, options.nicknames), points, bonus)
@@ -196,8 +198,20 @@ fn score(results: cli.File, given: [cli.File], options: ScoreOptions) -> Exit {
     queries += report.blanks(file, bracket, marked.picks)
   })
 
+  if bonus is not none { warn_of_unseeded(contest.results) }
+
   output = report.leaderboard(contest.results, standings.rank(entries), queries, left_out)
   print(output, exit_for(left_out))
+}
+
+// A seed that wasn't recognized makes an underdog of the favorite.
+fn warn_of_unseeded(official: Results) {
+  claim (io.print_error called) == any at in 0..official.seeds.size { official.is_unseeded(at) }
+
+  entrants = official.unseeded()
+  if not entrants.is_empty() {
+    io.print_error("bracket: {report.no_seed(official.bracket, entrants)}")
+  }
 }
 
 fn list_unknown(results: cli.File, given: [cli.File], options: NameOptions) -> Exit {

@@ -710,7 +710,7 @@ test "an entrant with no seed is an underdog, and a seed can follow a name" with
     write_file("bo.txt", regional(field, ["Grambling", "TCU", "Grambling"]))
     write_file("cy.txt", regional(field, ["Purdue", "TCU", "Purdue"]))
     expect run_command("score results.txt ann.txt bo.txt cy.txt --upset-bonus 10")
-      == CommandResult { stdout }
+      == CommandResult { stdout, stderr: "bracket: no seed for Grambling\n" }
   })
 }
 
@@ -730,7 +730,7 @@ test "there's no bonus between equal seeds, or two entrants with none" with scen
     write_file("ann.txt", regional(field, ["Drake", "Samford", "Samford"]))
     write_file("bo.txt", regional(field, ["Oregon", "Samford", "Samford"]))
     expect run_command("score results.txt ann.txt bo.txt --upset-bonus 5")
-      == CommandResult { stdout }
+      == CommandResult { stdout, stderr: "bracket: no seed for Akron, Samford\n" }
   })
 }
 

@@ -166,6 +166,12 @@ pub fn bad_nicknames(file: Str, draw: Bracket, line: BadLine) -> Text {
   located("{file}:{line.row}", none, message)
 }
 
+pub fn no_seed(draw: Bracket, entrants: [Size]) -> Text {
+  // As a table's cell, the names are made safe to print just as they are by `matches`.
+  listed = entrants.map(entrant => draw.name(entrant)).join(", ")
+  "no seed for {unicode.format_table([[listed]], []).trim_end()}"
+}
+
 pub fn bad_stakes(problem: StakesError) -> Text {
   match problem {
     :wrong_count(rounds) =>

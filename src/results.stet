@@ -134,6 +134,26 @@ pub fn Results.is_still_in(self, entrant: Size) -> Bool {
   not @is_out[entrant]
 }
 
+// Returns the entrants who have no seed, in the order of the draw.
+pub fn Results.unseeded(self) -> List<Size> {
+  claim every at: Size { result.has(at) == @is_unseeded(at) }
+  claim every i in 1..result.size { result[i - 1] < result[i] }
+
+  var entrants = List<Size>()
+  for at, slot in @bracket.slots {
+    invariant every done: Size { entrants.has(done) == (done < at and @is_unseeded(done)) }
+    invariant every entrant in entrants { entrant < at }
+
+    if slot.feeders is none and @seeds[at] is none { entrants.push(at) }
+  }
+
+  entrants
+}
+
+pub spec fn Results.is_unseeded(self, at: Size) -> Bool {
+  at < @seeds.size and @bracket.slots[at].feeders is none and @seeds[at] is none
+}
+
 // Whether the entrant is on one of the two lines that feed this slot.
 pub fn Results.has_reached(self, entrant: Size, at: Size) -> Bool {
   require at < @winners.size

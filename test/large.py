@@ -70,9 +70,10 @@ def save(name, rounds, is_bare, is_seeded=False, nicknamed=(), seeds=()):
         file.write(draw(rounds, is_bare, is_seeded, nicknamed, seeds))
 
 
-def run(*arguments):
-    command = [os.environ["PROGRAM"], *arguments]
-    return subprocess.run(command, check=True, stdout=subprocess.PIPE, text=True).stdout
+def run(*arguments, stderr=""):
+    done = subprocess.run([os.environ["PROGRAM"], *arguments], capture_output=True, text=True)
+    assert (done.returncode, done.stderr) == (0, stderr), done.stderr
+    return done.stdout
 
 
 def unknown_lines(rounds, nicknamed, number, at):
@@ -143,7 +144,9 @@ for person in range(PEOPLE):
 entries = [f"{name}.txt" for name in expected]
 output = run("score", "results.txt", *entries)
 check_standings(output, expected)
-check_standings(run("score", "seeded.txt", *entries, "--upset-bonus", str(BONUS)), with_bonus)
+unseeded = ", ".join(f"Team {entrant}" for entrant in results[0] if entrant not in seeds)
+warning = f"bracket: no seed for {unseeded}\n"
+check_standings(run("score", "seeded.txt", *entries, "--upset-bonus", str(BONUS), stderr=warning), with_bonus)
 
 # Everyone has a nickname of their own and a shared one, and half of the lines are for other years.
 with open("nicknames.txt", "w") as file:
