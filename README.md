@@ -284,6 +284,8 @@ known cases:
   champion's line is shifted. What's left of a match can be a line with a tick across it. In a lopsided
   one, a lost row, a slip on the final's line or a word typed against the stem can also make a semifinal
   pass for the final.
+- A corner that's a dot, a quote or a slash comes away from its upright, or is against a name in a match
+  that's damaged. It's then read as punctuation, and what's left of the match can be a step.
 - `BYE` is misspelled, and so is an entrant.
 - The top or bottom of the file is cut off, and what's left is a smaller bracket.
 - Rarely, a line break is added or lost, and what it moves looks like a title or leaves a step.

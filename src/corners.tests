@@ -280,3 +280,36 @@ test "a slash under a line isn't a stem that meets it" {
 
   expect read(text) == "Ann, Bo, >, Cy, Di, Ed, >, >, >A"
 }
+
+test "a hyphenated name that covers its line stays there, over another entrant's line" {
+  text = """
+    _Ann_________+
+    J.-L. Struff |_Ann_+
+    _Cy__________+     |_Cy_
+    _Di__________|_Cy__|
+    """
+
+  expect read(text) == "Ann, J.-L. Struff, >Ann, Cy, Di, >Cy, >Cy"
+  expect read("Duke\n1 ----------+\nSt.-Etienne +---\n4 ----------+") == "Duke, St.-Etienne, >"
+}
+
+test "a line that has come away with its dot isn't taken for a name" {
+  text = """
+    _Ann_.             ._ Cy
+    _Bo__|_A_|_A_|_D_|____Di
+    """
+
+  expect problem_in(text)?.problem == :loose_line
+}
+
+test "a dot that stands alone is a corner even if its match is damaged" {
+  text = """
+    Gonzaga . Yale
+            +--x---.
+    Yale ---'      |---
+    Duke ----------'
+    """
+
+  expect problem_in(text)?.problem == :broken_upright
+  expect problem_in(text) == problem_in(text.replace(".", "+"))
+}

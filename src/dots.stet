@@ -1,5 +1,5 @@
 // A dot, a quote or a slash with no level stroke beside it looks like punctuation. But where a name
-// has covered the end of its line, as in "Gonzaga (1) .", it's the corner.
+// has covered the end of its line, as in "Gonzaga (1).", it's the corner.
 import ./grid { Grid }
 import ./layout
 import ./steps

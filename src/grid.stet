@@ -105,11 +105,12 @@ fn Grid.is_punctuation(self, row: Int, column: Int, first_byte: u8) -> Bool {
   meets_level = left.is_level() or right.is_level()
   meets_upright = @meets_upright(row, column)
   is_before_hyphen = left == :text and right == :dash and @mark(row, column + 2) == :text
+  is_alone = left == :blank and right == :blank
   match first_byte {
     '+' => not (meets_level or meets_upright)
     '/' | '\\' => not (meets_upright
       and (meets_level or @is_in_chevron(row, column) or @is_end_of_bar(row, column)))
-    '.' | ',' | '\'' | '`' => not (meets_upright and meets_level) or is_before_hyphen
+    '.' | ',' | '\'' | '`' => is_before_hyphen or not (meets_upright and (meets_level or is_alone))
     else => false
   }
 }

@@ -223,17 +223,29 @@ fn piece_from(grid: Grid, row: Int, first: Int, limit: Int) -> Piece {
 }
 
 // Just above a line, "J.-L. Struff" is a name like any other, and not a line with two names on it.
-// But where entrants have no row between them, "1__Duke" may be the upper one's line.
 fn is_hyphenated_name(grid: Grid, piece: Piece) -> Bool {
-  for column in piece.first..=piece.last {
-    if grid.mark(piece.row, column).is_level() and not grid.is_between_words(piece.row, column) {
-      return false
-    }
+  Piece { row, first, last, .. } = piece
+  var strokes = List<Int>()
+  for column in first..=last {
+    if not grid.mark(row, column).is_level() { continue }
+    if not grid.is_between_words(row, column) { return false }
+    strokes.push(column)
   }
 
-  below = Piece { ..piece, row: piece.row + 1 }
-  (below.has_mark(grid, :dash) or below.has_mark(grid, :underscore))
-    and not (below.has_mark(grid, :text) and Side.all.any(side => corners.stops(grid, piece, side)))
+  // A dot that's beyond the strokes is a corner that has come away, and not a word.
+  if label_in(grid, row, first, strokes[0]) is none { return false }
+  if label_in(grid, row, strokes[strokes.size - 1], last) is none { return false }
+
+  below = Piece { ..piece, row: row + 1 }
+  if not (below.has_mark(grid, :dash) or below.has_mark(grid, :underscore)) { return false }
+
+  // Where entrants have no row between them, it may be the upper one's whole line.
+  is_over_name =
+    label_in(grid, row + 1, first, last) is some(label) and not names.is_lone_number(label.text)
+  not (is_over_name and Side.all.any(side => {
+    grid.mark(row, column_beside(grid, piece, side)).is_upright()
+      or corners.stops(grid, piece, side)
+  }))
 }
 
 fn label_in(grid: Grid, row: Int, first: Int, last: Int) -> Label? {
