@@ -59,8 +59,9 @@ pub fn name(stem: Upright, cap: [Piece]) -> Label? {
   aside = cap.filter(piece => not is_in_line(stem, piece))
   if touching.is_empty() and not is_on_both_sides(stem, aside) { return none }
 
-  // With names on both sides of the stem, they're titles.
-  are_titles = is_on_both_sides(stem, pieces.likeliest_names(aside))
+  // Names that are off to the side are titles if there's one at the stem, or one on each side.
+  are_titles = touching.any(piece => piece.is_more_than_number())
+    or is_on_both_sides(stem, pieces.likeliest_names(aside))
   texts = pieces.texts_of(if are_titles { touching } else { cap })
   pieces.likeliest_names(texts).min_by(text => (distance(stem, text), text.row))?.label
 }

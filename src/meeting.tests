@@ -269,3 +269,8 @@ test "a heading beside the champion's line doesn't hide the name above it" {
 
   expect read(leftward) == "Ann, Bo, >Bo"
 }
+
+test "a title in the champion's row doesn't replace a name that's at the stem" {
+  row = "Office Pool    {each("Champion: __Di__", "_____Di_____")}"
+  expect read(at_stem_end([row], 10, each(true, false))) == two_sided
+}

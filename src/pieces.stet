@@ -65,6 +65,7 @@ fn Piece.kind(self) -> Kind? {
 }
 
 pub fn Piece.is_lone_number(self) -> Bool { @kind() == :lone_number }
+pub fn Piece.is_more_than_number(self) -> Bool { @kind() is some(:name | :name_with_heading) }
 
 // Returns the texts that don't give way to any of the others, in the same order.
 pub fn likeliest_names(texts: [Piece]) -> List<Piece> {
@@ -304,18 +305,18 @@ fn stroked_line(grid: Grid, span: [Piece]) -> (Int, Int)? {
   var to = 1 + try span.find_last_where(piece => piece.has_strokes)
   if is_final_line(grid, span) { return (0, span.size) }
 
-  if span[from..to].any(piece => is_more_than_number(piece)) { return (from, to) }
+  if span[from..to].any(piece => piece.is_more_than_number()) { return (from, to) }
 
   // A lone number or a heading gives way to a name that's further out.
   var (left, right) = (from, to)
   while left > 0 and not is_over_blank_line(grid, span[left - 1]) {
     left -= 1
-    if is_more_than_number(span[left]) { return (left, to) }
+    if span[left].is_more_than_number() { return (left, to) }
   }
 
   while right < span.size and not is_over_blank_line(grid, span[right]) {
     right += 1
-    if is_more_than_number(span[right - 1]) { return (from, right) }
+    if span[right - 1].is_more_than_number() { return (from, right) }
   }
 
   if span[from..to].all(piece => piece.label.text.is_empty()) {
@@ -324,8 +325,6 @@ fn stroked_line(grid: Grid, span: [Piece]) -> (Int, Int)? {
 
   (from, to)
 }
-
-fn is_more_than_number(piece: Piece) -> Bool { piece.kind() is some(kind) and kind != :lone_number }
 
 // On a line in three parts, a finalist's name may cover every stroke of its own part.
 fn is_final_line(grid: Grid, span: [Piece]) -> Bool {
