@@ -84,6 +84,8 @@ pub fn texts_of(parts: [Piece]) -> List<Piece> {
 
 // Returns the name of a line that starts on this side. Of the likeliest, it's the nearest.
 pub fn name_on(parts: [Piece], start: Side) -> Label {
+  if parts is [only] and only.captions.size <= 1 { return only.label }
+
   found = likeliest_names(texts_of(parts))
   texts = if found.is_empty() { parts } else { found[..] }
   texts[if start == :left { 0 } else { texts.size - 1 }].label
@@ -233,12 +235,12 @@ fn is_hyphenated_name(grid: Grid, piece: Piece) -> Bool {
     strokes.push(column)
   }
 
+  below = Piece { ..piece, row: row + 1 }
+  if not (below.has_mark(grid, :dash) or below.has_mark(grid, :underscore)) { return false }
+
   // A dot that's beyond the strokes is a corner that has come away, and not a word.
   if label_in(grid, row, first, strokes[0]) is none { return false }
   if label_in(grid, row, strokes[strokes.size - 1], last) is none { return false }
-
-  below = Piece { ..piece, row: row + 1 }
-  if not (below.has_mark(grid, :dash) or below.has_mark(grid, :underscore)) { return false }
 
   // Where entrants have no row between them, it may be the upper one's whole line.
   is_over_name =
@@ -305,7 +307,9 @@ fn stroked_line(grid: Grid, span: [Piece]) -> (Int, Int)? {
   var to = 1 + try span.find_last_where(piece => piece.has_strokes)
   if is_final_line(grid, span) { return (0, span.size) }
 
-  if span[from..to].any(piece => piece.is_more_than_number()) { return (from, to) }
+  if to - from == span.size or span[from..to].any(piece => piece.is_more_than_number()) {
+    return (from, to)
+  }
 
   // A lone number or a heading gives way to a name that's further out.
   var (left, right) = (from, to)
