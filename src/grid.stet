@@ -89,6 +89,7 @@ fn Grid.punctuation(self) -> List<(Int, Int)> {
   var found = List<(Int, Int)>()
   for row, line in @rows {
     for column, cell in line.cells {
+      if cell.mark is :blank | :text { continue }
       if @is_punctuation(row, column, line.text[cell.offset]) { found.push((row, column)) }
     }
   }
