@@ -68,8 +68,8 @@
   any distance, as in `Duke     ---+`, unless rule 8 makes it a note. In the champion's row it never does.
 - A stem may meet the champion's line anywhere, even at a gap. Under a stem, there may be one row between
   it and that line, for a name above the line. A name in that line's row that doesn't touch the stem counts
-  if it's no further from the stem than the two semifinals are from each other. But with such text on both
-  sides of the stem, they're titles, and the champion is blank.
+  if no name does, and it's no further from the stem than the two semifinals are from each other. But with
+  such text on both sides of the stem, they're titles, and the champion is blank.
 - In counting names above the lines, a line counts even if it has a name on it too. A name counts only
   if it's above the line itself, before any step or tick, and not just above the text in the margin.
 - Where entrants have no row between them, a note that's on a line with a tick across it, as in
@@ -85,7 +85,7 @@
 - On a winner's line, what's before a colon is a heading, as in `Champion: Ann`. But it's part of the
   name if a word of it fits an entrant who is listed before that match, or no letter follows. So it is
   if the heading, or all that's on the line, is such an entrant's nickname.
-- Names with fewer than three blanks between them, and no stroke, are one name.
+- Names with fewer than three blanks between them, and no stroke, are one name, even above two lines.
 - Just above a line, one or two strokes between words are part of a name, as in `Loyola - Chicago`. Text
   with three strokes together, or one at either end, as in `- 7pm -`, is a line of its own.
 - Each side of a two-sided bracket needs a match of its own, even if that's against `BYE`.

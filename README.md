@@ -48,9 +48,9 @@ be written.
 - **A match** is an upright with two lines on one side and the winner's line on the other. Lines can
   be `-`, `_` or `=`, and uprights `|`, with `+`, `.` and `'`, slashes or nothing at the corners.
   Box-drawing characters work too. Any of these can be used on one side or two.
-- **A name** goes on its line, or just above it. Type over the strokes, so that the uprights stay in
-  line. A drawing that's broken is refused, with the row and column, but see
-  [Damage that isn't refused](#damage-that-isnt-refused).
+- **A name** goes on its line, or just above it, and may reach right up to a corner. Type over the
+  strokes, so that the uprights stay in line. A drawing that's broken is refused, with the row and column,
+  but see [Damage that isn't refused](#damage-that-isnt-refused).
 - **A bye** is a line that runs on to a later round, or a match against `BYE`. It earns no points.
 - **Two sides** meet at a stem that goes up or down to the champion, as above. Or they share a line in
   three parts, as in `+-- Ann --|-- Cy --|-- Cy --+`.
@@ -262,6 +262,10 @@ Only tested:
 - Names above the lines. Generated brackets in the four such styles get seeds and plain notes beside
   their lines, from touching to five blanks away. Small ones have each set of their names erased, to
   try both sides of "more than half", and one with seeds gets the typing slips below.
+- That a name reads the same wherever it's put. One bracket in each style gets twelve kinds of punctuation
+  in its names. Generated ones get five kinds of corner, touching the names or a blank away. A stem meets
+  the champion's line at every column, from above and below.
+- The rule for several texts, against a short model, on and above five kinds of line on both sides.
 - Refusing a broken drawing, as far as the next section says. In each style, one bracket gets seven
   kinds of typing slip at every position, one has each row pushed out of line, and two have each row
   deleted, erased and repeated. Two with stepped byes have each stroke deleted, erased and typed over.
