@@ -142,7 +142,6 @@ pub fn Results.unseeded(self) -> List<Size> {
   var entrants = List<Size>()
   for at, slot in @bracket.slots {
     invariant every done: Size { entrants.has(done) == (done < at and @is_unseeded(done)) }
-    invariant every entrant in entrants { entrant < at }
 
     if slot.feeders is none and @seeds[at] is none { entrants.push(at) }
   }
