@@ -1,14 +1,11 @@
 # Notes
 
 ## Open questions
-- **Should Remaining count the bonus for an upset whose favorite is already out?** The ticket leaves it
-  out only if the underdog is. But the two can no longer meet, so that bonus can't be won, and rule 5 says
-  that all of the remaining score can. Taken as no: it's left out if either of them has lost. The match's
-  own points still count while the underdog is in.
-- **Should a seed in the margin count for the bonus,** where the names are above the lines? Taken as no,
-  since it isn't in the name (rule 8). So `--upset-bonus` is refused on a draw that has only such seeds.
-- **Which is the seed of `12 Monkeys (3)`?** Taken as 12, as it is when names are compared. To seed a name
-  that starts with a number, write `3 12 Monkeys`.
+- **Is `(8)` or `#2` a lone number,** which gives way to a name three blanks off? The ticket says only "one
+  or two digits". Taken as yes, since `Duke   (8)` on a bracket's right side would otherwise be the
+  entrant `(8)`.
+- **Does a lone number give way to text beyond its line's strokes?** Taken as yes, so `+-- 1   Duke` is Duke.
+  But then `EAST   76 ---+` is EAST, unless another entrant on that side is just a number too.
 
 ## Rules that must always hold
 1. The matches are the ones that the strokes draw. A broken drawing is refused, and never loses an
@@ -53,8 +50,7 @@
 - A line may step up or down by two corners. Names with steps or ticks between them go by README.md's rule
   for several texts. But one that's across a gap, and further out than every name that has a line to
   itself, is a note. A lone number still gives way to it, unless one of those names is a lone number too.
-- A lone number may have punctuation around it, as `(8)` and `#2` have. It gives way even to text beyond
-  the line's strokes, but not to text in another row.
+- A lone number on a line doesn't give way to text above it.
 - The champion's line starts at the stem. In a line in three parts, it starts on the left.
 - A name that's against a step up, as `Duke +--` over `1 ---+`, is Duke v 1, and an exception to rule 8.
 - A step is neither refused nor pointed out by `show`.
@@ -118,6 +114,7 @@
   feeding lines, since entrants may share one.
 - A name with another seed than the entrant's isn't its name in full, except before a `=`. So `unknown`
   lists it, and it may be a nickname.
+- `12 Monkeys (3)` has the seed 12, and `--upset-bonus` is refused if all the seeds are in the margins.
 - For the upset bonus, seeds are compared as numbers, so `08` equals `8`, and `0` is the best. The seeds
   in an entry's own drawing play no part.
 - An entrant with a bye is on the line that feeds its first real match, even if the entry left the line

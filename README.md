@@ -248,8 +248,8 @@ Proved about scores:
 - With no bonus, or one of 0, both scores are just the matches' points.
 - A bonus is accepted only if an entrant has a seed, and the total isn't too large to add up.
 - Standings with a bonus are printed only after the check for missing seeds. That writes to standard error
-  just when an entrant has none, and the list that it makes has each such entrant once, in order. The
-  line's wording is only tested.
+  just when an entrant has none, and the list that it makes has each such entrant once, in order. Putting
+  their names in the line is only tested.
 - The ranking lists each score that it's given once, and nobody is below someone with fewer points.
 
 Checked on every run: no line feeds two matches.
