@@ -5,7 +5,8 @@ import ./caps
 import ./grid { Grid }
 import ./layout { Layout }
 import ./meeting
-import ./pieces { Cuts, Piece, Side }
+import ./pieces { Cuts, Piece }
+import ./sides { Side }
 import ./steps
 import ./strokes { Arm, Figure }
 

@@ -1,6 +1,7 @@
 // A bar needs no corner to be drawn. A line can meet it in the cell just past its top or its foot.
 import ./grid { Grid }
-import ./pieces { Piece, Side }
+import ./pieces { Piece }
+import ./sides { Side }
 
 // The last cell of a bar. `inward` is the step from there to the rest of it, 1 or -1.
 pub data BarEnd { row: Int, column: Int, inward: Int }

@@ -8,8 +8,9 @@ import ./layout { Fork, Layout }
 import ./margins
 import ./meeting { Meeting }
 import ./names
-import ./pieces { Piece, Side }
+import ./pieces { Piece }
 import ./remnants
+import ./sides { Side }
 import ./steps
 import ./strokes { Arm, Figure, Upright }
 

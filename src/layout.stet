@@ -1,6 +1,7 @@
 // Finds the matches at a figure's uprights, and how they're joined.
 import ./bracket { Label }
-import ./pieces { Side }
+import ./pieces
+import ./sides { Side }
 import ./strokes { Arm, Figure, Upright }
 
 // One match at an upright. The feeders are on one side, and the winner's line is on the other.

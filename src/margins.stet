@@ -1,6 +1,7 @@
 // A line goes on across wide gaps, so it takes in any note in its row that has a stroke, such as
 // "== EAST ==". The note would then pass for the entrant, being nearest to where the line starts.
-import ./pieces { Piece, Side }
+import ./pieces { Piece }
+import ./sides { Side }
 import ./strokes { Figure, Line }
 
 // Takes such notes off their lines. A note is further out than any name that has a line to itself.

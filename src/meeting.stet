@@ -3,7 +3,8 @@ import ./bracket { Label, Position }
 import ./caps
 import ./layout { Fork, Layout }
 import ./names
-import ./pieces { Piece, Side }
+import ./pieces { Piece }
+import ./sides { Side }
 import ./strokes { Arm, Line }
 
 // The last match of one side, and what's written on its winner's line.

@@ -4,15 +4,7 @@ import ./bracket { Label, Position }
 import ./corners
 import ./grid { Grid, Mark }
 import ./names
-
-pub table Side | step: Int {
-  left         | -1
-  right        | 1
-}
-
-pub fn Side.opposite(self) -> Side {
-  if self == :left { :right } else { :left }
-}
+import ./sides { Side }
 
 // A run of text and level strokes in one row, from column `first` to `last`, inclusive. The hyphens
 // of a name that's above a line don't count as strokes.

@@ -3,7 +3,8 @@
 import ./bracket { Position }
 import ./grid { Grid }
 import ./layout { Layout }
-import ./pieces { Piece, Side }
+import ./pieces { Piece }
+import ./sides { Side }
 
 // The outermost piece of a line that ends free.
 data Tip { piece: Piece, is_champion: Bool }

@@ -5,9 +5,9 @@ import ./drawing
 import ./grid { Grid }
 import ./layout { Layout }
 import ./meeting
-import ./pieces { Side }
 import ./results { Results }
 import ./samples { postfix, to_postfix }
+import ./sides { Side }
 import ./steps
 import ./strokes
 

@@ -1,7 +1,8 @@
 // Follows a drawing's strokes to find its uprights, and the lines that run between them.
 import ./corners
 import ./grid { Grid }
-import ./pieces { Cuts, Piece, Side }
+import ./pieces { Cuts, Piece }
+import ./sides { Side }
 
 // An unbroken vertical stroke. Its arms are in order from the top.
 pub data Upright { column: Int, top: Int, bottom: Int, arms: List<Arm> = [], is_step: Bool = false }
