@@ -1,8 +1,8 @@
 // Divides a drawing's rows into level lines, and finds the name that's written on each.
-import unicode
 import ./bracket { Label, Position }
 import ./corners
 import ./grid { Grid, Mark }
+import ./labels
 import ./names
 import ./sides { Side }
 
@@ -202,12 +202,8 @@ fn piece_from(grid: Grid, row: Int, first: Int, limit: Int) -> Piece {
     if mark.is_level() { has_strokes = true }
   }
 
-  var start = first
-  for column in first..=last {
-    if ends_heading(grid, row, column, last) { start = column + 1 }
-  }
-
-  label = label_in(grid, row, start, last)
+  start = labels.skip_heading(grid, row, first, last)
+  label = labels.find(grid, row, start, last)
     else Label { text: "", position: Position { row: row + 1, column: first + 1 } }
   piece = Piece { row, first, last, has_strokes, has_heading: start > first, label }
   if has_strokes and is_hyphenated_name(grid, piece) {
@@ -231,64 +227,16 @@ fn is_hyphenated_name(grid: Grid, piece: Piece) -> Bool {
   if not (below.has_mark(grid, :dash) or below.has_mark(grid, :underscore)) { return false }
 
   // A dot that's beyond the strokes is a corner that has come away, and not a word.
-  if label_in(grid, row, first, strokes[0]) is none { return false }
-  if label_in(grid, row, strokes[strokes.size - 1], last) is none { return false }
+  if labels.find(grid, row, first, strokes[0]) is none { return false }
+  if labels.find(grid, row, strokes[strokes.size - 1], last) is none { return false }
 
   // Where entrants have no row between them, it may be the upper one's whole line.
   is_over_name =
-    label_in(grid, row + 1, first, last) is some(label) and not names.is_lone_number(label.text)
+    labels.find(grid, row + 1, first, last) is some(label) and not names.is_lone_number(label.text)
   not (is_over_name and Side.all.any(side => {
     grid.mark(row, column_beside(grid, piece, side)).is_upright()
       or corners.stops(grid, piece, side)
   }))
-}
-
-fn label_in(grid: Grid, row: Int, first: Int, last: Int) -> Label? {
-  var from = first, to = last
-  while from <= to and grid.mark(row, from) != :text { from += 1 }
-  while from <= to and grid.mark(row, to) != :text { to -= 1 }
-  if from > to or names.is_blank(grid.text(row, from, to)) { return none }
-
-  // A name may be typed again further along its line, as on the long line of a bye.
-  stretches = stretches_of_text(grid, row, from, to)
-  longest = stretches.max_by(stretch => stretch.size) else panic("there's some text")
-  is_repeated = Set.of(stretches).all(stretch => names.fit(stretch, longest) != :no_fit)
-  text = if is_repeated { longest } else { tidy(grid.text(row, from, to)) }
-  Label { text, position: Position { row: row + 1, column: from + 1 } }
-}
-
-// Divides the text in these columns wherever there are two level strokes together.
-fn stretches_of_text(grid: Grid, row: Int, from: Int, to: Int) -> List<Text> {
-  var stretches = List<Text>(), first = from, last = from, is_divided = false
-  for column in from + 1..=to {
-    mark = grid.mark(row, column)
-    if mark.is_level() and grid.mark(row, column - 1).is_level() { is_divided = true }
-    if mark != :text { continue }
-
-    if is_divided {
-      stretches.push(tidy(grid.text(row, first, last)))
-      first = column
-      is_divided = false
-    }
-
-    last = column
-  }
-
-  stretches.push(tidy(grid.text(row, first, last)))
-  stretches
-}
-
-// Underscores show between the words of a name that was typed over them.
-fn tidy(text: Str) -> Text {
-  spaced = text.replace("_", " ")
-  unicode.words(spaced).list().join(" ")
-}
-
-// A colon ends a heading, as in "Champion: ____", unless text follows, as in "Alien: Covenant".
-fn ends_heading(grid: Grid, row: Int, column: Int, last: Int) -> Bool {
-  if grid.text(row, column, column) != ":" { return false }
-  next = if grid.mark(row, column + 1) == :blank { column + 2 } else { column + 1 }
-  column == last or grid.mark(row, next).is_level()
 }
 
 // A span has at most one line, which runs from its first stroke to its last. Text further out isn't
