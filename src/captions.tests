@@ -218,19 +218,6 @@ test "a seeded line that has come away is refused" {
   expect drawing.parse(damaged) fails drawing.Unreadable { problem: :loose_line, .. }
 }
 
-test "a seed in the margin doesn't replace a name with a hyphen beside a dot or a blank" {
-  text = """
-       Loyola - Chicago
-    1 -------------------+ Loyola - Chicago
-       St.-Etienne       +-------------------+
-    4 -------------------+                   |
-       Duke                                  +-------
-    2 ---------------------------------------+
-    """
-
-  expect read(text) == "Loyola - Chicago, St.-Etienne, >Loyola - Chicago, Duke, >"
-}
-
 test "a name that sticks out past its line isn't taken by a blank line in its row" {
   text = """
      Ann        _______     Cynthia

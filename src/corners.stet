@@ -37,29 +37,16 @@ pub fn stops(grid: Grid, piece: Piece, side: Side) -> Bool {
   bar_past(grid, piece, side) is some(bar) and is_open(grid, bar)
 }
 
-// Whether a blank cell is the bare corner of a line beside it, and not just a space in that line.
+// Whether a blank cell is placed to be the bare corner of a line beside it.
 pub fn is_corner(grid: Grid, row: Int, column: Int) -> Bool {
   beside = [grid.mark(row, column - 1), grid.mark(row, column + 1)]
-  beside.any(mark => mark.is_level())
-    and touches_open_bar(grid, row, column, beside.has(:dash))
-    and not is_in_name(grid, row, column)
-}
-
-// A stem may end at a blank in "Loyola - Chicago". But if a line leaves the bar in the next row,
-// the words after the blank are above that line.
-fn is_in_name(grid: Grid, row: Int, column: Int) -> Bool {
-  beside = [column - 1, column + 1]
-  beside.any(next => grid.mark(row, next).is_level() and grid.is_between_words(row, next))
-    and not (grid.mark(row + 1, column) == :bar
-      and beside.any(next => grid.mark(row + 1, next).is_level()))
+  beside.any(mark => mark.is_level()) and touches_open_bar(grid, row, column, beside.has(:dash))
 }
 
 // The two finalists may share one unbroken line, which the stem meets with no joint. Returns the
 // stem's column, if this piece is such a line.
 pub fn joint_in(grid: Grid, piece: Piece) -> Int? {
-  if not Side.all.all(
-    side => grid.mark(piece.row, pieces.column_beside(grid, piece, side)).is_upright()
-  ) {
+  if not Side.all.all(side => grid.mark(piece.row, piece.column_beside(grid, side)).is_upright()) {
     return none
   }
 

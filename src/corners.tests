@@ -237,10 +237,6 @@ test "a slash that has lost the rest of its upright isn't taken for a note" {
   expect problem_in(text.lines()[..3].join("\n")) == refusal(:broken_upright, 3, 12)
 }
 
-test "one stroke before a bare corner doesn't join a name to the one above the next line" {
-  expect read("Annie - Ann\n       |-----\nBo ----") == "Annie, Bo, >Ann"
-}
-
 test "a name can cover its whole line, up to a corner that's a dot" {
   expect read("Gonzaga .\n        +-- Yale\nYale ---'") == "Gonzaga, Yale, >Yale"
 }
@@ -279,18 +275,6 @@ test "a slash under a line isn't a stem that meets it" {
     """
 
   expect read(text) == "Ann, Bo, >, Cy, Di, Ed, >, >, >A"
-}
-
-test "a hyphenated name that covers its line stays there, over another entrant's line" {
-  text = """
-    _Ann_________+
-    J.-L. Struff |_Ann_+
-    _Cy__________+     |_Cy_
-    _Di__________|_Cy__|
-    """
-
-  expect read(text) == "Ann, J.-L. Struff, >Ann, Cy, Di, >Cy, >Cy"
-  expect read("Duke\n1 ----------+\nSt.-Etienne +---\n4 ----------+") == "Duke, St.-Etienne, >"
 }
 
 test "a line that has come away with its dot isn't taken for a name" {

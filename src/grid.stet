@@ -98,6 +98,7 @@ fn Grid.punctuation(self) -> List<(Int, Int)> {
 }
 
 // Some characters look like strokes but are part of a name, as in Winston-Salem, C++ or St.-Denis.
+// This goes by the nearest cells alone. hyphens.stet and dots.stet decide the harder cases.
 fn Grid.is_punctuation(self, row: Int, column: Int, first_byte: u8) -> Bool {
   mark = @mark(row, column)
   (left, right) = (@mark(row, column - 1), @mark(row, column + 1))
@@ -151,19 +152,6 @@ fn Grid.is_end_of_bar(self, row: Int, column: Int) -> Bool {
 // Whether a cell is a slash that's read as a stroke.
 pub fn Grid.is_slash(self, row: Int, column: Int) -> Bool {
   @mark(row, column) == :bar and @text(row, column, column) is "/" | "\\"
-}
-
-// One or two level strokes between words, as in "Loyola - Chicago", may be part of a name.
-pub fn Grid.is_between_words(self, row: Int, column: Int) -> Bool {
-  (left, right) = (@mark(row, column - 1).is_level(), @mark(row, column + 1).is_level())
-  (first, last) = (if left { column - 1 } else { column }, if right { column + 1 } else { column })
-  last - first < 2 and @has_text_beside(row, first, -1) and @has_text_beside(row, last, 1)
-}
-
-// Whether there's text next to a cell, or one blank away. `step` is -1 for the left, or 1.
-fn Grid.has_text_beside(self, row: Int, column: Int, step: Int) -> Bool {
-  next = @mark(row, column + step)
-  (if next == :blank { @mark(row, column + 2 * step) } else { next }) == :text
 }
 
 pub fn Grid.height(self) -> Int { @rows.size }

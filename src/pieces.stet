@@ -2,6 +2,7 @@
 import ./bracket { Label, Position }
 import ./corners
 import ./grid { Grid, Mark }
+import ./hyphens
 import ./labels
 import ./names
 import ./sides { Side }
@@ -28,6 +29,12 @@ pub fn Piece.has_mark(self, grid: Grid, mark: Mark) -> Bool {
   }
 
   false
+}
+
+// Returns the column of the upright that the piece would meet, which may be one blank away.
+pub fn Piece.column_beside(self, grid: Grid, side: Side) -> Int {
+  next = @end(side) + side.step
+  if grid.mark(@row, next) == :blank { next + side.step } else { next }
 }
 
 // Whether two pieces have a column in common.
@@ -197,7 +204,12 @@ fn piece_from(grid: Grid, row: Int, first: Int, limit: Int) -> Piece {
     widest_gap = if mark == :text and grid.mark(row, last) == :text { 2 } else { 1 }
     if mark == :blank { continue }
     if mark.is_upright() or column - last - 1 > widest_gap { break }
-    if column == last + 2 and corners.is_corner(grid, row, last + 1) { break }
+    if column == last + 2
+        and corners.is_corner(grid, row, last + 1)
+        and not hyphens.is_blank_in_name(grid, row, last + 1) {
+      break
+    }
+
     last = column
     if mark.is_level() { has_strokes = true }
   }
@@ -206,37 +218,11 @@ fn piece_from(grid: Grid, row: Int, first: Int, limit: Int) -> Piece {
   label = labels.find(grid, row, start, last)
     else Label { text: "", position: Position { row: row + 1, column: first + 1 } }
   piece = Piece { row, first, last, has_strokes, has_heading: start > first, label }
-  if has_strokes and is_hyphenated_name(grid, piece) {
+  if has_strokes and hyphens.is_hyphenated_name(grid, piece) {
     Piece { ..piece, has_strokes: false }
   } else {
     piece
   }
-}
-
-// Just above a line, "J.-L. Struff" is a name like any other, and not a line with two names on it.
-fn is_hyphenated_name(grid: Grid, piece: Piece) -> Bool {
-  Piece { row, first, last, .. } = piece
-  var strokes = List<Int>()
-  for column in first..=last {
-    if not grid.mark(row, column).is_level() { continue }
-    if not grid.is_between_words(row, column) { return false }
-    strokes.push(column)
-  }
-
-  below = Piece { ..piece, row: row + 1 }
-  if not (below.has_mark(grid, :dash) or below.has_mark(grid, :underscore)) { return false }
-
-  // A dot that's beyond the strokes is a corner that has come away, and not a word.
-  if labels.find(grid, row, first, strokes[0]) is none { return false }
-  if labels.find(grid, row, strokes[strokes.size - 1], last) is none { return false }
-
-  // Where entrants have no row between them, it may be the upper one's whole line.
-  is_over_name =
-    labels.find(grid, row + 1, first, last) is some(label) and not names.is_lone_number(label.text)
-  not (is_over_name and Side.all.any(side => {
-    grid.mark(row, column_beside(grid, piece, side)).is_upright()
-      or corners.stops(grid, piece, side)
-  }))
 }
 
 // A span has at most one line, which runs from its first stroke to its last. Text further out isn't
@@ -290,7 +276,7 @@ fn is_over_blank_line(grid: Grid, piece: Piece) -> Bool {
 // next to a joint or an end of one.
 fn is_overwritten_line(grid: Grid, piece: Piece) -> Bool {
   Side.all.any(side => {
-    column = column_beside(grid, piece, side)
+    column = piece.column_beside(grid, side)
     mark = grid.mark(piece.row, column)
     passes_by = mark == :bar
       and not grid.is_slash(piece.row, column)
@@ -298,10 +284,4 @@ fn is_overwritten_line(grid: Grid, piece: Piece) -> Bool {
       and grid.mark(piece.row + 1, column).joins_up
     mark.is_upright() and (column == piece.end(side) + side.step or not passes_by)
   })
-}
-
-// A line may be one blank away from its upright.
-pub fn column_beside(grid: Grid, piece: Piece, side: Side) -> Int {
-  next = piece.end(side) + side.step
-  if grid.mark(piece.row, next) == :blank { next + side.step } else { next }
 }

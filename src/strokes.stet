@@ -127,7 +127,7 @@ fn find_uprights(grid: Grid) -> (List<Upright>, UprightCells) {
 
 // Returns the upright that a line's outermost piece meets, in its own row or at a bare corner.
 fn upright_at_end(grid: Grid, cells: UprightCells, piece: Piece, side: Side) -> Size? {
-  if cells.get((piece.row, pieces.column_beside(grid, piece, side))) is some(at) { return at }
+  if cells.get((piece.row, piece.column_beside(grid, side))) is some(at) { return at }
 
   bar = try corners.bar_past(grid, piece, side)
   cells.get((bar.row, bar.column))
