@@ -1,7 +1,7 @@
 // A cap is the champion's line, or just the name, where it lies past the end of a stem. The stem
 // may meet it anywhere, even at a gap.
-import ./bracket { Label }
 import ./pieces { Piece }
+import ./precedence
 import ./strokes { Figure, Line, Upright }
 
 // Looks past each end of the stem that sticks out beyond the finalists' rows. Returns the pieces of
@@ -14,7 +14,9 @@ pub fn find(
   reach: Int,
 ) -> List<Piece> {
   above = pieces_in_row(figure, stem, stem.top - 1, reach)
-  if stem.top < upper_row and name(stem, above) is not none { return above }
+  if stem.top < upper_row and precedence.name_at_stem(above, stem.column) is not none {
+    return above
+  }
 
   // The row under the stem may be for a name above the line.
   var below = pieces_in_row(figure, stem, stem.bottom + 1, reach)
@@ -23,13 +25,17 @@ pub fn find(
     below += further
   }
 
-  if stem.bottom > lower_row and name(stem, below) is not none { below } else { [] }
+  if stem.bottom > lower_row and precedence.name_at_stem(below, stem.column) is not none {
+    below
+  } else {
+    []
+  }
 }
 
 // Returns what's in one row near the stem, with no part of the bracket in between.
 fn pieces_in_row(figure: Figure, stem: Upright, row: Int, reach: Int) -> List<Piece> {
   var found = figure.loose.filter(piece => piece.row == row)
-    + figure.captions.filter(piece => piece.row == row and is_in_line(stem, piece))
+    + figure.captions.filter(piece => piece.row == row and piece.touches(stem.column))
   var walls = figure.uprights
     .filter(upright => not upright.is_step and upright.top <= row <= upright.bottom)
     .map(upright => upright.column)
@@ -40,7 +46,7 @@ fn pieces_in_row(figure: Figure, stem: Upright, row: Int, reach: Int) -> List<Pi
 
   left = walls.filter(column => column < stem.column).max() else -1
   right = walls.filter(column => column > stem.column).min() else Int.max_value()
-  found.filter(piece => distance(stem, piece) <= reach and left < piece.first < right)
+  found.filter(piece => piece.distance_to(stem.column) <= reach and left < piece.first < right)
 }
 
 // Besides what's loose, a part of a cap may meet the stem at a bare corner, or have a tick across
@@ -52,26 +58,3 @@ fn may_be_cap(stem: Upright, at: Size, line: Line) -> Bool {
     else => stem.arms.any(arm => arm.line == at)
   }
 }
-
-// A cap's line starts at the stem, so it has to touch the stem or lie across it.
-pub fn name(stem: Upright, cap: [Piece]) -> Label? {
-  touching = cap.filter(piece => is_in_line(stem, piece))
-  aside = cap.filter(piece => not is_in_line(stem, piece))
-  if touching.is_empty() and not is_on_both_sides(stem, aside) { return none }
-
-  // Names that are off to the side are titles if there's one at the stem, or one on each side.
-  are_titles = touching.any(piece => piece.is_more_than_number())
-    or is_on_both_sides(stem, pieces.likeliest_names(aside))
-  texts = pieces.texts_of(if are_titles { touching } else { cap })
-  pieces.likeliest_names(texts).min_by(text => (distance(stem, text), text.row))?.label
-}
-
-fn is_on_both_sides(stem: Upright, aside: [Piece]) -> Bool {
-  aside.any(piece => piece.last < stem.column) and aside.any(piece => piece.first > stem.column)
-}
-
-fn distance(stem: Upright, piece: Piece) -> Int {
-  max(0, max(piece.first - stem.column, stem.column - piece.last))
-}
-
-pub fn is_in_line(stem: Upright, piece: Piece) -> Bool { distance(stem, piece) <= 1 }

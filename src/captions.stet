@@ -1,7 +1,6 @@
 // A caption is a name just above a line. One line alone can't tell it from a title, so a line first
 // takes the text beside it for its name, as in "Duke   ---+". But if most entrants' lines have
 // captions, that text is a seed or a note, and the drawing has to be traced again without it.
-import ./caps
 import ./grid { Grid }
 import ./layout { Layout }
 import ./meeting
@@ -149,7 +148,7 @@ fn champions_pieces(layout: Layout, stem: Size?) -> Set<Piece> {
   if stem is some(at) {
     upright = layout.figure.uprights[at]
     arms += upright.arms
-    cap = layout.figure.loose.filter(piece => caps.is_in_line(upright, piece))
+    cap = layout.figure.loose.filter(piece => piece.touches(upright.column))
   }
 
   arms.retain(arm => layout.ends_free(arm))

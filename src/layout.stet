@@ -1,6 +1,6 @@
 // Finds the matches at a figure's uprights, and how they're joined.
 import ./bracket { Label }
-import ./pieces
+import ./precedence
 import ./sides { Side }
 import ./strokes { Arm, Figure, Upright }
 
@@ -48,7 +48,7 @@ pub fn Layout.is_compact(self) -> Bool {
 
 // Returns a line's name. `from` is the end where its entrant comes in.
 pub fn Layout.label(self, line: Size, from: Side) -> Label {
-  pieces.name_on(@figure.lines[line].parts, from)
+  precedence.name_on(@figure.lines[line].parts, from)
 }
 
 pub fn Layout.winner_label(self, arm: Arm) -> Label { @label(arm.line, arm.side.opposite()) }

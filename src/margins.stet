@@ -1,6 +1,7 @@
 // A line goes on across wide gaps, so it takes in any note in its row that has a stroke, such as
 // "== EAST ==". The note would then pass for the entrant, being nearest to where the line starts.
 import ./pieces { Piece }
+import ./precedence
 import ./sides { Side }
 import ./strokes { Figure, Line }
 
@@ -10,12 +11,10 @@ pub fn set_notes_aside(take figure: Figure) -> Figure {
     alone = names_alone(figure, side)
     ends = alone.map(name => name.end(side))
     edge = (if side == :left { ends.min() } else { ends.max() }) else continue
-
-    // A lone number gives way to what's further out, unless the entrants go by numbers.
-    are_numbered = alone.any(name => name.is_lone_number())
+    are_numbered = precedence.go_by_numbers(alone)
     for edit line in figure.lines {
       is_named_inside = named_parts(line).any(part => {
-        not is_beyond(part, side, edge) and (are_numbered or not part.is_lone_number())
+        not is_beyond(part, side, edge) and precedence.beats_margin(part, are_numbered)
       })
 
       if line.end(side) is none and is_named_inside {

@@ -4,6 +4,7 @@ import ./caps
 import ./layout { Fork, Layout }
 import ./names
 import ./pieces { Piece }
+import ./precedence
 import ./sides { Side }
 import ./strokes { Arm, Line }
 
@@ -42,7 +43,7 @@ pub fn find(layout: Layout) -> Meeting? {
 fn holds_final(layout: Layout, line: Line) -> Bool {
   if line.parts.any(part => part.row != line.parts[0].row) { return false }
   [left, middle, right] =
-    places_on(layout, line).map(parts => pieces.name_on(parts, :left).text) else return false
+    places_on(layout, line).map(parts => precedence.name_on(parts, :left).text) else return false
   if left.is_empty() and right.is_empty() {
     middle.is_empty()
   } else {
@@ -79,11 +80,11 @@ fn at_stem(layout: Layout, at: Size) -> Meeting? {
   }
 
   blank = Label { text: "", position: Position { row: stem.top + 1, column: stem.column + 1 } }
-  champion = caps.name(stem, cap) else blank
+  champion = precedence.name_at_stem(cap, stem.column) else blank
 
   // What lies past a semifinal could be an entrant's line that has come away, so it's still
   // checked.
-  cap.retain(piece => caps.is_in_line(stem, piece) or (from < piece.first and piece.last < to))
+  cap.retain(piece => piece.touches(stem.column) or (from < piece.first and piece.last < to))
   Meeting { left, right, champion, stem: at, cap }
 }
 
@@ -99,9 +100,9 @@ fn in_line(layout: Layout) -> Meeting? {
     right = layout.forks.get((at, Side.left)) else continue
     [left_parts, middle, right_parts] = places_on(layout, line) else continue
     return Meeting {
-      left: Half { fork: left, finalist: pieces.name_on(left_parts, :left) },
-      right: Half { fork: right, finalist: pieces.name_on(right_parts, :right) },
-      champion: pieces.name_on(middle, :left),
+      left: Half { fork: left, finalist: precedence.name_on(left_parts, :left) },
+      right: Half { fork: right, finalist: precedence.name_on(right_parts, :right) },
+      champion: precedence.name_on(middle, :left),
     }
   }
 

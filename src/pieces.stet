@@ -4,7 +4,7 @@ import ./corners
 import ./grid { Grid, Mark }
 import ./hyphens
 import ./labels
-import ./names
+import ./precedence
 import ./sides { Side }
 
 // A run of text and level strokes in one row, from column `first` to `last`, inclusive. The hyphens
@@ -40,6 +40,18 @@ pub fn Piece.column_beside(self, grid: Grid, side: Side) -> Int {
 // Whether two pieces have a column in common.
 pub fn Piece.overlaps(self, other: Piece) -> Bool { @first <= other.last and other.first <= @last }
 
+// Returns 0 for a column that the piece covers.
+pub fn Piece.distance_to(self, column: Int) -> Int { max(0, max(@first - column, column - @last)) }
+
+// Whether the piece covers a column, or ends right beside it.
+pub fn Piece.touches(self, column: Int) -> Bool { @distance_to(column) <= 1 }
+
+// Such text is the name of the line under it, and not of one beside it. It may stick out a little.
+pub fn Piece.is_over_blank_line(self, grid: Grid) -> Bool {
+  below = List.filled_by(@last + 1 - @first, at => grid.mark(@row + 1, @first + at))
+  not below.has(:text) and 2 * below.count(mark => mark.is_level()) > below.size
+}
+
 // Returns what's left from the outermost stroke on one side.
 pub fn Piece.without_text_beyond(self, grid: Grid, side: Side) -> Piece {
   require @has_strokes
@@ -51,43 +63,6 @@ pub fn Piece.without_text_beyond(self, grid: Grid, side: Side) -> Piece {
   } else {
     piece_from(grid, @row, @first, end + 1)
   }
-}
-
-// What a text on a line, or above it, is likely to be. Each kind gives way to the ones before it.
-type Kind = name | name_with_heading | lone_number
-
-// A heading alone, as in "Champion:", has no label, and so no kind.
-fn Piece.kind(self) -> Kind? {
-  if @label.text.is_empty() { return none }
-  if names.is_lone_number(@label.text) { return :lone_number }
-  if @has_heading { :name_with_heading } else { :name }
-}
-
-pub fn Piece.is_lone_number(self) -> Bool { @kind() == :lone_number }
-pub fn Piece.is_more_than_number(self) -> Bool { @kind() is some(:name | :name_with_heading) }
-
-// Returns the texts that don't give way to any of the others, in the same order.
-pub fn likeliest_names(texts: [Piece]) -> List<Piece> {
-  best = texts.filter_map(text => text.kind()).min_by(kind => Int(kind)) else return []
-  texts.filter(text => text.kind() == best)
-}
-
-// Returns what's written on these parts of a line and above them, from the left.
-pub fn texts_of(parts: [Piece]) -> List<Piece> {
-  parts.flat_map(part => if part.captions.is_empty() {
-    List.filled(1, part)
-  } else {
-    part.captions
-  })
-}
-
-// Returns the name of a line that starts on this side. Of the likeliest, it's the nearest.
-pub fn name_on(parts: [Piece], start: Side) -> Label {
-  if parts is [only] and only.captions.size <= 1 { return only.label }
-
-  found = likeliest_names(texts_of(parts))
-  texts = if found.is_empty() { parts } else { found[..] }
-  texts[if start == :left { 0 } else { texts.size - 1 }].label
 }
 
 // For each row, the columns before which any line has to end.
@@ -148,7 +123,7 @@ fn take_captions(
       if part.captions.is_empty() { continue }
       part.captions += text_above.filter(text => text.overlaps(part))
       text_above.retain(text => not text.overlaps(part))
-      part.label = name_on(part.captions, :left)
+      part.label = precedence.name_on(part.captions, :left)
       taken += part.captions
     }
   }
@@ -229,31 +204,11 @@ fn piece_from(grid: Grid, row: Int, first: Int, limit: Int) -> Piece {
 // part of it, unless the line has no other name, as in "Duke     ---+". Returns the range of the
 // line's pieces.
 fn stroked_line(grid: Grid, span: [Piece]) -> (Int, Int)? {
-  var from = try span.find_where(piece => piece.has_strokes)
-  var to = 1 + try span.find_last_where(piece => piece.has_strokes)
+  from = try span.find_where(piece => piece.has_strokes)
+  to = 1 + try span.find_last_where(piece => piece.has_strokes)
   if is_final_line(grid, span) { return (0, span.size) }
 
-  if to - from == span.size or span[from..to].any(piece => piece.is_more_than_number()) {
-    return (from, to)
-  }
-
-  // A lone number or a heading gives way to a name that's further out.
-  var (left, right) = (from, to)
-  while left > 0 and not is_over_blank_line(grid, span[left - 1]) {
-    left -= 1
-    if span[left].is_more_than_number() { return (left, to) }
-  }
-
-  while right < span.size and not is_over_blank_line(grid, span[right]) {
-    right += 1
-    if span[right - 1].is_more_than_number() { return (from, right) }
-  }
-
-  if span[from..to].all(piece => piece.label.text.is_empty()) {
-    if left < from { from -= 1 } else if right > to { to += 1 }
-  }
-
-  (from, to)
+  precedence.widen_to_name(grid, span, from, to)
 }
 
 // On a line in three parts, a finalist's name may cover every stroke of its own part.
@@ -261,15 +216,8 @@ fn is_final_line(grid: Grid, span: [Piece]) -> Bool {
   [left, _, right] = span else return false
   [(left, Side.left), (right, Side.right)].all(((part, side)) => {
     grid.mark(part.row, part.end(side) + side.step).is_upright()
-      and (part.has_strokes or not is_over_blank_line(grid, part))
+      and (part.has_strokes or not part.is_over_blank_line(grid))
   })
-}
-
-// Such text is the name of the line under it, and not of one beside it. It may stick out a little.
-fn is_over_blank_line(grid: Grid, piece: Piece) -> Bool {
-  below =
-    List.filled_by(piece.last + 1 - piece.first, at => grid.mark(piece.row + 1, piece.first + at))
-  not below.has(:text) and 2 * below.count(mark => mark.is_level()) > below.size
 }
 
 // A name may cover every stroke of its line. Unlike a note, it's then right against an upright, or

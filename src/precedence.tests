@@ -1,6 +1,5 @@
 // Puts several texts on one line or above it, and checks which of them is taken for the name.
 import ./drawing
-import ./sides { Side }
 
 // In these drawings, a row of @ is the place above a line, and a row of # is the line. The other
 // names read the same in a mirror.
