@@ -1,10 +1,10 @@
 // Recovers the matches from a drawing's uprights and lines.
 import unicode
 import ./bracket { Bracket, Feeders, Label, Position }
-import ./captions
 import ./dots
 import ./grid { Grid }
 import ./layout { Fork, Layout }
+import ./margin_cuts
 import ./margins
 import ./meeting { Meeting }
 import ./names
@@ -66,7 +66,7 @@ fn read_grid(grid: Grid, nicknames: [List<Text>]) -> Bracket {
 // Returns the uprights and the lines, with the notes in the margins taken off them.
 fn find_figure(grid: Grid) -> Figure {
   figure = margins.set_notes_aside(strokes.trace(grid))
-  cuts = captions.find_cuts(grid, figure)
+  cuts = margin_cuts.find(grid, figure)
   if cuts.is_empty() { figure } else { margins.set_notes_aside(strokes.trace(grid, cuts)) }
 }
 

@@ -1,6 +1,6 @@
-// A caption is a name just above a line. One line alone can't tell it from a title, so a line first
-// takes the text beside it for its name, as in "Duke   ---+". But if most entrants' lines have
-// captions, that text is a seed or a note, and the drawing has to be traced again without it.
+// One line alone can't tell a caption above it from a title, so a line first takes the text beside
+// it for its name, as in "Duke   ---+". But if most entrants' lines have captions, that text is a
+// seed or a note. This finds where to cut it off, so that the drawing can be traced again.
 import ./grid { Grid }
 import ./layout { Layout }
 import ./meeting
@@ -20,7 +20,7 @@ type Names = Map<Int, List<Piece>>
 
 // Returns the cuts that divide lines with captions from the text beyond their free ends. There are
 // none unless more than half of the entrants' lines have captions.
-pub fn find_cuts(grid: Grid, figure: Figure) -> Cuts {
+pub fn find(grid: Grid, figure: Figure) -> Cuts {
   spare = spare_lines(figure)
   names = (figure.loose + figure.captions + spare.map(at => figure.lines[at].parts[0]))
     .filter(piece => not piece.has_strokes and not piece.label.text.is_empty())
