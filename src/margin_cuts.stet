@@ -4,8 +4,9 @@
 import ./grid { Grid }
 import ./layout { Layout }
 import ./meeting
-import ./pieces { Cuts, Piece }
+import ./pieces { Piece }
 import ./sides { Side }
+import ./spans { Cuts }
 import ./steps
 import ./strokes { Arm, Figure }
 
@@ -102,7 +103,7 @@ fn Stub.new(parts: [Piece], side: Side) -> Stub {
 fn Stub.captions(self, grid: Grid, names: Names) -> List<Piece> {
   above = names.get(@parts[0].row - 1) else return []
   from = @parts.find_where(part => part.has_strokes) else return []
-  line = [@parts[from].without_text_beyond(grid, @side)] + @parts[from + 1..]
+  line = [spans.without_text_beyond(grid, @parts[from], @side)] + @parts[from + 1..]
   above.filter(name => line.any(part => name.overlaps(part)))
 }
 
@@ -112,7 +113,7 @@ fn Stub.find_cut(self, grid: Grid, names: Names) -> Cut? {
   var blank = List<(Size, Piece)>()
   for at, part in @parts {
     if not part.has_strokes { continue }
-    line = part.without_text_beyond(grid, @side)
+    line = spans.without_text_beyond(grid, part, @side)
     if line.label.text.is_empty() { blank.push((at, line)) }
   }
 

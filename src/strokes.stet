@@ -1,8 +1,10 @@
 // Follows a drawing's strokes to find its uprights, and the lines that run between them.
 import ./corners
 import ./grid { Grid }
-import ./pieces { Cuts, Piece }
+import ./level_lines
+import ./pieces { Piece }
 import ./sides { Side }
+import ./spans { Cuts }
 
 // An unbroken vertical stroke. Its arms are in order from the top.
 pub data Upright { column: Int, top: Int, bottom: Int, arms: List<Arm> = [], is_step: Bool = false }
@@ -36,7 +38,7 @@ type UprightCells = Map<(Int, Int), Size>
 
 pub fn trace(grid: Grid, cuts: Cuts = Cuts()) -> Figure {
   var (uprights, cells) = find_uprights(grid)
-  writing = pieces.find_lines(grid, cuts)
+  writing = level_lines.find(grid, cuts)
   var lines = List<Line>(), loose = writing.notes
   for parts in writing.lines {
     row = parts[0].row
