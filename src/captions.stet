@@ -1,7 +1,6 @@
 // A caption is a name that sits just above a blank line, in place of on it.
 import ./grid { Grid }
 import ./pieces { Piece }
-import ./precedence
 import ./spans
 
 // Gives one row's lines the texts that are above them. Which of several is the name depends on
@@ -15,7 +14,7 @@ pub fn attach(
   for edit parts in lines {
     if is_named_off_strokes(grid, parts) { continue }
     for edit part in parts {
-      if not part.has_strokes or not part.label.text.is_empty() { continue }
+      if not part.has_strokes or part.is_named() { continue }
       at = text_above.find_where(text => text.overlaps(part)) else continue
       part.captions.push(text_above.remove(at))
     }
@@ -27,7 +26,6 @@ pub fn attach(
       if part.captions.is_empty() { continue }
       part.captions += text_above.filter(text => text.overlaps(part))
       text_above.retain(text => not text.overlaps(part))
-      part.label = precedence.name_on(part.captions, :left)
       taken += part.captions
     }
   }
@@ -38,5 +36,5 @@ pub fn attach(
 // A name beside a line, or in a gap, is the whole line's. But a finalist's is just its own part's.
 fn is_named_off_strokes(grid: Grid, parts: [Piece]) -> Bool {
   shared = if spans.is_final_line(grid, parts) { parts[1..2] } else { parts }
-  shared.any(part => not part.has_strokes and not part.label.text.is_empty())
+  shared.any(part => not part.has_strokes and part.is_named())
 }

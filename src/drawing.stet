@@ -9,6 +9,7 @@ import ./margins
 import ./meeting { Meeting }
 import ./names
 import ./pieces { Piece }
+import ./precedence
 import ./remnants
 import ./sides { Side }
 import ./steps
@@ -88,9 +89,7 @@ fn check_for_damage(grid: Grid, layout: Layout, middle: Meeting?) {
 
   cap = Set.of(middle?.cap else [])
   inside = layout.figure.loose.filter(piece => top <= piece.row <= bottom and not cap.has(piece))
-  if remnants.find(grid, layout, inside) is some(piece) {
-    fail Unreadable { problem: :loose_line, position: piece.label.position }
-  }
+  if remnants.find(grid, layout, inside) is some(piece) { fail loose_line(piece) }
 
   if remnants.find_stray_slash(grid, layout) is some(position) {
     fail Unreadable { problem: :broken_upright, position }
@@ -105,9 +104,14 @@ fn check_for_damage(grid: Grid, layout: Layout, middle: Meeting?) {
     if is_named_line(grid, piece)
         and not cap.has(piece)
         and (top <= piece.row <= bottom or is_near_step) {
-      fail Unreadable { problem: :loose_line, position: piece.label.position }
+      fail loose_line(piece)
     }
   }
+}
+
+// A loose line has no start, so it's pointed out by the name that's furthest left.
+fn loose_line(piece: Piece) -> Unreadable {
+  Unreadable { problem: :loose_line, position: precedence.name_on([piece], :left).position }
 }
 
 // A bye's stepped line meets nothing if it has come away from its match. Nor does what's left of a
@@ -123,7 +127,7 @@ fn stranded_pieces(layout: Layout) -> List<Piece> {
 // A line with a heading, as in "Name: __Pat__", isn't an entrant's.
 fn is_named_line(grid: Grid, piece: Piece) -> Bool {
   has_heading = grid.text(piece.row, piece.first, piece.last).has(':')
-  piece.has_strokes and not piece.label.text.is_empty() and not has_heading
+  piece.has_strokes and piece.is_named() and not has_heading
 }
 
 // Returns the first and last rows that no blank row divides from the matches.

@@ -24,7 +24,7 @@ type Names = Map<Int, List<Piece>>
 pub fn find(grid: Grid, figure: Figure) -> Cuts {
   spare = spare_lines(figure)
   names = (figure.loose + figure.captions + spare.map(at => figure.lines[at].parts[0]))
-    .filter(piece => not piece.has_strokes and not piece.label.text.is_empty())
+    .filter(piece => not piece.has_strokes and piece.is_named())
     .group_by(piece => piece.row)
   stubs = find_stubs(figure)
   found = stubs.filter_map(stub => stub.find_cut(grid, names))
@@ -114,7 +114,7 @@ fn Stub.find_cut(self, grid: Grid, names: Names) -> Cut? {
   for at, part in @parts {
     if not part.has_strokes { continue }
     line = spans.without_text_beyond(grid, part, @side)
-    if line.label.text.is_empty() { blank.push((at, line)) }
+    if not line.is_named() { blank.push((at, line)) }
   }
 
   if not blank.any(((_, line)) => above.any(name => name.overlaps(line))) { return none }

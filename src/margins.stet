@@ -37,9 +37,7 @@ fn names_alone(figure: Figure, side: Side) -> List<Piece> {
   names
 }
 
-fn named_parts(line: Line) -> List<Piece> {
-  line.parts.filter(part => not part.label.text.is_empty())
-}
+fn named_parts(line: Line) -> List<Piece> { line.parts.filter(part => part.is_named()) }
 
 fn is_beyond(part: Piece, side: Side, edge: Int) -> Bool {
   if side == :left { part.last < edge } else { part.first > edge }

@@ -11,8 +11,13 @@ pub data Piece {
   last: Int,
   has_strokes: Bool,
   has_heading: Bool,
-  label: Label,
-  captions: List<Piece> = [],  // The texts above a blank line, from the left. One gives its label.
+  label: Label,                // What's typed in the piece itself, after any heading.
+  captions: List<Piece> = [],  // The texts above a blank line, from the left.
+}
+
+// Whether there's a name on the piece or above it. precedence.stet chooses among several.
+pub fn Piece.is_named(self) -> Bool {
+  not @label.text.is_empty() or @captions.any(caption => not caption.label.text.is_empty())
 }
 
 pub fn Piece.end(self, side: Side) -> Int {

@@ -15,9 +15,14 @@ type Kind = name | name_with_heading | lone_number
 
 // A heading alone, as in "Champion:", has no label, and so no kind.
 fn kind_of(text: Piece) -> Kind? {
-  if text.label.text.is_empty() { return none }
-  if names.is_lone_number(text.label.text) { return :lone_number }
+  if not text.is_named() { return none }
+  if has_only_numbers(text) { return :lone_number }
   if text.has_heading { :name_with_heading } else { :name }
+}
+
+fn has_only_numbers(text: Piece) -> Bool {
+  if text.captions.is_empty() { return names.is_lone_number(text.label.text) }
+  text.captions.all(caption => not caption.is_named() or names.is_lone_number(caption.label.text))
 }
 
 fn is_lone_number(text: Piece) -> Bool { kind_of(text) == :lone_number }
@@ -40,12 +45,15 @@ fn texts_of(parts: [Piece]) -> List<Piece> {
 
 // Returns the name of a line that starts on this side. Of the likeliest, it's the nearest.
 pub fn name_on(parts: [Piece], start: Side) -> Label {
-  if parts is [only] and only.captions.size <= 1 { return only.label }
+  if parts is [only] and only.captions.size <= 1 { return first_label(only) }
 
   found = likeliest_names(texts_of(parts))
   texts = if found.is_empty() { parts } else { found[..] }
-  texts[if start == :left { 0 } else { texts.size - 1 }].label
+  first_label(texts[if start == :left { 0 } else { texts.size - 1 }])
 }
+
+// Even a label that's blank has a position, by which its line is pointed out.
+fn first_label(part: Piece) -> Label { part.captions.first()?.label else part.label }
 
 // `span[from..to]` runs from a line's first stroke to its last. Text further out isn't part of the
 // line, unless that has no other name, as in "Duke     ---+". Returns the range of all its pieces.
@@ -67,7 +75,7 @@ pub fn widen_to_name(grid: Grid, span: [Piece], from: Int, to: Int) -> (Int, Int
   }
 
   // With no such name, a line that's blank takes the nearest text, even if that's a number.
-  if span[from..to].all(piece => piece.label.text.is_empty()) {
+  if not span[from..to].any(piece => piece.is_named()) {
     if left < from { return (from - 1, to) }
     if right > to { return (from, to + 1) }
   }

@@ -11,7 +11,7 @@ data Tip { piece: Piece, is_champion: Bool }
 
 // Returns a line of such a match, if there is one. `loose` has the pieces that could be its own.
 pub fn find(grid: Grid, layout: Layout, loose: [Piece]) -> Piece? {
-  named = loose.filter(piece => not piece.label.text.is_empty())
+  named = loose.filter(piece => piece.is_named())
   named_rows = Set.of(named.map(piece => piece.row))
   suspects = loose
     .filter(piece => named_rows.has(piece.row) and not piece.has_heading)
@@ -85,7 +85,7 @@ fn leads_on(tip: Tip, upper: Piece, lower: Piece, side: Side) -> Bool {
 // as in "Bo__|_B_", the lower one's line runs into the winner's. Then only the upper one is loose.
 fn is_over_lost_bar(grid: Grid, piece: Piece, side: Side, is_compact: Bool) -> Bool {
   (row, start, end) = (piece.row + 1, piece.end(side.opposite()), piece.end(side))
-  if piece.label.text.is_empty() or not piece.has_mark(grid, :underscore) { return false }
+  if not piece.is_named() or not piece.has_mark(grid, :underscore) { return false }
 
   column = end + side.step
   (before, bar, after) =
