@@ -4,6 +4,11 @@ import ./names { Fit }
 // A place in a file. Both numbers count from 1, as in an editor.
 pub data Position { row: Int, column: Int }
 
+// A grid's rows and columns count from 0.
+pub fn Position.of_cell(row: Int, column: Int) -> Position {
+  Position { row: row + 1, column: column + 1 }
+}
+
 // What's written on a line. The text is empty if the line is blank.
 pub data Label { text: Text, position: Position }
 

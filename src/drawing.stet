@@ -143,10 +143,7 @@ fn rows_of_bracket(grid: Grid, layout: Layout) -> (Int, Int) {
 // The damage is likely to be next to an end that has no line.
 fn loose_end(upright: Upright) -> Position {
   is_top_joined = upright.arms.any(arm => arm.row <= upright.top)
-  Position {
-    row: 1 + if is_top_joined { upright.bottom } else { upright.top },
-    column: upright.column + 1,
-  }
+  Position.of_cell(if is_top_joined { upright.bottom } else { upright.top }, upright.column)
 }
 
 // In a one-sided bracket, the final is the one match whose winner goes no further.

@@ -16,7 +16,7 @@ pub fn find(grid: Grid, row: Int, first: Int, last: Int) -> Label? {
   longest = stretches.max_by(stretch => stretch.size) else panic("there's some text")
   is_repeated = Set.of(stretches).all(stretch => names.fit(stretch, longest) != :no_fit)
   text = if is_repeated { longest } else { tidy(grid.text(row, from, to)) }
-  Label { text, position: Position { row: row + 1, column: from + 1 } }
+  Label { text, position: Position.of_cell(row, from) }
 }
 
 // Divides the text in these columns wherever there are two level strokes together.

@@ -79,7 +79,7 @@ fn at_stem(layout: Layout, at: Size) -> Meeting? {
     return Meeting { left, right, champion, stem: at }
   }
 
-  blank = Label { text: "", position: Position { row: stem.top + 1, column: stem.column + 1 } }
+  blank = Label { text: "", position: Position.of_cell(stem.top, stem.column) }
   champion = precedence.name_at_stem(cap, stem.column) else blank
 
   // What lies past a semifinal could be an entrant's line that has come away, so it's still

@@ -109,7 +109,7 @@ pub fn find_stray_slash(grid: Grid, layout: Layout) -> Position? {
         if grid.mark(row, column) == :text
             and grid.text(row, column, column) == (if side == :left { "/" } else { "\\" })
             and [-2, -1, 1, 2].all(n => grid.mark(row, column + n) == :blank) {
-          return Position { row: row + 1, column: column + 1 }
+          return Position.of_cell(row, column)
         }
       }
     }

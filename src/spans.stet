@@ -64,7 +64,7 @@ fn piece_from(grid: Grid, row: Int, first: Int, limit: Int) -> Piece {
 
   start = labels.skip_heading(grid, row, first, last)
   label = labels.find(grid, row, start, last)
-    else Label { text: "", position: Position { row: row + 1, column: first + 1 } }
+    else Label { text: "", position: Position.of_cell(row, first) }
   piece = Piece { row, first, last, has_strokes, has_heading: start > first, label }
   if has_strokes and hyphens.is_hyphenated_name(grid, piece) {
     Piece { ..piece, has_strokes: false }
