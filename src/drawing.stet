@@ -87,8 +87,9 @@ fn check_for_damage(grid: Grid, layout: Layout, middle: Meeting?) {
     }
   }
 
-  cap = Set.of(middle?.cap else [])
-  inside = layout.figure.loose.filter(piece => top <= piece.row <= bottom and not cap.has(piece))
+  past_stem = Set.of(middle?.past_stem else [])
+  inside =
+    layout.figure.loose.filter(piece => top <= piece.row <= bottom and not past_stem.has(piece))
   if remnants.find(grid, layout, inside) is some(piece) { fail loose_line(piece) }
 
   if remnants.find_stray_slash(grid, layout) is some(position) {
@@ -102,7 +103,7 @@ fn check_for_damage(grid: Grid, layout: Layout, middle: Meeting?) {
     is_near_step =
       Side.all.any(side => [0, 1, 2].any(n => step_columns.has(piece.end(side) + n * side.step)))
     if is_named_line(grid, piece)
-        and not cap.has(piece)
+        and not past_stem.has(piece)
         and (top <= piece.row <= bottom or is_near_step) {
       fail loose_line(piece)
     }

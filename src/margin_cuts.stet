@@ -145,13 +145,13 @@ fn entrants_tips(layout: Layout, stem: Size?) -> Set<(Piece, Side)> {
 
 // Returns the pieces that the champion's line may be made of.
 fn champions_pieces(layout: Layout, stem: Size?) -> Set<Piece> {
-  var arms: List<Arm> = layout.forks.map((_, fork) => fork.winner), cap = List<Piece>()
+  var arms: List<Arm> = layout.forks.map((_, fork) => fork.winner), past_stem = List<Piece>()
   if stem is some(at) {
     upright = layout.figure.uprights[at]
     arms += upright.arms
-    cap = layout.figure.loose.filter(piece => piece.touches(upright.column))
+    past_stem = layout.figure.loose.filter(piece => piece.touches(upright.column))
   }
 
   arms.retain(arm => layout.ends_free(arm))
-  Set.of(cap + arms.flat_map(arm => layout.figure.lines[arm.line].parts))
+  Set.of(past_stem + arms.flat_map(arm => layout.figure.lines[arm.line].parts))
 }

@@ -1,6 +1,6 @@
 // Finds the final of a bracket that converges from both sides.
 import ./bracket { Label, Position }
-import ./caps
+import ./champion_line
 import ./layout { Fork, Layout }
 import ./names
 import ./pieces { Piece }
@@ -15,8 +15,8 @@ pub data Meeting {
   left: Half,
   right: Half,
   champion: Label,
-  stem: Size? = none,     // The upright where the two sides meet.
-  cap: List<Piece> = [],  // The champion's line, if it's just past the end of the stem.
+  stem: Size? = none,           // The upright where the two sides meet.
+  past_stem: List<Piece> = [],  // The champion's line, if it's just past the end of the stem.
 }
 
 pub fn find(layout: Layout) -> Meeting? {
@@ -72,20 +72,20 @@ fn at_stem(layout: Layout, at: Size) -> Meeting? {
   right = try half_behind(layout, if a.side == :left { b } else { a })
   uprights = layout.figure.uprights
   (from, to) = (uprights[left.fork.upright].column, uprights[right.fork.upright].column)
-  var cap = caps.find(layout.figure, stem, a.row, b.row, to - from)
+  var past_stem = champion_line.find(layout.figure, stem, a.row, b.row, to - from)
 
-  // A spur at a bare corner may be just one part of the cap.
-  if named is [champion] and not cap.any(piece => piece.row == spurs[0].row) {
+  // A spur at a bare corner may be just one part of the champion's line.
+  if named is [champion] and not past_stem.any(piece => piece.row == spurs[0].row) {
     return Meeting { left, right, champion, stem: at }
   }
 
   blank = Label { text: "", position: Position.of_cell(stem.top, stem.column) }
-  champion = precedence.name_at_stem(cap, stem.column) else blank
+  champion = precedence.name_at_stem(past_stem, stem.column) else blank
 
   // What lies past a semifinal could be an entrant's line that has come away, so it's still
   // checked.
-  cap.retain(piece => piece.touches(stem.column) or (from < piece.first and piece.last < to))
-  Meeting { left, right, champion, stem: at, cap }
+  past_stem.retain(piece => piece.touches(stem.column) or (from < piece.first and piece.last < to))
+  Meeting { left, right, champion, stem: at, past_stem }
 }
 
 fn half_behind(layout: Layout, arm: Arm) -> Half? {

@@ -134,8 +134,8 @@ fn at_stem_end(rows: [Str], column: Int, is_up: Bool, is_ticked: Bool = false) -
     Bo ---+                       {lower}                       +-- Di
     """
 
-  cap = rows.map(row => " ".repeat(column) + row).join("\n")
-  if is_up { "{cap}\n{semifinals}" } else { "{semifinals}\n{cap}" }
+  past_stem = rows.map(row => " ".repeat(column) + row).join("\n")
+  if is_up { "{past_stem}\n{semifinals}" } else { "{semifinals}\n{past_stem}" }
 }
 
 const champions: List<Text> = ["Di", "Di Lee", "J.-L. Di", "Di - Lee", "Di-- Lee", "Di Jr. II"]

@@ -1,11 +1,11 @@
-// A cap is the champion's line, or just the name, where it lies past the end of a stem. The stem
-// may meet it anywhere, even at a gap.
+// Finds the champion's line, or just the name, where it lies past the end of a stem. The stem may
+// meet it anywhere, even at a gap.
 import ./pieces { Piece }
 import ./precedence
 import ./strokes { Figure, Line, Upright }
 
 // Looks past each end of the stem that sticks out beyond the finalists' rows. Returns the pieces of
-// a cap that has a name, or none. Text that's further from the stem than `reach` is a note.
+// a line that has a name, or none. Text that's further from the stem than `reach` is a note.
 pub fn find(
   figure: Figure,
   stem: Upright,
@@ -41,7 +41,11 @@ fn pieces_in_row(figure: Figure, stem: Upright, row: Int, reach: Int) -> List<Pi
     .map(upright => upright.column)
   for at, line in figure.lines {
     parts = line.parts.filter(part => part.row == row)
-    if may_be_cap(stem, at, line) { found += parts } else { walls += parts.map(part => part.first) }
+    if may_be_part(stem, at, line) {
+      found += parts
+    } else {
+      walls += parts.map(part => part.first)
+    }
   }
 
   left = walls.filter(column => column < stem.column).max() else -1
@@ -49,9 +53,9 @@ fn pieces_in_row(figure: Figure, stem: Upright, row: Int, reach: Int) -> List<Pi
   found.filter(piece => piece.distance_to(stem.column) <= reach and left < piece.first < right)
 }
 
-// Besides what's loose, a part of a cap may meet the stem at a bare corner, or have a tick across
-// it, as "__Disney+__" has.
-fn may_be_cap(stem: Upright, at: Size, line: Line) -> Bool {
+// Besides what's loose, a part of the line may meet the stem at a bare corner, or have a tick
+// across it, as "__Disney+__" has.
+fn may_be_part(stem: Upright, at: Size, line: Line) -> Bool {
   match (line.left, line.right) {
     (none, none) => true
     (some(_), some(_)) => false
