@@ -1,7 +1,8 @@
 // A corner is bare where a line ends just above or below a bar, with nothing drawn to join them.
 import ./bracket { Position }
-import ./drawing { Unreadable }
+import ./drawing
 import ./samples { to_postfix }
+import ./unreadable { Problem, Unreadable }
 
 fn read(text: Str) -> Text { to_postfix(drawing.parse(text)) }
 
@@ -10,7 +11,7 @@ fn problem_in(text: Str) -> Unreadable? {
   none
 }
 
-fn refusal(problem: drawing.Problem, row: Int, column: Int) -> Unreadable {
+fn refusal(problem: Problem, row: Int, column: Int) -> Unreadable {
   Unreadable { problem, position: Position { row, column } }
 }
 

@@ -1,3 +1,4 @@
+import ./bracket { Position }
 import ./samples { to_postfix }
 
 fn read(drawing: Str) -> Text { to_postfix(parse(drawing)) }

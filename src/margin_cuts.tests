@@ -1,5 +1,6 @@
 import ./drawing
 import ./samples { to_postfix }
+import ./unreadable { Unreadable }
 
 fn read(text: Str) -> Text { to_postfix(drawing.parse(text)) }
 
@@ -215,7 +216,7 @@ test "a seeded line that has come away is refused" {
     text.replace("3  -----+", "3  -----"),
     text.replace("     +-----+\n    Bo", "     +-----\n    Bo"),
   )
-  expect drawing.parse(damaged) fails drawing.Unreadable { problem: :loose_line, .. }
+  expect drawing.parse(damaged) fails Unreadable { problem: :loose_line, .. }
 }
 
 test "a name that sticks out past its line isn't taken by a blank line in its row" {

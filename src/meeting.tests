@@ -1,5 +1,6 @@
 import ./drawing
 import ./samples { to_postfix }
+import ./unreadable { Unreadable }
 
 fn read(text: Str) -> Text { to_postfix(drawing.parse(text)) }
 
@@ -58,7 +59,7 @@ test "a semifinal with a bye isn't taken for the final" {
   expect read(text) == "Ann, Bo, >A, Eve, >E, Cy, Di, >D, >E"
 
   no_stem = text.replace("+-- E\n", "\n").replace("|       +-- Cy", "        +-- Cy")
-  expect drawing.parse(no_stem) fails drawing.Unreadable { problem: :no_champion, .. }
+  expect drawing.parse(no_stem) fails Unreadable { problem: :no_champion, .. }
 }
 
 test "a semifinal with a lone entrant isn't taken for a stem" {
@@ -83,9 +84,10 @@ test "a semifinal with a lone entrant isn't taken for a stem" {
     """
 
   expect read(in_parts) == "Ann, Bo, Eve, >E, >A, Cy, Di, >D, >D"
-  expect drawing.parse(
-    in_parts.replace("Ann ---------+", "Ann --------- +")
-  ) fails drawing.Unreadable { problem: :broken_upright, .. }
+  expect drawing.parse(in_parts.replace("Ann ---------+", "Ann --------- +")) fails Unreadable {
+    problem: :broken_upright,
+    ..,
+  }
 
   expect read(each(compact, with_stem)) == "Ann, Bo, >A, Eve, >E, Cy, Di, >D, >Di"
 }
@@ -109,7 +111,7 @@ test "two sides that don't meet are refused" {
                         +-- Di
     """
 
-  expect drawing.parse(text) fails drawing.Unreadable { .. }
+  expect drawing.parse(text) fails Unreadable { .. }
 }
 
 test "a stem with two champions is refused" {
@@ -120,7 +122,7 @@ test "a stem with two champions is refused" {
     Bo ---+                   +-- Di
     """
 
-  expect drawing.parse(text) fails drawing.Unreadable { problem: :broken_upright, .. }
+  expect drawing.parse(text) fails Unreadable { problem: :broken_upright, .. }
 }
 
 const stem_column = 30
@@ -207,7 +209,7 @@ test "an entrant's line that has come away isn't taken for the champion's" {
     Di -------+            +-- Flo
     """
 
-  expect drawing.parse(text) fails drawing.Unreadable { problem: :loose_line, .. }
+  expect drawing.parse(text) fails Unreadable { problem: :loose_line, .. }
 }
 
 test "a lone number or a heading gives way to the champion, wherever the stem is" {

@@ -1,5 +1,6 @@
 // Puts several texts on one line or above it, and checks which of them is taken for the name.
 import ./drawing
+import ./unreadable { Unreadable }
 
 // In these drawings, a row of @ is the place above a line, and a row of # is the line. The other
 // names read the same in a mirror.
@@ -89,7 +90,7 @@ test "one rule picks the name from several texts, on any line or above it, on ei
 
         // This is just what's left of a line in three parts, if a semifinal is damaged.
         if place == :at_stem and not is_above and row is [near, _, far] and near != far {
-          expect name_read(row, gap, place, side, is_above) fails drawing.Unreadable { .. }
+          expect name_read(row, gap, place, side, is_above) fails Unreadable { .. }
         } else {
           expect name_read(row, gap, place, side, is_above) == name_meant(row)
         }

@@ -1,6 +1,5 @@
 // A match whose bar was erased or typed over leaves no upright to complain of. Its entrants' lines
 // are loose, like notes, and its winner's line passes for an entrant's or the champion's.
-import ./bracket { Position }
 import ./grid { Grid }
 import ./layout { Layout }
 import ./pieces { Piece }
@@ -97,23 +96,4 @@ fn is_over_lost_bar(grid: Grid, piece: Piece, side: Side, is_compact: Bool) -> B
   is_flush = grid.mark(row, start - side.step) == :blank
     and [0, 1, 2, 3].any(n => grid.mark(row, start + n * side.step) != :blank)
   is_slash or is_hole or (is_compact and is_flush and (bar != :blank or after != :blank))
-}
-
-// A slash that leads down from the end of a line, with nothing beside it, is read as text. It's all
-// that's left of an upright, and the line may now seem to be part of another in its row.
-pub fn find_stray_slash(grid: Grid, layout: Layout) -> Position? {
-  for line in layout.figure.lines {
-    for piece in line.parts {
-      for side in Side.all {
-        (row, column) = (piece.row + 1, piece.end(side) + side.step)
-        if grid.mark(row, column) == :text
-            and grid.text(row, column, column) == (if side == :left { "/" } else { "\\" })
-            and [-2, -1, 1, 2].all(n => grid.mark(row, column + n) == :blank) {
-          return Position.of_cell(row, column)
-        }
-      }
-    }
-  }
-
-  none
 }

@@ -10,6 +10,7 @@ import ./samples { postfix, to_postfix }
 import ./sides { Side }
 import ./steps
 import ./strokes
+import ./unreadable { Unreadable }
 
 type Shape = entrant | bye | game(Shape, Shape, is_filled: Bool)
 
@@ -260,7 +261,7 @@ test "any bracket is read back as it was drawn" (
   if drawn.expected.contains(">") {
     expect to_postfix(drawing.parse(drawn.text)) == drawn.expected
   } else {
-    expect drawing.parse(drawn.text) fails drawing.Unreadable { problem: :only_byes, .. }
+    expect drawing.parse(drawn.text) fails Unreadable { problem: :only_byes, .. }
   }
 }
 
@@ -323,7 +324,7 @@ test "a note in the margin changes nothing, whichever row it's in" {
       is_suspect =
         plan == :ticks and row >= first_row - 1 and note != "Friday" and not note.has(':')
       if is_suspect {
-        expect drawing.parse(text) fails drawing.Unreadable { problem: :loose_line, .. }
+        expect drawing.parse(text) fails Unreadable { problem: :loose_line, .. }
       } else if not (style.has_captions and is_champion) {
         expect to_postfix(drawing.parse(text)) == drawn.expected
       }
@@ -481,7 +482,7 @@ test "seeds and plain notes beside the lines never change names that are above t
   if drawn.expected.contains(">") {
     expect to_postfix(drawing.parse(text)) == drawn.expected
   } else {
-    expect drawing.parse(text) fails drawing.Unreadable { problem: :only_byes, .. }
+    expect drawing.parse(text) fails Unreadable { problem: :only_byes, .. }
   }
 }
 
