@@ -116,10 +116,10 @@ fn stranded_pieces(layout: Layout) -> List<Piece> {
     .flat_map(line => line.parts)
 }
 
-// A line with a heading, as in "Name: __Pat__", isn't an entrant's.
+// A line with a colon anywhere in it, as in "Name: __Pat__" or "Name: Pat___", is taken for a note.
 fn is_named_line(grid: Grid, piece: Piece) -> Bool {
-  has_heading = grid.text(piece.row, piece.first, piece.last).has(':')
-  piece.has_strokes and piece.is_named() and not has_heading
+  has_colon = grid.text(piece.row, piece.first, piece.last).has(':')
+  piece.has_strokes and piece.is_named() and not has_colon
 }
 
 // A loose line has no start, so it's pointed out by the name that's furthest left.

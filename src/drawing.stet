@@ -78,20 +78,22 @@ fn Walk.add_entrant(edit self, name: Label) -> Size {
 fn Walk.add_match(edit self, first: Size?, second: Size?, winner: Label) -> Size? {
   match (first, second) {
     (some(a), some(b)) =>
-      @bracket.add_match(Feeders { first: a, second: b }, @without_heading(winner))
+      @bracket.add_match(Feeders { first: a, second: b }, @without_prefix(winner))
     (unopposed, none) | (none, unopposed) => unopposed
   }
 }
 
-// "Champion: Ann" looks just like "Alien: Covenant", so only the entrants can tell them apart. In
-// doubt, the text is kept whole, and at worst is queried. "Duke 2:1" mustn't pick the first seed.
-fn Walk.without_heading(self, winner: Label) -> Label {
-  (heading, some(name)) = winner.text.cut(':') else return winner
-  words = unicode.words(heading)
+// A prefix is what's before a colon inside a label. Unlike a heading, it can't be told by the
+// strokes: "Champion: Ann" looks just like "Alien: Covenant", so only the entrants can tell them
+// apart. In doubt, the text is kept whole, and at worst is queried. "Duke 2:1" mustn't pick the
+// first seed.
+fn Walk.without_prefix(self, winner: Label) -> Label {
+  (prefix, some(name)) = winner.text.cut(':') else return winner
+  words = unicode.words(prefix)
   names_an_entrant = @bracket.slots.any(slot => {
     slot.feeders is none
       and (words.any(word => slot.fit(word) != :no_fit)
-        or slot.has_nickname(heading)
+        or slot.has_nickname(prefix)
         or slot.has_nickname(winner.text))
   })
 

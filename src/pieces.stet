@@ -10,7 +10,7 @@ pub data Piece {
   first: Int,
   last: Int,
   has_strokes: Bool,
-  has_heading: Bool,
+  has_heading: Bool,           // As in "Champion: ___", which labels.stet leaves out of the label.
   label: Label,                // What's typed in the piece itself, after any heading.
   captions: List<Piece> = [],  // The texts above a blank line, from the left.
 }
