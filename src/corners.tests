@@ -1,19 +1,5 @@
 // A corner is bare where a line ends just above or below a bar, with nothing drawn to join them.
-import ./bracket { Position }
-import ./drawing
-import ./samples { to_postfix }
-import ./unreadable { Problem, Unreadable }
-
-fn read(text: Str) -> Text { to_postfix(drawing.parse(text)) }
-
-fn problem_in(text: Str) -> Unreadable? {
-  _ = drawing.parse(text) catch e { return e }
-  none
-}
-
-fn refusal(problem: Problem, row: Int, column: Int) -> Unreadable {
-  Unreadable { problem, position: Position { row, column } }
-}
+import ./reading { problem_in, read, refusal }
 
 const eight = """
   _Ann____                                              ____Ed__

@@ -1,16 +1,4 @@
-import ./bracket { Position }
-import ./samples { to_postfix }
-
-fn read(drawing: Str) -> Text { to_postfix(parse(drawing)) }
-
-fn refusal(problem: Problem, row: Int, column: Int) -> Unreadable {
-  Unreadable { problem, position: Position { row, column } }
-}
-
-fn problem_in(drawing: Str) -> Unreadable? {
-  _ = parse(drawing) catch e { return e }
-  none
-}
+import ./reading { problem_in, read, refusal }
 
 const four = """
   Ann --+

@@ -1,8 +1,5 @@
 // A hyphen beside a dot or a blank may be part of a name, or a stroke of its line.
-import ./drawing
-import ./samples { to_postfix }
-
-fn read(text: Str) -> Text { to_postfix(drawing.parse(text)) }
+import ./reading { read }
 
 test "a seed in the margin doesn't replace a name with a hyphen beside a dot or a blank" {
   text = """

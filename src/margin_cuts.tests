@@ -1,8 +1,6 @@
 import ./drawing
-import ./samples { to_postfix }
+import ./reading { read }
 import ./unreadable { Unreadable }
-
-fn read(text: Str) -> Text { to_postfix(drawing.parse(text)) }
 
 test "a region in the margin doesn't replace the name above a line" {
   text = """

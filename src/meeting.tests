@@ -1,8 +1,6 @@
 import ./drawing
-import ./samples { to_postfix }
+import ./reading { read }
 import ./unreadable { Unreadable }
-
-fn read(text: Str) -> Text { to_postfix(drawing.parse(text)) }
 
 const two_sided = "Ann, Bo, >A, Cy, Di, >D, >Di"
 

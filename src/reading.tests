@@ -1,0 +1,17 @@
+// Helpers for the tests that read a drawing.
+import ./bracket { Position }
+import ./drawing
+import ./samples { to_postfix }
+import ./unreadable { Problem, Unreadable }
+
+// Returns the bracket in postfix, as samples.tests writes it.
+pub fn read(text: Str) -> Text { to_postfix(drawing.parse(text)) }
+
+pub fn problem_in(text: Str) -> Unreadable? {
+  _ = drawing.parse(text) catch e { return e }
+  none
+}
+
+pub fn refusal(problem: Problem, row: Int, column: Int) -> Unreadable {
+  Unreadable { problem, position: Position { row, column } }
+}
