@@ -1,5 +1,5 @@
 // A hyphen beside a dot or a blank may be part of a name, or a stroke of its line.
-import ./reading { read }
+import ./reading { problem_in, read }
 
 test "a seed in the margin doesn't replace a name with a hyphen beside a dot or a blank" {
   text = """
@@ -28,4 +28,13 @@ test "a hyphenated name that covers its line stays there, over another entrant's
 
 test "one stroke before a bare corner doesn't join a name to the one above the next line" {
   expect read("Annie - Ann\n       |-----\nBo ----") == "Annie, Bo, >Ann"
+}
+
+test "a line that has come away with its dot isn't taken for a name" {
+  text = """
+    _Ann_.             ._ Cy
+    _Bo__|_A_|_A_|_D_|____Di
+    """
+
+  expect problem_in(text)?.problem == :loose_line
 }

@@ -1,4 +1,4 @@
-// Helpers for the tests that read a drawing.
+// Helpers and sample drawings for the tests that read a drawing.
 import ./bracket { Position }
 import ./drawing
 import ./samples { to_postfix }
@@ -15,3 +15,23 @@ pub fn problem_in(text: Str) -> Unreadable? {
 pub fn refusal(problem: Problem, row: Int, column: Int) -> Unreadable {
   Unreadable { problem, position: Position { row, column } }
 }
+
+pub const dashed_four = """
+  Ann --+
+        +-- A --+
+  Bo ---+       |
+                +-------
+  Cy ---+       |
+        +-- D --+
+  Di ---+
+  """
+
+pub const underscored_eight = """
+  _Ann____                                              ____Ed__
+          |_Ann____                            ____Ed__|
+  _Bo_____|        |                          |        |____Flo_
+                   |_Cy____|___Cy___|_____Ed__|
+  _Cy_____         |                          |         ____Gus_
+          |_Cy_____|                          |____Gus_|
+  _Di_____|                                            |____Hal_
+  """
