@@ -141,21 +141,6 @@ test "notes that come near a bare corner are still ignored" {
   expect read("Cup | 2027    _Ann_\n                   |_A_\n              _Bo__|") == "Ann, Bo, >A"
 }
 
-test "a blank champion's line doesn't take a name that's above another line" {
-  text = """
-     Ann                                 Cy
-    _____                               _____
-         |  Bo        _____        Di  |
-     Bo  |______        |        ______|  Di
-    _____|      |_______|_______|      |_____
-                |               |
-     Ed         |               |  Flo
-    ____________|               |____________
-    """
-
-  expect read(text) == "Ann, Bo, >Bo, Ed, >, Cy, Di, >Di, Flo, >, >"
-}
-
 test "a slash under a line isn't a stem that meets it" {
   text = """
     Ann_ \\

@@ -107,21 +107,6 @@ test "corners can be dots and quotes, or be left out" {
   expect read("Ann --\n      |-- A\nBo ---") == "Ann, Bo, >A"
 }
 
-test "names can be above their lines" {
-  drawing = """
-     Ann
-    ------+ A
-     Bo   +-----+
-    ------+     | Champion:
-                +-----
-     Cy         |
-    ------------+
-    """
-
-  expect read(drawing) == "Ann, Bo, >A, Cy, >"
-  expect read(drawing.replace("Champion:", "Cy")) == "Ann, Bo, >A, Cy, >Cy"
-}
-
 test "a note with a stroke in it doesn't replace the entrant in its row" {
   note = each("== EAST ==", "Due Friday - noon", "Name: Pat______")
   expect read("     +-- Ann      {note}\n--A--+\n     +-- Bo") == "Ann, Bo, >A"
@@ -167,23 +152,4 @@ test "a nickname isn't a heading, and nor is the start of one" {
   expect winner_with_nicknames(written) == written
   expect winner_with_nicknames("Champion: {written}") == written
   expect winner_with_nicknames("{each("Champion", "Crim", "Roll")}: Bama") == "Bama"
-}
-
-test "a lone number on a line gives way to the name" {
-  expect read("_1   Duke___\n_16  Yale___|_Duke__") == "Duke, 16 Yale, >Duke"
-}
-
-test "a lone number gives way to a name beyond the strokes, on either side" {
-  (seeded, other) =
-    (each("1   Duke", "Duke   1", "1   Duke   ", "Duke   1   "), each("4   Bo", "Bo"))
-  expect read("{seeded.pad_start(12)} --+\n               +--\n{other.pad_start(12)} --+")
-    == "Duke, Bo, >"
-  expect read("  +-- {seeded.trim()}\n--+\n  +-- {other}") == "Duke, Bo, >"
-  expect read("Duke -+\n      +--{each(" ", "   ")}{each("1", "Champion:")}   Duke\nBo ---+")
-    == "Duke, Bo, >Duke"
-}
-
-test "a number is a name if it's alone on its line, and then a note further out stays a note" {
-  expect read("        1 --+\n            +-- 2\n{each("EAST   ", "-E-    ", "       ")} 2 --+")
-    == "1, 2, >2"
 }

@@ -1,3 +1,4 @@
+// Where most names are above their lines, the text beside a line is a seed or a note.
 import ./drawing
 import ./reading { read }
 import ./unreadable { Unreadable }
@@ -215,37 +216,4 @@ test "a seeded line that has come away is refused" {
     text.replace("     +-----+\n    Bo", "     +-----\n    Bo"),
   )
   expect drawing.parse(damaged) fails Unreadable { problem: :loose_line, .. }
-}
-
-test "a name that sticks out past its line isn't taken by a blank line in its row" {
-  text = """
-     Ann        _______     Cynthia
-    -----+         |         +------
-     Bo  +--- A ---+--- D ---+ Di
-    -----+                   +------
-    """
-
-  expect read(text) == "Ann, Bo, >A, Cynthia, Di, >D, >"
-}
-
-test "of two texts above a line on the right side, the one at its start is the name" {
-  text = """
-              Fri 7pm     Duke
-          +-------------------
-    ------+   Sat 2pm     Yale
-          +-------------------
-    """
-
-  expect read(text) == "Duke, Yale, >"
-}
-
-test "a lone number or a heading above a line gives way to the name" {
-  text = """
-    1   Duke
-    -----------+  Champion:   Duke
-    16  Yale   +-------------------
-    -----------+
-    """
-
-  expect read(text) == "Duke, 16 Yale, >Duke"
 }

@@ -1,5 +1,6 @@
 // Puts several texts on one line or above it, and checks which of them is taken for the name.
 import ./drawing
+import ./reading { read }
 import ./unreadable { Unreadable }
 
 // In these drawings, a row of @ is the place above a line, and a row of # is the line. The other
@@ -97,4 +98,45 @@ test "one rule picks the name from several texts, on any line or above it, on ei
       }
     }
   }
+}
+
+test "of two texts above a line on the right side, the one at its start is the name" {
+  text = """
+              Fri 7pm     Duke
+          +-------------------
+    ------+   Sat 2pm     Yale
+          +-------------------
+    """
+
+  expect read(text) == "Duke, Yale, >"
+}
+
+test "a lone number or a heading above a line gives way to the name" {
+  text = """
+    1   Duke
+    -----------+  Champion:   Duke
+    16  Yale   +-------------------
+    -----------+
+    """
+
+  expect read(text) == "Duke, 16 Yale, >Duke"
+}
+
+test "a lone number on a line gives way to the name" {
+  expect read("_1   Duke___\n_16  Yale___|_Duke__") == "Duke, 16 Yale, >Duke"
+}
+
+test "a lone number gives way to a name beyond the strokes, on either side" {
+  (seeded, other) =
+    (each("1   Duke", "Duke   1", "1   Duke   ", "Duke   1   "), each("4   Bo", "Bo"))
+  expect read("{seeded.pad_start(12)} --+\n               +--\n{other.pad_start(12)} --+")
+    == "Duke, Bo, >"
+  expect read("  +-- {seeded.trim()}\n--+\n  +-- {other}") == "Duke, Bo, >"
+  expect read("Duke -+\n      +--{each(" ", "   ")}{each("1", "Champion:")}   Duke\nBo ---+")
+    == "Duke, Bo, >Duke"
+}
+
+test "a number is a name if it's alone on its line, and then a note further out stays a note" {
+  expect read("        1 --+\n            +-- 2\n{each("EAST   ", "-E-    ", "       ")} 2 --+")
+    == "1, 2, >2"
 }
