@@ -3,18 +3,29 @@ import server/scenarios { CommandResult, run_command, start_command, write_file 
 
 fn with_tool(scene: fn()) { scenarios.run(main, autostart: false, scene) }
 
-// Draws a bracket of four, with these names on the lines of the semifinals and the final.
-fn drawn(top: Str, bottom: Str, champion: Str) -> Text {
+// Draws a bracket of four entrants. The winners are those of the semifinals, and then the final.
+fn four(field: [Str], winners: [Str]) -> Text {
   """
-    Miami --+
-            +-{top.pad_end(8, '-')}+
-    Maine --+         |
-                      +-{champion.pad_end(8, '-')}
-    Duke ---+         |
-            +-{bottom.pad_end(8, '-')}+
-    Iowa ---+
+
+    {on_line(field[0])}+
+                       +{on_line(winners[0])}+
+    {on_line(field[1])}+                   |
+                                           +{on_line(winners[2])}
+    {on_line(field[2])}+                   |
+                       +{on_line(winners[1])}+
+    {on_line(field[3])}+
+
     """
 }
+
+fn on_line(name: Str) -> Text {
+  (if name.is_empty() { "" } else { "- {name} " }).pad_end(19, '-')
+}
+
+const west: [Str; 4] = ["Miami", "Maine", "Duke", "Iowa"]
+const east: [Str; 4] = ["Connecticut", "Stetson", "Alabama", "Charleston"]
+const seeded_east: [Str; 4] = ["1 Connecticut", "4 Stetson", "2 Alabama", "3 Charleston"]
+const south: [Str; 4] = ["5 Auburn", "12 Yale", "4 Duke", "13 Vermont"]
 
 fn refused(message: Str) -> CommandResult {
   CommandResult { exit_code: 2, stderr: "bracket: {message}\n" }
@@ -22,10 +33,10 @@ fn refused(message: Str) -> CommandResult {
 
 fn with_contest(scene: fn()) {
   with_tool(() => {
-    write_file("results.txt", drawn("Miami", "", ""))
-    write_file("ann.txt", drawn("Mia", "D", "M"))
-    write_file("bo.txt", drawn("Main", "I", "M"))
-    write_file("cy.txt", drawn("M", "", "Miami"))
+    write_file("results.txt", four(west, ["Miami", "", ""]))
+    write_file("ann.txt", four(west, ["Mia", "D", "M"]))
+    write_file("bo.txt", four(west, ["Main", "I", "M"]))
+    write_file("cy.txt", four(west, ["M", "", "Miami"]))
     scene()
   })
 }
@@ -40,8 +51,8 @@ test "score prints the standings and the queries" with scenarios {
        2  bo         0          1     1
 
     Queries
-      cy.txt:2:11: "M" could be Miami or Maine
-      cy.txt:6:10: no pick here
+      cy.txt:3:23: "M" could be Miami or Maine
+      cy.txt:7:21: no pick here
 
     """
 
@@ -158,14 +169,14 @@ test "a bad entry is named, and the others are still scored" with scenarios {
        1  ann        1          3     4
 
     Not scored
-      bo.txt:7:1: the results have "Iowa" here, not "Ohio"
+      bo.txt:8:3: the results have "Iowa" here, not "Ohio"
       cy.txt:2:9: the results have other matches here
       di.txt: no such file or folder
 
     """
 
   with_contest(() => {
-    write_file("bo.txt", drawn("", "", "").replace("Iowa", "Ohio"))
+    write_file("bo.txt", four(west, ["", "", ""]).replace("Iowa", "Ohio"))
     write_file("cy.txt", "Miami -+\n       +--\nMaine -+")
     expect run_command("score results.txt ann.txt bo.txt cy.txt di.txt")
       == CommandResult { exit_code: 1, stdout }
@@ -174,18 +185,18 @@ test "a bad entry is named, and the others are still scored" with scenarios {
 
 test "nothing is scored against doubtful results" with scenarios {
   with_contest(() => {
-    write_file("results.txt", drawn("M", "", ""))
+    write_file("results.txt", four(west, ["M", "", ""]))
     expect run_command("score results.txt ann.txt")
-      == refused("results.txt:2:11: \"M\" could be Miami or Maine")
-    write_file("results.txt", drawn("Miami", "", "Miami"))
+      == refused("results.txt:3:23: \"M\" could be Miami or Maine")
+    write_file("results.txt", four(west, ["Miami", "", "Miami"]))
     expect run_command("score results.txt ann.txt")
-      == refused("results.txt:4:21: \"Miami\" wins before the opponent is known")
+      == refused("results.txt:5:43: \"Miami\" wins before the opponent is known")
   })
 }
 
 test "show lists the matches and the queries" with scenarios {
   with_tool(() => {
-    write_file("pat.txt", drawn("M", "du", "Iowa"))
+    write_file("pat.txt", four(west, ["M", "du", "Iowa"]))
     stdout = """
       Round  Match             Winner
           1  Miami v Maine     (queried)
@@ -193,14 +204,14 @@ test "show lists the matches and the queries" with scenarios {
           2  (queried) v Duke  (queried)
 
       Queries
-        pat.txt:2:11: "M" could be Miami or Maine
-        pat.txt:4:21: "Iowa" doesn't fit Miami or Maine or Duke
+        pat.txt:3:23: "M" could be Miami or Maine
+        pat.txt:5:43: "Iowa" doesn't fit Miami or Maine or Duke
 
       """
 
     expect run_command("show pat.txt") == CommandResult { stdout }
 
-    write_file("pat.txt", drawn("", "", "Iowa"))
+    write_file("pat.txt", four(west, ["", "", "Iowa"]))
     expect run_command("show pat.txt").stdout.contains("\"Iowa\" has nobody on the two lines")
   })
 }
@@ -211,9 +222,9 @@ test "a file that can't be read is refused" with scenarios {
     write_file("x", "Ann --+\n      +--\nBo ---+\n      +--")
     expect run_command("show x")
       == refused("x: no match was found, where two lines join and a third leads on")
-    write_file("x", drawn("Miami Hurricanes", "", ""))
+    write_file("x", four(west, ["Miami (FL) Hurricanes", "", ""]))
     expect run_command("show x")
-      == refused("x:3:19: this upright doesn't join two lines to one. Is a row out of line?")
+      == refused("x:4:40: this upright doesn't join two lines to one. Is a row out of line?")
   })
 }
 
@@ -227,7 +238,7 @@ test "a drawing can't send control codes to the terminal" with scenarios {
 
 test "a reader that goes away ends the tool with 141" with scenarios {
   with_tool(() => {
-    write_file("x", drawn("", "", ""))
+    write_file("x", four(west, ["", "", ""]))
     process = start_command("show x")
     process.close_output()
     expect process.wait_for_exit(1m) == 141
@@ -236,13 +247,13 @@ test "a reader that goes away ends the tool with 141" with scenarios {
 
 test "a deleted row that show takes for a bye is caught by score" with scenarios {
   with_contest(() => {
-    write_file("bo.txt", drawn("Mia", "D", "M").replace("\nIowa ---+", ""))
+    write_file("bo.txt", four(west, ["Mia", "D", "M"]).lines()[..7].join("\n"))
     expect run_command("show bo.txt").stdout.contains("Miami v Duke")
 
     scored = run_command("score results.txt bo.txt")
     expect scored.exit_code == 1
     expect scored.stdout.ends_with(
-      "Not scored\n  bo.txt:4:21: the results have other matches here\n"
+      "Not scored\n  bo.txt:5:43: the results have other matches here\n"
     )
   })
 }
@@ -282,7 +293,7 @@ test "giving a file again changes nothing, wherever it comes and however it's sp
   if files[at] == "missing.txt" and folder.starts_with("/") { return }
 
   with_contest(() => {
-    write_file("x/ann.txt", drawn("Mia", "D", "M"))
+    write_file("x/ann.txt", four(west, ["Mia", "D", "M"]))
     write_file("bad.txt", "Ann --+")
     once = run_command("score results.txt {files.join(" ")}")
     for before in at + 1..=files.size {
@@ -327,34 +338,6 @@ test "C is queried against C# and C++" with scenarios {
   })
 }
 
-// Draws the bracket of four that the tests of nicknames use.
-fn east(top: Str, bottom: Str, champion: Str) -> Text {
-  """
-
-    - Connecticut -----+
-                       +{on_line(top)}+
-    - Stetson ---------+                   |
-                                           +{on_line(champion)}
-    - Alabama ---------+                   |
-                       +{on_line(bottom)}+
-    - Charleston ------+
-
-    """
-}
-
-fn on_line(name: Str) -> Text {
-  (if name.is_empty() { "" } else { "- {name} " }).pad_end(19, '-')
-}
-
-fn with_seeds(text: Str) -> Text {
-  var seeded = "{text}"
-  for (seed, name) in [(1, "Connecticut"), (4, "Stetson"), (2, "Alabama"), (3, "Charleston")] {
-    seeded = seeded.replace("- {name} --", "- {seed} {name} ")
-  }
-
-  seeded
-}
-
 const yearly_nicknames = """
   // Kept from year to year
   Connecticut = UConn, Huskies
@@ -376,9 +359,9 @@ test "nicknames count in the results and in entries" with scenarios {
     """
 
   with_tool(() => {
-    write_file("results.txt", east("UConn", "Alabama", ""))
-    write_file("ann.txt", east("U-Conn", "BAMA", "Huskies"))
-    write_file("bo.txt", east("Stetson", "Crimson Tide", "Ala"))
+    write_file("results.txt", four(east, ["UConn", "Alabama", ""]))
+    write_file("ann.txt", four(east, ["U-Conn", "BAMA", "Huskies"]))
+    write_file("bo.txt", four(east, ["Stetson", "Crimson Tide", "Ala"]))
     write_file("nicks.txt", yearly_nicknames)
     expect run_command("score results.txt ann.txt bo.txt --nicknames nicks.txt")
       == CommandResult { stdout }
@@ -453,10 +436,10 @@ test "a nickname is queried if it's cut short, has lost or has the wrong seed" w
     """
 
   with_tool(() => {
-    write_file("results.txt", with_seeds(east("Connecticut", "Alabama", "")))
-    write_file("ann.txt", with_seeds(east("UConn (1)", "2 Bama", "Husk")))
-    write_file("bo.txt", with_seeds(east("Stetson", "Bama", "UConn")))
-    write_file("cy.txt", with_seeds(east("UConn", "3 Bama", "Huskies")))
+    write_file("results.txt", four(seeded_east, ["1 Connecticut", "2 Alabama", ""]))
+    write_file("ann.txt", four(seeded_east, ["UConn (1)", "2 Bama", "Husk"]))
+    write_file("bo.txt", four(seeded_east, ["4 Stetson", "Bama", "UConn"]))
+    write_file("cy.txt", four(seeded_east, ["UConn", "3 Bama", "Huskies"]))
     write_file("nicks.txt", "Connecticut = UConn, Huskies\n2 Alabama = Bama\n")
     expect run_command("score results.txt ann.txt bo.txt cy.txt --nicknames nicks.txt --points 2,5")
       == CommandResult { stdout }
@@ -490,8 +473,8 @@ test "a bad nicknames file is refused, with its row" with scenarios {
   ]
 
   with_tool(() => {
-    write_file("results.txt", east("", "", ""))
-    write_file("ann.txt", east("Conn", "Bama", "Huskies"))
+    write_file("results.txt", four(east, ["", "", ""]))
+    write_file("ann.txt", four(east, ["Conn", "Bama", "Huskies"]))
     expect run_command(command) == refused("nicks.txt: no such file or folder")
     for (text, message) in refusals {
       write_file("nicks.txt", text)
@@ -506,12 +489,12 @@ test "a bad nicknames file is refused, with its row" with scenarios {
 
 fn with_unplayed_contest(scene: fn()) {
   with_tool(() => {
-    write_file("results.txt", east("", "", ""))
-    write_file("ann.txt", east("Conn", "Bama", "Huskies"))
-    write_file("bo.txt", east("uconn", "Alabama", "uconn"))
-    write_file("cy.txt", east("Connecticut", "Char", "UConn"))
-    write_file("di.txt", east("Stetson", "Alabama", "Charleston"))
-    write_file("ed.txt", east("Hatters", "Ala", "Ala"))
+    write_file("results.txt", four(east, ["", "", ""]))
+    write_file("ann.txt", four(east, ["Conn", "Bama", "Huskies"]))
+    write_file("bo.txt", four(east, ["uconn", "Alabama", "uconn"]))
+    write_file("cy.txt", four(east, ["Connecticut", "Char", "UConn"]))
+    write_file("di.txt", four(east, ["Stetson", "Alabama", "Charleston"]))
+    write_file("ed.txt", four(east, ["Hatters", "Ala", "Ala"]))
     scene()
   })
 }
@@ -565,7 +548,10 @@ test "unknown says if there's nothing to list, and leaves out a bad entry" with 
     """
 
   with_unplayed_contest(() => {
-    write_file("bo.txt", east("UConn", "Bama", "UConn").replace("Connecticut ", "UConn ------"))
+    write_file(
+      "bo.txt",
+      four(east, ["UConn", "Bama", "UConn"]).replace("Connecticut ", "UConn ------"),
+    )
     write_file("nicks.txt", yearly_nicknames)
     expect run_command("unknown results.txt ann.txt bo.txt --nicknames nicks.txt")
       == CommandResult { exit_code: 1, stdout }
@@ -585,9 +571,9 @@ test "unknown has the draw's order and spelling, whatever the entries have" with
     """
 
   with_tool(() => {
-    write_file("results.txt", with_seeds(east("", "", "")))
-    write_file("ann.txt", east("Conn", "Zed", "").replace("Zed ", "Z\u{1b}d  "))
-    write_file("bo.txt", east("Zed", "Ala", "").replace("Zed ", "z\u{1b}d  "))
+    write_file("results.txt", four(seeded_east, ["", "", ""]))
+    write_file("ann.txt", four(east, ["Conn", "Zed", ""]).replace("Zed ", "Z\u{1b}d  "))
+    write_file("bo.txt", four(east, ["Zed", "Ala", ""]).replace("Zed ", "z\u{1b}d  "))
     expect run_command("unknown results.txt ann.txt x.txt bo.txt")
       == CommandResult { exit_code: 1, stdout }
   })
@@ -595,7 +581,7 @@ test "unknown has the draw's order and spelling, whatever the entries have" with
 
 test "unknown refuses the results that score does" with scenarios {
   with_unplayed_contest(() => {
-    write_file("results.txt", east("UConn", "", ""))
+    write_file("results.txt", four(east, ["UConn", "", ""]))
     expect run_command("{each("score", "unknown")} results.txt ann.txt")
       == refused("results.txt:3:23: \"UConn\" doesn't fit Connecticut or Stetson")
   })
@@ -619,23 +605,6 @@ test "unknown takes a bracket that score needs --points for" with scenarios {
   })
 }
 
-// Draws a bracket of four entrants. The winners are those of the semifinals, and then the final.
-fn regional(field: [Str], winners: [Str]) -> Text {
-  """
-
-    {on_line(field[0])}+
-                       +{on_line(winners[0])}+
-    {on_line(field[1])}+                   |
-                                           +{on_line(winners[2])}
-    {on_line(field[2])}+                   |
-                       +{on_line(winners[1])}+
-    {on_line(field[3])}+
-
-    """
-}
-
-const south: [Str; 4] = ["5 Auburn", "12 Yale", "4 Duke", "13 Vermont"]
-
 test "--upset-bonus adds to the points and to what remains" with scenarios {
   stdout = """
     2 of 3 matches played
@@ -649,10 +618,10 @@ test "--upset-bonus adds to the points and to what remains" with scenarios {
 
   command = "score results.txt ann.txt bo.txt cy.txt"
   with_tool(() => {
-    write_file("results.txt", regional(south, ["Yale", "Duke", ""]))
-    write_file("ann.txt", regional(south, ["Auburn", "Duke", "Duke"]))
-    write_file("bo.txt", regional(south, ["Yale", "Vermont", "Yale"]))
-    write_file("cy.txt", regional(south, ["Yale", "Duke", "Yale"]))
+    write_file("results.txt", four(south, ["Yale", "Duke", ""]))
+    write_file("ann.txt", four(south, ["Auburn", "Duke", "Duke"]))
+    write_file("bo.txt", four(south, ["Yale", "Vermont", "Yale"]))
+    write_file("cy.txt", four(south, ["Yale", "Duke", "Yale"]))
     expect run_command("{command} --upset-bonus 3") == CommandResult { stdout }
     expect run_command(command).stdout.contains("1  cy         2          2     4\n")
     expect run_command("{command} --upset-bonus 0") == run_command(command)
@@ -671,10 +640,10 @@ test "an underdog who beats somebody else earns only the match's points" with sc
     """
 
   with_tool(() => {
-    write_file("results.txt", regional(south, ["Yale", "Duke", "Yale"]))
-    write_file("ann.txt", regional(south, ["Yale", "Duke", "Yale"]))
-    write_file("bo.txt", regional(south, ["Yale", "Vermont", "Yale"]))
-    write_file("cy.txt", regional(south, ["Auburn", "Duke", "Auburn"]))
+    write_file("results.txt", four(south, ["Yale", "Duke", "Yale"]))
+    write_file("ann.txt", four(south, ["Yale", "Duke", "Yale"]))
+    write_file("bo.txt", four(south, ["Yale", "Vermont", "Yale"]))
+    write_file("cy.txt", four(south, ["Auburn", "Duke", "Auburn"]))
     expect run_command("score results.txt ann.txt bo.txt cy.txt --upset-bonus 2 --points 1,5")
       == CommandResult { stdout }
   })
@@ -682,11 +651,11 @@ test "an underdog who beats somebody else earns only the match's points" with sc
 
 test "Best leaves out the bonus for beating a favorite who has lost" with scenarios {
   with_tool(() => {
-    write_file("ann.txt", regional(south, ["Yale", "Duke", "Yale"]))
-    write_file("results.txt", regional(south, ["Yale", "Vermont", ""]))
+    write_file("ann.txt", four(south, ["Yale", "Duke", "Yale"]))
+    write_file("results.txt", four(south, ["Yale", "Vermont", ""]))
     expect run_command("score results.txt ann.txt --upset-bonus 3").stdout
       .ends_with("ann        4          2     6\n")
-    write_file("results.txt", regional(south, ["Yale", "Vermont", "Yale"]))
+    write_file("results.txt", four(south, ["Yale", "Vermont", "Yale"]))
     expect run_command("score results.txt ann.txt --upset-bonus 3").stdout
       .ends_with("ann        6          0     6\n")
   })
@@ -705,10 +674,10 @@ test "an entrant with no seed is an underdog, and a seed can follow a name" with
 
   field = ["1 Purdue", "Grambling", "Utah (9)", "TCU (10)"]
   with_tool(() => {
-    write_file("results.txt", regional(field, ["", "", ""]))
-    write_file("ann.txt", regional(field, ["Purdue", "Utah", "Purdue"]))
-    write_file("bo.txt", regional(field, ["Grambling", "TCU", "Grambling"]))
-    write_file("cy.txt", regional(field, ["Purdue", "TCU", "Purdue"]))
+    write_file("results.txt", four(field, ["", "", ""]))
+    write_file("ann.txt", four(field, ["Purdue", "Utah", "Purdue"]))
+    write_file("bo.txt", four(field, ["Grambling", "TCU", "Grambling"]))
+    write_file("cy.txt", four(field, ["Purdue", "TCU", "Purdue"]))
     expect run_command("score results.txt ann.txt bo.txt cy.txt --upset-bonus 10")
       == CommandResult { stdout, stderr: "bracket: no seed for Grambling\n" }
   })
@@ -726,9 +695,9 @@ test "there's no bonus between equal seeds, or two entrants with none" with scen
 
   field = ["11 Oregon", "11 Drake", "Akron", "Samford"]
   with_tool(() => {
-    write_file("results.txt", regional(field, ["Drake", "Samford", "Samford"]))
-    write_file("ann.txt", regional(field, ["Drake", "Samford", "Samford"]))
-    write_file("bo.txt", regional(field, ["Oregon", "Samford", "Samford"]))
+    write_file("results.txt", four(field, ["Drake", "Samford", "Samford"]))
+    write_file("ann.txt", four(field, ["Drake", "Samford", "Samford"]))
+    write_file("bo.txt", four(field, ["Oregon", "Samford", "Samford"]))
     expect run_command("score results.txt ann.txt bo.txt --upset-bonus 5")
       == CommandResult { stdout, stderr: "bracket: no seed for Akron, Samford\n" }
   })
@@ -749,9 +718,9 @@ test "there's no bonus if the favorite's line is queried" with scenarios {
 
   field = ["3 Michigan", "6 Michigan State", "10 Nevada", "7 Dayton"]
   with_tool(() => {
-    write_file("results.txt", regional(field, ["Michigan", "Nevada", "Nevada"]))
-    write_file("ann.txt", regional(field, ["Mich", "Nevada", "Nevada"]))
-    write_file("bo.txt", regional(field, ["Michigan", "Nevada", "Nevada"]))
+    write_file("results.txt", four(field, ["Michigan", "Nevada", "Nevada"]))
+    write_file("ann.txt", four(field, ["Mich", "Nevada", "Nevada"]))
+    write_file("bo.txt", four(field, ["Michigan", "Nevada", "Nevada"]))
     expect run_command("score results.txt ann.txt bo.txt --upset-bonus 4")
       == CommandResult { stdout }
   })
@@ -767,8 +736,8 @@ test "an upset can be called by a nickname" with scenarios {
     """
 
   with_tool(() => {
-    write_file("results.txt", regional(south, ["Yale", "Duke", ""]))
-    write_file("ann.txt", regional(south, ["Bulldogs", "Duke", "Duke"]))
+    write_file("results.txt", four(south, ["Yale", "Duke", ""]))
+    write_file("ann.txt", four(south, ["Bulldogs", "Duke", "Duke"]))
     write_file("nicknames.txt", "Yale = Bulldogs\n")
     expect run_command(
       "score results.txt ann.txt ./nicknames.txt --nicknames nicknames.txt --upset-bonus 3"
@@ -779,7 +748,7 @@ test "an upset can be called by a nickname" with scenarios {
 test "a bye is no upset, and its line needn't be filled in to call one" with scenarios {
   field = ["1 Purdue", "BYE", "Akron", "BYE"]
   with_tool(() => {
-    for file in ["results.txt", "ann.txt"] { write_file(file, regional(field, ["", "", "Akron"])) }
+    for file in ["results.txt", "ann.txt"] { write_file(file, four(field, ["", "", "Akron"])) }
     expect run_command("score results.txt ann.txt --upset-bonus 10").stdout
       .ends_with("ann       11          0    11\n")
   })
@@ -866,6 +835,36 @@ test "the final is paid for when the stem goes down to the champion" with scenar
 }
 
 test "a seed that reaches a dot or a quote at a corner counts for the bonus" with scenarios {
+  results = """
+    -- Gonzaga (1) .
+                   |-- Gonzaga -.
+    -- Yale (16) --'            |
+                                |-----------
+    -- Iona (12) --.            |
+                   |-- Iona ----'
+    -- Indiana (5) '
+    """
+
+  ann = """
+    -- Gonzaga (1) .
+                   |-- Gonzaga -.
+    -- Yale (16) --'            |
+                                |-- Gonzaga
+    -- Iona (12) --.            |
+                   |-- Indiana -'
+    -- Indiana (5) '
+    """
+
+  bo = """
+    -- Gonzaga (1) .
+                   |-- Yale ----.
+    -- Yale (16) --'            |
+                                |-- Iona
+    -- Iona (12) --.            |
+                   |-- Iona ----'
+    -- Indiana (5) '
+    """
+
   stdout = """
     2 of 3 matches played
 
@@ -876,24 +875,12 @@ test "a seed that reaches a dot or a quote at a corner counts for the bonus" wit
     """
 
   with_tool(() => {
-    write_file("results.txt", dotted("Gonzaga", "Iona", "---------"))
-    write_file("ann.txt", dotted("Gonzaga", "Indiana", " Gonzaga"))
-    write_file("bo.txt", dotted("Yale", "Iona", " Iona"))
+    write_file("results.txt", results)
+    write_file("ann.txt", ann)
+    write_file("bo.txt", bo)
     expect run_command("score results.txt ann.txt bo.txt --upset-bonus 10")
       == CommandResult { stdout }
   })
-}
-
-fn dotted(top: Str, bottom: Str, champion: Str) -> Text {
-  """
-    -- Gonzaga (1) .
-                   |-- {"{top} ".pad_end(9, '-')}.
-    -- Yale (16) --'            |
-                                |--{champion}
-    -- Iona (12) --.            |
-                   |-- {"{bottom} ".pad_end(9, '-')}'
-    -- Indiana (5) '
-    """
 }
 
 test "the organizer is told of a seed that's too far from its name" with scenarios {
@@ -940,7 +927,7 @@ test "with a bonus, just the entrants who have no seed are listed, in order" wit
   command = "score results.txt ann.txt"
   with_tool(() => {
     for file in ["results.txt", "ann.txt"] {
-      write_file(file, regional(field.map(name => name[..]), ["", "Iowa", ""]))
+      write_file(file, four(field.map(name => name[..]), ["", "Iowa", ""]))
     }
 
     // The line is written even if an entry is left out, or the bonus is 0.
