@@ -244,7 +244,7 @@ fn print(output: Str, exit: Exit) -> Exit {
   exit
 }
 
-fn main() -> u8 {
+pub fn main() -> u8 {
   command = cli.read<Command>("bracket") catch e { return cli.report(e) }
   exit = run(command) catch refusal {
     for message in refusal.messages { io.print_error("bracket: {message}") }
