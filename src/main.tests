@@ -47,6 +47,16 @@ test "nothing is scored against doubtful results" with scenarios {
   })
 }
 
+test "results are refused if the final is won before the other semifinal" with scenarios {
+  field = ["Duke", "Yale", "Iowa", "Utah"]
+  with_tool(() => {
+    write_file("results.txt", four(field, ["Duke", "", "Duke"]))
+    write_file("ann.txt", four(field, ["Duke", "Iowa", "Duke"]))
+    expect run_command("score results.txt ann.txt")
+      == refused("results.txt:5:43: \"Duke\" wins before the opponent is known")
+  })
+}
+
 test "show lists the matches and the queries" with scenarios {
   with_tool(() => {
     write_file("pat.txt", four(west, ["M", "du", "Iowa"]))

@@ -1,6 +1,6 @@
 // Whole commands on drawings in other styles, and on names that are hard to read.
 import server/scenarios { CommandResult, run_command, write_file }
-import ./commands { with_tool }
+import ./commands { refused, with_tool }
 
 test "a contest can be drawn from both sides in underscores" with scenarios {
   results = """
@@ -50,6 +50,33 @@ test "a contest can be drawn from both sides in underscores" with scenarios {
     write_file("pat.txt", pat)
     write_file("sam.txt", sam)
     expect run_command("score results.txt pat.txt sam.txt") == CommandResult { stdout }
+  })
+}
+
+test "show takes a step and a match against BYE for byes" with scenarios {
+  text = """
+    Duke ──┐
+           └── Duke ──┐
+                      ├── Duke ──┐
+    Yale ──┐          │          │
+           ├── Yale ──┘          │
+    Utah ──┘                     ├── Iowa
+    Iowa ──┐                     │
+           ├─────────────────────┘
+    BYE ───┘
+    """
+
+  stdout = """
+    Round  Match        Winner
+        1  Yale v Utah  Yale
+        2  Duke v Yale  Duke
+        3  Duke v Iowa  Iowa
+
+    """
+
+  with_tool(() => {
+    write_file("draw.txt", text)
+    expect run_command("show draw.txt") == CommandResult { stdout }
   })
 }
 
@@ -165,5 +192,48 @@ test "C is queried against C# and C++" with scenarios {
   with_tool(() => {
     write_file("pool.txt", pool)
     expect run_command("show pool.txt") == CommandResult { stdout }
+  })
+}
+
+test "a heading is left out of a winner's name, and an entrant's colon stays in" with scenarios {
+  text = """
+    Alien: Covenant --+                       Name: ___Pat___
+                      +-- Alien: Cov ----+
+    Prometheus -------+                  |
+                                         +-- Champion: Heat
+    Heat -------------+                  |
+                      +-- Game 2: Heat --+
+    Ronin ------------+
+    """
+
+  stdout = """
+    Round  Match                         Winner
+        1  Alien: Covenant v Prometheus  Alien: Covenant
+        1  Heat v Ronin                  Heat
+        2  Alien: Covenant v Heat        Heat
+
+    """
+
+  with_tool(() => {
+    write_file("films.txt", text)
+    expect run_command("show films.txt") == CommandResult { stdout }
+  })
+}
+
+test "a line that stops short of its upright is refused" with scenarios {
+  text = """
+    - Duke -------+
+                  +- Duke -------+
+    - Yale -------+              |
+                                 +--------------
+    - Iowa -------+              |
+                  +- Iowa -------+
+    - Utah -----
+    """
+
+  with_tool(() => {
+    write_file("draw.txt", text)
+    expect run_command("show draw.txt")
+      == refused("draw.txt:7:3: this line doesn't reach an upright")
   })
 }

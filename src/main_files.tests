@@ -24,6 +24,62 @@ test "a bad entry is named, and the others are still scored" with scenarios {
   })
 }
 
+test "an entry with blank lines is scored, and one with the entrants in another order isn't"
+    with scenarios {
+  stdout = """
+    1 of 3 matches played
+
+    Rank  Name  Points  Remaining  Best
+       1  ann        1          0     1
+
+    Queries
+      ann.txt:7:21: no pick here, or on 1 other line
+
+    Not scored
+      bo.txt:6:3: the results have "Iowa" here, not "Utah"
+      cy.txt:2:12: the results have other matches here
+      di.txt: no such file or folder
+
+    """
+
+  field = ["Duke", "Yale", "Iowa", "Utah"]
+  with_tool(() => {
+    write_file("results.txt", four(field, ["Duke", "", ""]))
+    write_file("ann.txt", four(field, ["Duke", "", ""]))
+    write_file("bo.txt", four(["Duke", "Yale", "Utah", "Iowa"], ["Duke", "Iowa", "Duke"]))
+    write_file("cy.txt", "Duke --+\n       +-- Duke\nYale --+\n")
+    expect run_command("score results.txt ann.txt bo.txt cy.txt di.txt")
+      == CommandResult { exit_code: 1, stdout }
+  })
+}
+
+test "an entry can't swap two entrants whose names differ only in an accent" with scenarios {
+  stdout = """
+    1 of 3 matches played
+
+    Rank  Name  Points  Remaining  Best
+       1  ann        1          3     4
+       2  bo         0          1     1
+
+    Queries
+      bo.txt:3:23: "Péna" could be Peña or Pena
+
+    Not scored
+      cy.txt:2:3: the results have "Peña" here, not "Pena"
+
+    """
+
+  field = ["Peña", "Pena", "Iowa", "Utah"]
+  with_tool(() => {
+    write_file("results.txt", four(field, ["Peña", "", ""]))
+    write_file("ann.txt", four(field, ["Peña", "Iowa", "Pena"]))
+    write_file("bo.txt", four(field, ["Péna", "Utah", "Pena"]))
+    write_file("cy.txt", four(["Pena", "Peña", "Iowa", "Utah"], ["Pena", "Iowa", "Pena"]))
+    expect run_command("score results.txt ann.txt bo.txt cy.txt")
+      == CommandResult { exit_code: 1, stdout }
+  })
+}
+
 test "a deleted row that show takes for a bye is caught by score" with scenarios {
   with_contest(() => {
     write_file("bo.txt", four(west, ["Mia", "D", "M"]).lines()[..7].join("\n"))
@@ -79,6 +135,28 @@ test "giving a file again changes nothing, wherever it comes and however it's sp
       repeated = files[..before] + ["{folder}{files[at]}"] + files[before..]
       expect run_command("score results.txt {repeated.join(" ")}") == once
     }
+  })
+}
+
+test "two people whose files have one name are shown by their paths" with scenarios {
+  stdout = """
+    2 of 3 matches played
+
+    Rank  Name           Points  Remaining  Best
+       1  bo                  4          3     7
+       2  tech/ann.txt        2          3     5
+       2  sales/ann.txt       2          0     2
+
+    """
+
+  field = ["Duke", "Yale", "Iowa", "Utah"]
+  entries = "sales/ann.txt tech/ann.txt tech/bo.txt tech/../results.txt sales/../tech/bo.txt"
+  with_tool(() => {
+    write_file("results.txt", four(field, ["Duke", "Utah", ""]))
+    write_file("sales/ann.txt", four(field, ["Duke", "Iowa", "Iowa"]))
+    write_file("tech/ann.txt", four(field, ["Yale", "Utah", "Utah"]))
+    write_file("tech/bo.txt", four(field, ["Duke", "Utah", "Duke"]))
+    expect run_command("score results.txt {entries} --points 2,3") == CommandResult { stdout }
   })
 }
 

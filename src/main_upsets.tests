@@ -262,6 +262,33 @@ table Seeding | written: Str | shown: Str | is_unseeded: Bool {
   bye         | "BYE"        | "BYE"      | false
 }
 
+test "a seed that's far from its name is left out on the right side too" with scenarios {
+  results = """
+                         +-- Duke   (8) --
+              +-Duke-----+
+              |          +-- 9 Yale ------
+    ----------+
+              |          +-- #2   Iowa ---
+              +----------+
+                         +-- BYE ---------
+    """
+
+  stdout = """
+    1 of 2 matches played
+
+    Rank  Name  Points  Remaining  Best
+       1  ann        6          2     8
+
+    """
+
+  with_tool(() => {
+    write_file("results.txt", results)
+    write_file("ann.txt", results.replace("\n----------+", "\n-Iowa-----+"))
+    expect run_command("score results.txt ann.txt --upset-bonus 5")
+      == CommandResult { stdout, stderr: "bracket: no seed for Duke, Iowa\n" }
+  })
+}
+
 test "with a bonus, just the entrants who have no seed are listed, in order" with scenarios {
   ways = [each(Seeding.all), each(Seeding.all), :after, each(:before, :lettered)]
   teams = ["Yale", "Duke", "Iowa", "Akron"]
