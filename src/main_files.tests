@@ -160,6 +160,17 @@ test "two people whose files have one name are shown by their paths" with scenar
   })
 }
 
+test "the results are skipped among the entries, but their name still counts as taken"
+    with scenarios {
+  with_contest(() => {
+    write_file("x/results.txt", four(west, ["Mia", "D", "M"]))
+    expect run_command("score results.txt x/results.txt").stdout
+      .ends_with("Best\n   1  results       1          3     4\n")
+    expect run_command("score results.txt results.txt x/results.txt").stdout
+      .ends_with("Best\n   1  x/results.txt       1          3     4\n")
+  })
+}
+
 test "missing files with one name, in two folders, are two entries" with scenarios {
   with_contest(() => {
     expect run_command("score results.txt di.txt x/di.txt").stdout

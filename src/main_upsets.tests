@@ -317,3 +317,23 @@ test "with a bonus, just the entrants who have no seed are listed, in order" wit
     }
   })
 }
+
+test "the entrants who have no seed are printed as safely as show prints them" with scenarios {
+  (typed, printed) = each(
+    ("\u{1b}", "\u{fffd}"),
+    ("\u{202e}", "\u{fffd}"),
+    ("\u{200e}", ""),
+    ("\u{200f}", ""),
+    ("\u{61c}", ""),
+  )
+
+  with_tool(() => {
+    for file in ["results.txt", "ann.txt"] {
+      write_file(file, "1 Bo -+\n      +--\nA{typed}l ---+")
+    }
+
+    expect run_command("show results.txt").stdout.contains("1 Bo v A{printed}l ")
+    expect run_command("score results.txt ann.txt --upset-bonus 1").stderr
+      == "bracket: no seed for A{printed}l\n"
+  })
+}
