@@ -1,10 +1,11 @@
-// The command line, the files and the exit codes. No other module uses a port.
+// The command line, the files and the exit codes.
 import cli
 import io
 import printf
 import ./bracket { Bracket }
 import ./contest { Contest, Marked }
 import ./drawing
+import ./identity
 import ./nicknames
 import ./report
 import ./results { Results }
@@ -111,46 +112,6 @@ fn mark(contest: Contest, file: cli.File) -> (Bracket, Marked) {
   (bracket, marked)
 }
 
-fn is_same_file(entry: cli.File, other: cli.File) -> Bool {
-  // If the entry can't be looked at, loading it will say why.
-  io.is_same_file(entry.path(), other.path()) catch _ { false }
-}
-
-// A file that can't be looked at has only its path to go by. Loading it will say what's wrong.
-type Identity = on_disk(device: Int, inode: Int) | by_path(Text)
-
-fn identity(file: cli.File) -> Identity {
-  stat = (io.stat(file.path()) catch _ { none }) else return :by_path(plain_path(file.text()))
-  :on_disk(stat.device, stat.inode)
-}
-
-// Takes the detours out of a path, without looking at the disk.
-fn plain_path(path: Str) -> Text {
-  var names = List<Str>()
-  for name in path.split('/') {
-    if name == ".." and names.last() is some(folder) and folder != ".." {
-      _ = names.pop()
-    } else if name is not "" | "." {
-      names.push(name)
-    }
-  }
-
-  (if path.starts_with("/") { "/" } else { "" }) + names.join("/")
-}
-
-expect ["./a//b/", "a/x/../b", "../../a", "/x/../a"].map(path => plain_path(path))
-  == ["a/b", "a/b", "../../a", "/a"]
-
-// Keeps the first mention of each file.
-fn without_repeats(files: [cli.File]) -> List<cli.File> {
-  var seen = Set<Identity>(), kept = List<cli.File>()
-  for file in files {
-    if seen.add(identity(file)) { kept.push(file) }
-  }
-
-  kept
-}
-
 data Submission { file: Str, person: Str, bracket: Bracket, marked: Marked }
 
 // One person's bad file doesn't hold up everyone else's. Returns why any were left out.
@@ -161,13 +122,15 @@ fn mark_entries(
   given: [cli.File],
   accept: fn(Submission),
 ) -> List<Text> {
-  files = without_repeats(given)
+  // A pattern such as *.txt takes in the results and the nicknames too.
+  var skipped = Set.of([identity.of(results)])
+  if nicknames_file is some(list) { skipped.add(identity.of(list)) }
+
+  files = identity.without_repeats(given)
   people = standings.people(files.map(file => file.text()))
   var left_out = List<Text>()
   for at, file in files {
-    // A pattern such as *.txt takes in the results and the nicknames too.
-    if is_same_file(file, results) { continue }
-    if nicknames_file is some(list) and is_same_file(file, list) { continue }
+    if skipped.has(identity.of(file)) { continue }
 
     (bracket, marked) = mark(contest, file) catch refusal {
       left_out += refusal.messages
