@@ -1,7 +1,6 @@
 // The command line, the files and the exit codes.
 import cli
 import io
-import printf
 import ./bracket { Bracket }
 import ./contest { Contest, Marked }
 import ./drawing
@@ -9,7 +8,7 @@ import ./identity
 import ./nicknames
 import ./report
 import ./results { Results }
-import ./stakes { Bonus }
+import ./stakes { Bonus, StakesError }
 import ./standings { Entry }
 import ./unknown { Tally }
 
@@ -46,18 +45,16 @@ table Exit       | code: u8 {
   output_lost    | 3
 }
 
-// Why a file or an option can't be used.
+// Why a file can't be used.
 data Refusal { messages: List<Text> }
 
 fn read_file(file: cli.File) -> Text {
-  io.read_text(file.path()) catch e {
-    fail Refusal { messages: [printf.replace_control_chars("{e.unquoted()}")] }
-  }
+  io.read_text(file.path()) catch e { fail Refusal { messages: [report.bad_file(e)] } }
 }
 
 fn parse_drawing(file: cli.File, text: Str, nicknames_by_slot: [List<Text>]) -> Bracket {
   drawing.parse(text, nicknames_by_slot) catch e {
-    fail Refusal { messages: [report.located(file.text(), e.position, e.problem.message)] }
+    fail Refusal { messages: [report.bad_drawing(file.text(), e)] }
   }
 }
 
@@ -73,33 +70,11 @@ fn load(file: cli.File, nicknames_file: cli.File?) -> Bracket {
   parse_drawing(file, text, by_slot)
 }
 
-fn parse_points(list: Str) -> List<Size> {
-  list.split(',').map(item => {
-    whole_number(item.trim()) else fail Refusal {
-      messages: ["--points needs a whole number for each round, as in 1,2,3,5"],
-    }
-  })
-}
-
-fn whole_number(text: Str) -> Size? { Size.of(try text.parse_digits(10)) }
-
-fn parse_bonus(text: Str) -> Bonus {
-  if text.is_empty() or not text.bytes.all(c => c.is_digit()) {
-    fail Refusal { messages: ["--upset-bonus needs a whole number, 0 or more"] }
-  }
-
-  text.parse_digits(10) else fail Refusal { messages: [report.bad_stakes(:bonus_too_large)] }
-}
-
 fn load_results(file: cli.File, nicknames_file: cli.File?) -> Results {
   bracket = load(file, nicknames_file)
   Results(bracket) catch doubtful {
     fail Refusal { messages: report.doubtful_results(file.text(), bracket, doubtful) }
   }
-}
-
-fn set_stakes(take results: Results, points: [Size]?, bonus: Bonus?) -> Contest {
-  Contest(results, points, bonus) catch e { fail Refusal { messages: [report.bad_stakes(e)] } }
 }
 
 fn mark(contest: Contest, file: cli.File) -> (Bracket, Marked) {
@@ -150,9 +125,9 @@ fn exit_for(left_out: [Text]) -> Exit {
 fn score(results: cli.File, given: [cli.File], options: ScoreOptions) -> Exit {
   claim before print(_, _) { options.upset_bonus is none or warn_of_unseeded called }
 
-  points: List<Size>? = if options.points is some(list) { parse_points(list) } else { none }
-  bonus: Bonus? = if options.upset_bonus is some(text) { parse_bonus(text) } else { none }
-  contest = set_stakes(load_results(results, options.nicknames), points, bonus)
+  points: List<Size>? = if options.points is some(list) { stakes.parse_points(list) } else { none }
+  bonus: Bonus? = if options.upset_bonus is some(text) { stakes.parse_bonus(text) } else { none }
+  contest = Contest(load_results(results, options.nicknames), points, bonus)
   var entries = List<Entry>(), queries = List<Text>()
   left_out = mark_entries(contest, results, options.nicknames, given, submission => {
     Submission { file, person, bracket, marked } = submission
@@ -181,7 +156,7 @@ fn list_unknown(results: cli.File, given: [cli.File], options: NameOptions) -> E
   // No points are at stake, so a bracket can't have too many rounds for them.
   official = load_results(results, options.nicknames)
   no_points = List<Size>.filled(official.bracket.rounds().max() else 0, 0)
-  contest = set_stakes(official, no_points, none)
+  contest = Contest(official, no_points, none)
   var tally = Tally(contest.results.bracket)
   left_out = mark_entries(contest, results, options.nicknames, given, submission => {
     tally.add(submission.bracket, submission.marked.picks)
@@ -200,7 +175,7 @@ fn run(command: Command) -> Exit {
 
 fn print(output: Str, exit: Exit) -> Exit {
   io.with_stdout(add => add(output)) catch e {
-    io.print_error("bracket: the output is incomplete: {e}")
+    io.print_error("bracket: {report.lost_output(e)}")
     return :output_lost
   }
 
@@ -209,8 +184,13 @@ fn print(output: Str, exit: Exit) -> Exit {
 
 pub fn main() -> u8 {
   command = cli.read<Command>("bracket") catch e { return cli.report(e) }
-  exit = run(command) catch refusal {
-    for message in refusal.messages { io.print_error("bracket: {message}") }
+  exit = run(command) catch e {
+    messages: List<Text> = match e {
+      Refusal(refusal) => refusal.messages
+      StakesError(problem) => [report.bad_stakes(problem)]
+    }
+
+    for message in messages { io.print_error("bracket: {message}") }
     Exit.bad_input
   }
 

@@ -1,4 +1,5 @@
-// Words everything that the command prints about a bracket.
+// Words everything that the command prints, but for its usage.
+import io
 import printf
 import unicode
 import ./bracket { Bracket, Position }
@@ -10,9 +11,10 @@ import ./scoring { Score }
 import ./stakes { StakesError }
 import ./standings { Standing }
 import ./unknown { Unknown }
+import ./unreadable { Unreadable }
 
 // Returns a message in the form that editors can jump to, with the file's text made safe to print.
-pub fn located(file: Str, position: Position?, message: Str) -> Text {
+fn located(file: Str, position: Position?, message: Str) -> Text {
   place = if position is some(at) { "{file}:{at.row}:{at.column}" } else { "{file}" }
   printf.replace_control_chars("{place}: {message}")
 }
@@ -136,6 +138,14 @@ pub fn blanks(file: Str, bracket: Bracket, readings: [Pick]) -> List<Text> {
   [located(file, bracket.slots[first].label.position, "no pick here{more}")]
 }
 
+pub fn bad_file(error: io.Error) -> Text { printf.replace_control_chars("{error.unquoted()}") }
+
+pub fn lost_output(error: io.Error) -> Text { "the output is incomplete: {error}" }
+
+pub fn bad_drawing(file: Str, unreadable: Unreadable) -> Text {
+  located(file, unreadable.position, unreadable.problem.message)
+}
+
 pub fn doubtful_results(file: Str, bracket: Bracket, doubtful: Doubtful) -> List<Text> {
   readings = picks.resolve(bracket)
   doubtful.slots.map(at => {
@@ -166,18 +176,25 @@ pub fn bad_nicknames(file: Str, draw: Bracket, line: BadLine) -> Text {
   located("{file}:{line.row}", none, message)
 }
 
-pub fn no_seed(draw: Bracket, entrants: [Size]) -> Text {
-  // As a table's cell, the names are made safe to print just as they are by `matches`.
-  listed = entrants.map(entrant => draw.name(entrant)).join(", ")
-  "no seed for {unicode.format_table([[listed]], []).trim_end()}"
-}
-
 pub fn bad_stakes(problem: StakesError) -> Text {
   match problem {
+    :malformed_points => "--points needs a whole number for each round, as in 1,2,3,5"
     :wrong_count(rounds) =>
       "--points needs {rounds.with_noun("number", "numbers")}, one for each round"
     :too_large => "the points are too large to add up. Choose smaller ones with --points"
+    :malformed_bonus => "--upset-bonus needs a whole number, 0 or more"
     :bonus_too_large => "--upset-bonus is too large to add up"
     :no_seeds => "--upset-bonus needs seeds, as in 12 Yale, and no name in the results has one"
   }
+}
+
+pub fn no_seed(draw: Bracket, entrants: [Size]) -> Text {
+  "no seed for {printable(entrants.map(entrant => draw.name(entrant)).join(", "))}"
+}
+
+// Makes names safe to print, and spells them as the tables do. Those leave out the invisible marks
+// that are common in Hebrew and Arabic, and end no line with a blank.
+fn printable(names: Str) -> Text {
+  unmarked = names.replace("\u{200e}", "").replace("\u{200f}", "").replace("\u{61c}", "")
+  printf.replace_control_chars(unmarked).trim_end()
 }

@@ -5,7 +5,25 @@ import ./results { Results }
 // What a called upset earns, on top of the match's points.
 pub type Bonus = Int where it >= 0
 
-pub type StakesError = wrong_count(rounds: Int) | too_large | bonus_too_large | no_seeds
+pub type StakesError =
+  | malformed_points
+  | wrong_count(rounds: Int)
+  | too_large
+  | malformed_bonus
+  | bonus_too_large
+  | no_seeds
+
+// Reads a list such as "1,2,3,5".
+pub fn parse_points(list: Str) -> List<Size> {
+  list.split(',').map(item => whole_number(item.trim()) else fail StakesError.malformed_points)
+}
+
+fn whole_number(text: Str) -> Size? { Size.of(try text.parse_digits(10)) }
+
+pub fn parse_bonus(text: Str) -> Bonus {
+  if text.is_empty() or not text.bytes.all(c => c.is_digit()) { fail StakesError.malformed_bonus }
+  text.parse_digits(10) else fail StakesError.bonus_too_large
+}
 
 // Returns the points for each slot, which are 0 for an entrant. With no `by_round`, they start at 1
 // and double in each round. Their total fits in an Int, and so every score does.
