@@ -1,11 +1,8 @@
-// The command line, the files and the exit codes.
+// The command line, the three commands and the exit codes.
 import cli
 import io
-import ./bracket { Bracket }
-import ./contest { Contest, Marked }
-import ./drawing
-import ./identity
-import ./nicknames
+import ./contest { Contest }
+import ./loading { Refusal, Submission }
 import ./report
 import ./results { Results }
 import ./stakes { Bonus, StakesError }
@@ -45,79 +42,6 @@ table Exit       | code: u8 {
   output_lost    | 3
 }
 
-// Why a file can't be used.
-data Refusal { messages: List<Text> }
-
-fn read_file(file: cli.File) -> Text {
-  io.read_text(file.path()) catch e { fail Refusal { messages: [report.bad_file(e)] } }
-}
-
-fn parse_drawing(file: cli.File, text: Str, nicknames_by_slot: [List<Text>]) -> Bracket {
-  drawing.parse(text, nicknames_by_slot) catch e {
-    fail Refusal { messages: [report.bad_drawing(file.text(), e)] }
-  }
-}
-
-// The nicknames depend on who is in the draw, so a drawing is read without them first.
-fn load(file: cli.File, nicknames_file: cli.File?) -> Bracket {
-  text = read_file(file)
-  draw = parse_drawing(file, text, [])
-  list = nicknames_file else return draw
-  by_slot = nicknames.parse(read_file(list), draw) catch nicknames.BadLine(line) {
-    fail Refusal { messages: [report.bad_nicknames(list.text(), draw, line)] }
-  }
-
-  parse_drawing(file, text, by_slot)
-}
-
-fn load_results(file: cli.File, nicknames_file: cli.File?) -> Results {
-  bracket = load(file, nicknames_file)
-  Results(bracket) catch doubtful {
-    fail Refusal { messages: report.doubtful_results(file.text(), bracket, doubtful) }
-  }
-}
-
-fn mark(contest: Contest, file: cli.File) -> (Bracket, Marked) {
-  by_slot = contest.results.bracket.slots.map(slot => slot.nicknames)
-  bracket = parse_drawing(file, read_file(file), by_slot)
-  marked = contest.mark(bracket) catch e {
-    fail Refusal { messages: [report.wrong_draw(file.text(), e)] }
-  }
-
-  (bracket, marked)
-}
-
-data Submission { file: Str, person: Str, bracket: Bracket, marked: Marked }
-
-// One person's bad file doesn't hold up everyone else's. Returns why any were left out.
-fn mark_entries(
-  contest: Contest,
-  results: cli.File,
-  nicknames_file: cli.File?,
-  given: [cli.File],
-  accept: fn(Submission),
-) -> List<Text> {
-  // A pattern such as *.txt takes in the results and the nicknames too.
-  var skipped = Set.of([identity.of(results)])
-  if nicknames_file is some(list) { skipped.add(identity.of(list)) }
-
-  files = identity.without_repeats(given)
-  people = standings.people(files.map(file => file.text()))
-  var left_out = List<Text>()
-  for at, file in files {
-    if skipped.has(identity.of(file)) { continue }
-
-    (bracket, marked) = mark(contest, file) catch refusal {
-      left_out += refusal.messages
-      continue
-    }
-
-    accept(Submission { file: file.text(), person: people[at], bracket, marked })
-  }
-
-  left_out
-}
-
 fn exit_for(left_out: [Text]) -> Exit {
   if left_out.is_empty() { :done } else { :entry_left_out }
 }
@@ -127,9 +51,9 @@ fn score(results: cli.File, given: [cli.File], options: ScoreOptions) -> Exit {
 
   points: List<Size>? = if options.points is some(list) { stakes.parse_points(list) } else { none }
   bonus: Bonus? = if options.upset_bonus is some(text) { stakes.parse_bonus(text) } else { none }
-  contest = Contest(load_results(results, options.nicknames), points, bonus)
+  contest = Contest(loading.load_results(results, options.nicknames), points, bonus)
   var entries = List<Entry>(), queries = List<Text>()
-  left_out = mark_entries(contest, results, options.nicknames, given, submission => {
+  left_out = loading.mark_entries(contest, results, options.nicknames, given, submission => {
     Submission { file, person, bracket, marked } = submission
     entries.push(Entry { person, score: marked.score })
     queries += report.queries(file, bracket, marked.picks)
@@ -152,13 +76,17 @@ fn warn_of_unseeded(official: Results) {
   }
 }
 
+fn show(file: cli.File, options: NameOptions) -> Exit {
+  print(report.matches(file.text(), loading.load_drawing(file, options.nicknames)), :done)
+}
+
 fn list_unknown(results: cli.File, given: [cli.File], options: NameOptions) -> Exit {
   // No points are at stake, so a bracket can't have too many rounds for them.
-  official = load_results(results, options.nicknames)
+  official = loading.load_results(results, options.nicknames)
   no_points = List<Size>.filled(official.bracket.rounds().max() else 0, 0)
   contest = Contest(official, no_points, none)
   var tally = Tally(contest.results.bracket)
-  left_out = mark_entries(contest, results, options.nicknames, given, submission => {
+  left_out = loading.mark_entries(contest, results, options.nicknames, given, submission => {
     tally.add(submission.bracket, submission.marked.picks)
   })
 
@@ -169,7 +97,7 @@ fn run(command: Command) -> Exit {
   match command {
     :score(results, entries, options) => score(results, entries, options)
     :unknown(results, entries, options) => list_unknown(results, entries, options)
-    :show(file, options) => print(report.matches(file.text(), load(file, options.nicknames)), :done)
+    :show(file, options) => show(file, options)
   }
 }
 
