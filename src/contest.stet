@@ -3,7 +3,7 @@ import unicode
 import ./bracket { Bracket, Label }
 import ./endings
 import ./names
-import ./picks { Pick }
+import ./picks { Pick, comes_from_a_feeder, fit_of, resolve }
 import ./results { Results }
 import ./scoring { Score }
 import ./stakes { Bonus }
@@ -52,7 +52,7 @@ pub fn Contest.mark(self, entry: Bracket) -> Marked {
 
   // It's the entry's own picks that are scored.
   spec lines = range_list(0, entry.slots.size)
-  claim if succeeds { result.picks == picks.resolve(entry) }
+  claim if succeeds { result.picks == resolve(entry) }
   claim if succeeds {
     result.score.points
       == lines.sum(at => scoring.won(@results, at, result.picks[at], @stakes[at]))
@@ -112,28 +112,26 @@ pub fn Contest.mark(self, entry: Bracket) -> Marked {
     fail WrongDraw.other_entrant(entry.slots[at].label, @results.bracket.name(at))
   }
 
-  readings = picks.resolve(entry)
-  score = scoring.score(@results, readings, @stakes, @bonus)
-  prove every at in 0..readings.size {
-    picks.comes_from_a_feeder(@results.bracket, readings, at)
-  } by {
-    prove picks.comes_from_a_feeder(entry, readings, at)
+  picks = resolve(entry)
+  score = scoring.score(@results, picks, @stakes, @bonus)
+  prove every at in 0..picks.size { comes_from_a_feeder(@results.bracket, picks, at) } by {
+    prove comes_from_a_feeder(entry, picks, at)
   }
 
-  proof endings.all_can_be_won(@results, readings, @stakes)
-  proof endings.all_bonuses_can_be_won(@results, readings, @bonus)
+  proof endings.all_can_be_won(@results, picks, @stakes)
+  proof endings.all_bonuses_can_be_won(@results, picks, @bonus)
   prove every ending: List<Int> {
     if endings.is_ending(@results, ending) {
-      endings.final_points(ending, readings, @stakes)
-          + endings.final_bonuses(@results, ending, readings, @bonus)
+      endings.final_points(ending, picks, @stakes)
+          + endings.final_bonuses(@results, ending, picks, @bonus)
         <= score.points + score.remaining
     }
   } by {
-    endings.no_more_can_be_won(@results, readings, @stakes, ending)
-    endings.no_more_bonuses_can_be_won(@results, readings, @bonus, ending)
+    endings.no_more_can_be_won(@results, picks, @stakes, ending)
+    endings.no_more_bonuses_can_be_won(@results, picks, @bonus, ending)
   }
 
-  Marked { score, picks: readings }
+  Marked { score, picks }
 }
 
 // Picks and results are compared slot by slot, so the slots have to mean the same in both.
@@ -141,7 +139,7 @@ spec fn is_same_draw(entry: Bracket, official: Bracket) -> Bool {
   entry.slots.size == official.slots.size and every at, slot in entry.slots {
     slot.feeders == official.slots[at].feeders
       and (slot.feeders is not none
-        or picks.fit_of(official, slot.label.text, at) is :in_full | :as_spelled | :verbatim)
+        or fit_of(official, slot.label.text, at) is :in_full | :as_spelled | :verbatim)
   }
 }
 

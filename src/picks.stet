@@ -179,11 +179,11 @@ pub proof fn nicknames_are_fair(bracket: Bracket, at: Size, a: Size, b: Size) {
   require at < bracket.slots.size and a < bracket.slots.size and b < bracket.slots.size
   require not bracket.slots[at].label.text.is_empty()
 
-  spec readings = resolve(bracket)
+  spec picks = resolve(bracket)
 
   require bracket.slots[at].feeders is some(feeders)
-    and readings[feeders.first] == :clear(a)
-    and readings[feeders.second] == :clear(b)
+    and picks[feeders.first] == :clear(a)
+    and picks[feeders.second] == :clear(b)
 
   spec written = bracket.slots[at].label.text
 
@@ -196,29 +196,25 @@ pub proof fn nicknames_are_fair(bracket: Bracket, at: Size, a: Size, b: Size) {
   spec b_by_nickname = bracket.slots[b].goes_by(written)
 
   // A nickname that fits just one of them picks that one.
-  claim if a_by_nickname and not b_by_nickname and b_by_name == :no_fit {
-    readings[at] == :clear(a)
-  }
+  claim if a_by_nickname and not b_by_nickname and b_by_name == :no_fit { picks[at] == :clear(a) }
 
-  claim if b_by_nickname and not a_by_nickname and a_by_name == :no_fit {
-    readings[at] == :clear(b)
-  }
+  claim if b_by_nickname and not a_by_nickname and a_by_name == :no_fit { picks[at] == :clear(b) }
 
   // A name that fits both, by nickname or by shortening, picks neither.
   claim if (a_by_name == :abbreviated or (a_by_name == :no_fit and a_by_nickname))
       and (b_by_name == :abbreviated or (b_by_name == :no_fit and b_by_nickname)) {
-    readings[at] is :ambiguous(_)
+    picks[at] is :ambiguous(_)
   }
 
   // No nickname breaks a tie between their names, or takes a pick from a name in full.
-  claim if a_by_name == b_by_name and a_by_name != :no_fit { readings[at] is :ambiguous(_) }
+  claim if a_by_name == b_by_name and a_by_name != :no_fit { picks[at] is :ambiguous(_) }
   claim if a_by_name is not :no_fit | :abbreviated and b_by_name is :no_fit | :abbreviated {
-    readings[at] == :clear(a)
+    picks[at] == :clear(a)
   }
 
   claim if b_by_name is not :no_fit | :abbreviated and a_by_name is :no_fit | :abbreviated {
-    readings[at] == :clear(b)
+    picks[at] == :clear(b)
   }
 
-  two_entrants_meet(bracket, readings, at, a, b)
+  two_entrants_meet(bracket, picks, at, a, b)
 }

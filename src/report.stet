@@ -5,7 +5,7 @@ import unicode
 import ./bracket { Bracket, Position }
 import ./contest { WrongDraw }
 import ./nicknames { BadLine }
-import ./picks { Pick }
+import ./picks { Pick, resolve }
 import ./results { Doubtful, Results }
 import ./scoring { Score }
 import ./stakes { StakesError }
@@ -66,17 +66,17 @@ pub fn unknown_names(draw: Bracket, ranked: [Unknown], left_out: [Text]) -> Text
 
 // Lists the matches round by round, so that someone can see how their drawing was read.
 pub fn matches(file: Str, bracket: Bracket) -> Text {
-  readings = picks.resolve(bracket)
+  picks = resolve(bracket)
   rounds = bracket.rounds()
   var rows: List<List<Text>> = [["Round", "Match", "Winner"]]
   for at in List.filled_by(rounds.size, at => at).sorted_by(at => rounds[at]) {
     feeders = bracket.slots[at].feeders else continue
-    first = describe(bracket, readings[feeders.first])
-    second = describe(bracket, readings[feeders.second])
-    rows.push(["{rounds[at]}", "{first} v {second}", describe(bracket, readings[at])])
+    first = describe(bracket, picks[feeders.first])
+    second = describe(bracket, picks[feeders.second])
+    rows.push(["{rounds[at]}", "{first} v {second}", describe(bracket, picks[at])])
   }
 
-  unicode.format_table(rows, [:right]) + section("Queries", queries(file, bracket, readings))
+  unicode.format_table(rows, [:right]) + section("Queries", queries(file, bracket, picks))
 }
 
 fn describe(bracket: Bracket, pick: Pick) -> Text {
@@ -92,34 +92,34 @@ fn section(title: Str, lines: [Text]) -> Text {
 }
 
 // Returns a line for each name that doesn't pick one entrant.
-pub fn queries(file: Str, bracket: Bracket, readings: [Pick]) -> List<Text> {
-  require readings.size == bracket.slots.size
+pub fn queries(file: Str, bracket: Bracket, picks: [Pick]) -> List<Text> {
+  require picks.size == bracket.slots.size
 
-  claim result.size == range_list(0, readings.size).count(at => is_queried(bracket, readings, at))
+  claim result.size == range_list(0, picks.size).count(at => is_queried(bracket, picks, at))
 
   var lines = List<Text>()
   for at, slot in bracket.slots {
-    message = query(bracket, readings, at) else continue
+    message = query(bracket, picks, at) else continue
     lines.push(located(file, slot.label.position, message))
   }
 
   lines
 }
 
-spec fn is_queried(bracket: Bracket, readings: [Pick], at: Int) -> Bool {
-  bracket.slots[at].feeders is not none and readings[at] is :ambiguous(_) | :unknown
+spec fn is_queried(bracket: Bracket, picks: [Pick], at: Int) -> Bool {
+  bracket.slots[at].feeders is not none and picks[at] is :ambiguous(_) | :unknown
 }
 
-fn query(bracket: Bracket, readings: [Pick], at: Size) -> Text? {
-  claim (result is not none) == is_queried(bracket, readings, at)
+fn query(bracket: Bracket, picks: [Pick], at: Size) -> Text? {
+  claim (result is not none) == is_queried(bracket, picks, at)
 
   feeders = try bracket.slots[at].feeders
   written = "\"{bracket.slots[at].label.text}\""
-  match readings[at] {
+  match picks[at] {
     :clear(_) | :blank => none
     :ambiguous(entrants) => "{written} could be {either(bracket, entrants)}"
     :unknown => {
-      entrants = readings[feeders.first].entrants() + readings[feeders.second].entrants()
+      entrants = picks[feeders.first].entrants() + picks[feeders.second].entrants()
       if entrants.is_empty() { return "{written} has nobody on the two lines that feed it" }
       "{written} doesn't fit {either(bracket, entrants)}"
     }
@@ -131,9 +131,9 @@ fn either(bracket: Bracket, entrants: [Size]) -> Text {
 }
 
 // Points out an entry's blank lines, since a pick that was typed off its line looks like one.
-pub fn blanks(file: Str, bracket: Bracket, readings: [Pick]) -> List<Text> {
-  first = readings.find(:blank) else return []
-  others = readings.count(pick => pick == :blank) - 1
+pub fn blanks(file: Str, bracket: Bracket, picks: [Pick]) -> List<Text> {
+  first = picks.find(:blank) else return []
+  others = picks.count(pick => pick == :blank) - 1
   more = if others == 0 { "" } else { ", or on {others.with_noun("other line", "other lines")}" }
   [located(file, bracket.slots[first].label.position, "no pick here{more}")]
 }
@@ -147,10 +147,10 @@ pub fn bad_drawing(file: Str, unreadable: Unreadable) -> Text {
 }
 
 pub fn doubtful_results(file: Str, bracket: Bracket, doubtful: Doubtful) -> List<Text> {
-  readings = picks.resolve(bracket)
+  picks = resolve(bracket)
   doubtful.slots.map(at => {
     label = bracket.slots[at].label
-    message = query(bracket, readings, at) else "\"{label.text}\" wins before the opponent is known"
+    message = query(bracket, picks, at) else "\"{label.text}\" wins before the opponent is known"
     located(file, label.position, message)
   })
 }

@@ -1,7 +1,7 @@
 // What has happened in the tournament so far.
 import ./bracket { Bracket, Feeders, Slot }
 import ./names
-import ./picks { Pick }
+import ./picks { Pick, decides_between, resolve, two_entrants_meet }
 
 pub type Results {
   pub readonly bracket: Bracket,
@@ -24,7 +24,7 @@ spec fn is_as_written(bracket: Bracket, winners: [Size?], at: Size) -> Bool {
   written = bracket.slots[at].label.text
   winner = winners[at] else return written.is_empty()
   (some(a), some(b)) = (winners[feeders.first], winners[feeders.second]) else return false
-  picks.decides_between(bracket, written, a, b, :clear(winner))
+  decides_between(bracket, written, a, b, :clear(winner))
 }
 
 // The entrant played in this slot's match, and somebody else won it.
@@ -55,27 +55,24 @@ pub fn Results.new(take bracket: Bracket) -> Results {
     }
   }
 
-  claim succeeds
-    == every at in 0..bracket.slots.size { is_clear(bracket, picks.resolve(bracket), at) }
+  claim succeeds == every at in 0..bracket.slots.size { is_clear(bracket, resolve(bracket), at) }
 
-  readings = picks.resolve(bracket)
+  picks = resolve(bracket)
   var doubtful = List<Size>()
   for at, slot in bracket.slots {
-    invariant doubtful.is_empty() == every done in 0..at { is_clear(bracket, readings, done) }
+    invariant doubtful.is_empty() == every done in 0..at { is_clear(bracket, picks, done) }
 
-    if slot.feeders is some(feeders) and not is_reliable(readings, at, feeders) {
-      doubtful.push(at)
-    }
+    if slot.feeders is some(feeders) and not is_reliable(picks, at, feeders) { doubtful.push(at) }
   }
 
   if not doubtful.is_empty() { fail Doubtful { slots: doubtful } }
 
-  winners = readings.map(pick => if pick is :clear(entrant) { some(entrant) } else { none })
+  winners = picks.map(pick => if pick is :clear(entrant) { some(entrant) } else { none })
   prove every at in 0..winners.size { is_as_written(bracket, winners, at) } by {
     if bracket.slots[at].feeders is some(feeders)
-        and readings[feeders.first] is :clear(a)
-        and readings[feeders.second] is :clear(b) {
-      picks.two_entrants_meet(bracket, readings, at, a, b)
+        and picks[feeders.first] is :clear(a)
+        and picks[feeders.second] is :clear(b) {
+      two_entrants_meet(bracket, picks, at, a, b)
     }
   }
 
@@ -90,18 +87,18 @@ pub fn Results.new(take bracket: Bracket) -> Results {
 }
 
 // A name on a match's line picks one entrant, and so do the two lines that feed it.
-spec fn is_clear(bracket: Bracket, readings: [Pick], at: Size) -> Bool {
+spec fn is_clear(bracket: Bracket, picks: [Pick], at: Size) -> Bool {
   feeders = bracket.slots[at].feeders else return true
   bracket.slots[at].label.text.is_empty()
-    or (readings[at] is :clear(_)
-      and readings[feeders.first] is :clear(_)
-      and readings[feeders.second] is :clear(_))
+    or (picks[at] is :clear(_)
+      and picks[feeders.first] is :clear(_)
+      and picks[feeders.second] is :clear(_))
 }
 
-fn is_reliable(readings: [Pick], at: Size, feeders: Feeders) -> Bool {
-  match readings[at] {
+fn is_reliable(picks: [Pick], at: Size, feeders: Feeders) -> Bool {
+  match picks[at] {
     :blank => true
-    :clear(_) => readings[feeders.first] != :blank and readings[feeders.second] != :blank
+    :clear(_) => picks[feeders.first] != :blank and picks[feeders.second] != :blank
     :ambiguous(_) | :unknown => false
   }
 }

@@ -1,10 +1,10 @@
-import ./picks as resolver
+import ./picks { resolve }
 import ./samples { postfix }
 import ./stakes
 
 fn score_of(results: Str, entry: Str, bonus: Bonus = 0) -> Score {
   actual = Results(postfix(results))
-  score(actual, resolver.resolve(postfix(entry)), stakes.for_slots(actual.bracket, none), bonus)
+  score(actual, resolve(postfix(entry)), stakes.for_slots(actual.bracket, none), bonus)
 }
 
 test "a pick that has lost takes its later rounds with it" {

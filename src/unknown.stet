@@ -12,16 +12,16 @@ pub type Tally { roster: Roster, by_key: Map<Text, Unknown> }
 pub fn Tally.new(draw: Bracket) -> Tally { Tally { roster: Roster(draw), by_key: Map() } }
 
 // The entry has to have the tally's draw.
-pub fn Tally.add(edit self, entry: Bracket, readings: [Pick]) {
-  require readings.size == entry.slots.size
+pub fn Tally.add(edit self, entry: Bracket, picks: [Pick]) {
+  require picks.size == entry.slots.size
 
   var counted = Set<Text>()
   for at, slot in entry.slots {
     feeders = slot.feeders else continue
-    if readings[at] != :unknown { continue }
+    if picks[at] != :unknown { continue }
 
     // If a feeding line holds nobody, the name may be for whoever was meant there.
-    (first, second) = (readings[feeders.first].entrants(), readings[feeders.second].entrants())
+    (first, second) = (picks[feeders.first].entrants(), picks[feeders.second].entrants())
     if first.is_empty() or second.is_empty() { continue }
 
     // An entrant's full name is an impossible pick, which no nickname would mend.

@@ -1,10 +1,10 @@
-import ./picks as resolver
+import ./picks { resolve }
 import ./samples { postfix }
 
 // Returns the favorite whom the entry picks to be upset in the last match.
 fn called(results: Str, entry: Str) -> Size? {
-  readings = resolver.resolve(postfix(entry))
-  favorite_called_against(Results(postfix(results)), readings, readings.size - 1)
+  picks = resolve(postfix(entry))
+  favorite_called_against(Results(postfix(results)), picks, picks.size - 1)
 }
 
 test "an underdog has a larger seed than the favorite, or none" {
