@@ -6,7 +6,7 @@ import ./loading { Refusal, Submission }
 import ./report
 import ./results { Results }
 import ./stakes { Bonus, StakesError }
-import ./standings { Entry }
+import ./standings { PersonScore }
 import ./unknown { Tally }
 
 // Scores knockout brackets that were filled in as text drawings.
@@ -52,17 +52,17 @@ fn score(results: cli.File, given: [cli.File], options: ScoreOptions) -> Exit {
   points: List<Size>? = if options.points is some(list) { stakes.parse_points(list) } else { none }
   bonus: Bonus? = if options.upset_bonus is some(text) { stakes.parse_bonus(text) } else { none }
   contest = Contest(loading.load_results(results, options.nicknames), points, bonus)
-  var entries = List<Entry>(), queries = List<Text>()
+  var scores = List<PersonScore>(), queries = List<Text>()
   left_out = loading.mark_entries(contest, results, options.nicknames, given, submission => {
     Submission { file, person, bracket, marked } = submission
-    entries.push(Entry { person, score: marked.score })
+    scores.push(PersonScore { person, score: marked.score })
     queries += report.queries(file, bracket, marked.picks)
     queries += report.blanks(file, bracket, marked.picks)
   })
 
   if bonus is not none { warn_of_unseeded(contest.results) }
 
-  output = report.leaderboard(contest.results, standings.rank(entries), queries, left_out)
+  output = report.leaderboard(contest.results, standings.rank(scores), queries, left_out)
   print(output, exit_for(left_out))
 }
 

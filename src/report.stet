@@ -27,10 +27,10 @@ pub fn leaderboard(
 ) -> Text {
   var rows: List<List<Text>> = [["Rank", "Name", "Points", "Remaining", "Best"]]
   for standing in ranked {
-    Score { points, remaining } = standing.entry.score
+    Score { points, remaining } = standing.scored.score
     rows.push([
       "{standing.rank}",
-      standing.entry.person,
+      standing.scored.person,
       "{points}",
       "{remaining}",
       "{points + remaining}",
