@@ -39,9 +39,8 @@
 ### Byes, steps and ticks
 - Whatever is written on the winner's line of a match against `BYE` is ignored. No entrant can be
   called Bye.
-- A line may step up or down by two corners. But a bye in underscores can't step down, as `_Ann_` over
-  `|_Ann_` with no opponent. That's refused, like a match whose last row was deleted. With a `+` at both
-  corners it's a step.
+- A step has two corners. So a bye in underscores can't step down as `_Ann_` over `|_Ann_`, with no
+  opponent. That's refused, like a match whose last row was deleted. With a `+` at both corners it's a step.
 - Beside a bracket that has a step or a tick, a note with strokes is allowed if it has a heading, or a blank
   row between it and the bracket.
 - Where entrants have no row between them, a note that's on a line with a tick across it, as in
@@ -74,10 +73,9 @@
   heading, as in `Name: __Pat__`, or the entrants' names are above their lines.
 
 ### Picks
-- On a line that only Michigan State could have reached, "Michigan" stands for Michigan State.
 - After a queried pick, the line may hold either entrant that it fits, so a clear name on the next
   line still counts. A line that's blank, or that fits neither entrant, sends nobody on.
-- An entry's blank lines are pointed out in one query. A line with only punctuation, such as `?`, is
+- All of an entry's blank lines share one query. A line with only punctuation, such as `?`, is
   blank.
 - A number is never shortened, even inside a word, so "Team1" doesn't fit Team12.
 - Several `#`s can end a word, as in `C##`. A number is a word too, so `2#` isn't a seed. In `C#7` the
@@ -119,7 +117,7 @@
 ### Files
 - Files are UTF-8.
 - An entry may be drawn in another style, but needs the results' entrants in the same order: top to
-  bottom, and the left side first. One that's refused is listed under "Not scored".
+  bottom, and the left side first.
 - Two entries whose files have the same name are shown by their paths.
 - A link to a file is that file, and the first mention names the person. A missing file has only its
   path to go by, so it's listed twice under "Not scored" if it's also given from the root, or by a link.

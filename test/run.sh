@@ -23,6 +23,8 @@ expect_exit 0 "$PROGRAM" show pat.txt
 expect_text out 'Ann v Bo  Ann'
 
 examples=$(dirname "$0")/../examples
+expect_exit 0 "$PROGRAM" show "$examples/blank.txt"
+expect_text out '1  Michigan v Michigan State  (blank)'
 expect_exit 0 "$PROGRAM" score "$examples/results.txt" "$examples"/entries/*.txt
 expect_text out '1  ann        2          8    10'
 expect_text out '"Mich" could be Michigan or Michigan State'
